@@ -1,0 +1,20 @@
+# Notes
+
+## Open questions
+- **What does a depth limit do to the choice of homes?** A home that sits low can push nearby nodes
+  past the limit, so the spec's rules can pull against each other. Here the limit alone decides what
+  is shown: everything within that many links of a root. A first appearance or a preferred parent is
+  passed over if it would push the node, or any other, out of that view.
+- **Is a loop only a pointer to an enclosing line?** Here it's any pointer whose link is part of a
+  loop. Otherwise, two siblings that lead to each other would both be marked as plain repeats when
+  homes are shallowest, and the loop would go unmarked.
+- **Which preference gives way when several can't all be honored?** Here it's the later one.
+
+## Rules that must always hold
+1. Every node that I can reach from the roots is expanded exactly once.
+2. Every link appears exactly once, under its parent's home and in the order that I gave.
+3. A pointer leads to its node's home, and never to something that the depth limit hides.
+4. A depth limit hides only what is farther than that from every root.
+5. My preferred parent is honored unless that would cut a node off from the roots.
+6. Every loop is marked, so following repeats never takes me in a circle.
+7. Upside down, I see everything that leads to my node, and nothing else.

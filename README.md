@@ -1,0 +1,3 @@
+# outlines
+
+Unfolds a structure with shared nodes and loops into a finite outline.
