@@ -1,0 +1,43 @@
+// The caller's nodes and links, with each node replaced by a number.
+
+// Node 0 stands above the outline, and its children are the roots. That makes listing a root just
+// one more link. The caller's nodes are numbered from 1, nearest to the roots first.
+pub const top = 0
+
+pub data Structure { children: List<List<Size>> }
+
+pub data Explored<Node: Key + Owned> { structure: Structure, nodes: Set<Node> }
+
+pub fn Explored.node(self, number: Size) -> read Node { @nodes.key_at(number - 1) }
+
+pub fn Explored.number(self, node: Node) -> Size? { (try @nodes.position(node)) + 1 }
+
+// Searches breadth first from the roots, and calls `children` once for each node that it finds.
+pub fn explore<Node: Key + Copy + Owned, E>(
+  roots: [Node],
+  children: fn(Node) -> List<Node> fails E,
+) -> Explored<Node> fails E {
+  var nodes = Set<Node>(), links = List<List<Size>>()
+  links.push(number_all(edit nodes, roots))
+  while links.size <= nodes.size {
+    found = children(nodes.key_at(links.size - 1))
+    links.push(number_all(edit nodes, found))
+  }
+
+  Explored { structure: Structure { children: links }, nodes }
+}
+
+// Returns the numbers of the nodes in `found`, giving the next free number to each that's new.
+fn number_all<Node: Key + Copy + Owned>(edit nodes: Set<Node>, found: [Node]) -> List<Size> {
+  var numbers = List<Size>()
+  for node in found {
+    if nodes.position(node) is some(position) {
+      numbers.push(position + 1)
+    } else {
+      nodes.add(node)
+      numbers.push(nodes.size)
+    }
+  }
+
+  numbers
+}

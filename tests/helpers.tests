@@ -1,0 +1,31 @@
+import outlines { Outline }
+
+// Reads a node's children from a description such as "a>bc b>c", where each letter is a node.
+pub fn children_in(links: Str, node: Char) -> List<Char> {
+  for word in links.words() {
+    if word.strip_prefix("{node}>") is some(children) { return children.char_list() }
+  }
+
+  []
+}
+
+// Writes an outline as in "a(b(c) =c)", where = marks a repeat.
+pub fn sketch(outline: Outline<Char>) -> Text {
+  roots = List
+    .filled_by(outline.lines.size, at => Size(at))
+    .filter(at => outline.lines[at].parent is none)
+  sketch_lines(outline, roots)
+}
+
+fn sketch_lines(outline: Outline<Char>, indexes: [Size]) -> Text {
+  indexes.map(at => sketch_line(outline, at)).join(" ")
+}
+
+fn sketch_line(outline: Outline<Char>, at: Size) -> Text {
+  line = outline.lines[at]
+  match line.kind {
+    :home if line.children.is_empty() => "{line.node}"
+    :home => "{line.node}({sketch_lines(outline, line.children)})"
+    :repeat(_) => "={line.node}"
+  }
+}

@@ -1,0 +1,46 @@
+import outlines { Line, unfold }
+import ./helpers { children_in, sketch }
+
+fn unfolded(roots: Str, links: Str) -> Text {
+  sketch(unfold(roots.char_list(), node => children_in(links, node)))
+}
+
+test "a shared node is expanded where it first appears" {
+  expect unfolded("a", "a>bc b>c c>d") == "a(b(c(d)) =c)"
+}
+
+test "a line knows its place, and a pointer its home" {
+  outline = unfold([1], node => if node == 1 { [2, 2] } else { [] })
+  expect outline.lines == [
+    Line { node: 1, kind: :home, depth: 0, parent: none, children: [1, 2] },
+    Line { node: 2, kind: :home, depth: 1, parent: 0, children: [] },
+    Line { node: 2, kind: :repeat(1), depth: 1, parent: 0, children: [] },
+  ]
+}
+
+test "a root that has already appeared is a pointer" {
+  expect unfolded("aba", "a>b b>c") == "a(b(c)) =b =a"
+}
+
+test "no roots make an empty outline" { expect unfolded("", "a>b") == "" }
+
+test "the child function is called once for each reachable node" {
+  var asked = List<Char>()
+  _ = unfold(['a', 'a'], node => {
+    asked.push(node)
+    children_in("a>bc b>ca c>c x>a", node)
+  })
+
+  expect asked == ['a', 'b', 'c']
+}
+
+data Missing { name: Text }
+
+test "the child function's failure reaches the caller" {
+  roots: List<Text> = ["app"]
+  expect unfold(roots, name => if name == "app" {
+    ["gone"]
+  } else {
+    fail Missing { name }
+  }) fails Missing { name: "gone" }
+}
