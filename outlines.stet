@@ -7,6 +7,9 @@ import ./homes
 import ./layout { Layout, lay_out }
 import ./structure { explore }
 
+// Where a node is expanded: at its `:first_appearance` in reading order, or at its `:shallowest`.
+pub type Placement = homes.Placement
+
 // What a line does with its node. A pointer holds the index of the node's home in `lines`.
 pub type Kind = home | repeat(Size)
 
@@ -28,9 +31,10 @@ pub type Outline<Node: Owned> { pub readonly lines: List<Line<Node>> }
 pub fn unfold<Node: Key + Copy + Owned, E>(
   roots: [Node],
   children: fn(Node) -> List<Node> fails E,
+  placement: Placement = :first_appearance,
 ) -> Outline<Node> fails E {
   explored = explore(roots, children)
-  layout = lay_out(explored.structure, homes.by_first_appearance(explored.structure))
+  layout = lay_out(explored.structure, homes.choose_parents(explored.structure, placement))
 
   // The top's row isn't shown, so each line's index is one less than its row's.
   var lines = List<Line<Node>>()

@@ -1,8 +1,8 @@
-import outlines { Line, unfold }
+import outlines { Line, Placement, unfold }
 import ./helpers { children_in, sketch }
 
-fn unfolded(roots: Str, links: Str) -> Text {
-  sketch(unfold(roots.char_list(), node => children_in(links, node)))
+fn unfolded(roots: Str, links: Str, placement: Placement = :first_appearance) -> Text {
+  sketch(unfold(roots.char_list(), node => children_in(links, node), placement))
 }
 
 test "a shared node is expanded where it first appears" {
@@ -20,6 +20,15 @@ test "a line knows its place, and a pointer its home" {
 
 test "a root that has already appeared is a pointer" {
   expect unfolded("aba", "a>b b>c") == "a(b(c)) =b =a"
+}
+
+test "the shallowest home can come after its pointers" {
+  expect unfolded("a", "a>bc b>c c>d", :shallowest) == "a(b(=c) c(d))"
+  expect unfolded("ab", "a>b b>c", :shallowest) == "a(=b) b(c)"
+}
+
+test "the first of two equally shallow appearances is the home" {
+  expect unfolded("a", "a>cb b>d c>d", :shallowest) == "a(c(d) b(=d))"
 }
 
 test "no roots make an empty outline" { expect unfolded("", "a>b") == "" }
