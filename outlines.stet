@@ -11,7 +11,10 @@ import ./structure { explore }
 pub type Placement = homes.Placement
 
 // What a line does with its node. A pointer holds the index of the node's home in `lines`.
-pub type Kind = home | repeat(Size)
+pub type Kind =
+  | home          // The node is expanded here.
+  | repeat(Size)  // A pointer that can't lead back to this line.
+  | loop(Size)    // A pointer that can.
 
 // One appearance of a node. A root's line has depth 0 and no parent. `parent` and `children` are
 // indexes in the outline's `lines`.
@@ -35,6 +38,7 @@ pub fn unfold<Node: Key + Copy + Owned, E>(
 ) -> Outline<Node> fails E {
   explored = explore(roots, children)
   layout = lay_out(explored.structure, homes.choose_parents(explored.structure, placement))
+  loop_labels = explored.structure.loop_labels()
 
   // The top's row isn't shown, so each line's index is one less than its row's.
   var lines = List<Line<Node>>()
@@ -42,7 +46,7 @@ pub fn unfold<Node: Key + Copy + Owned, E>(
     row = layout.rows[at]
     lines.push(Line {
       node: explored.node(row.node),
-      kind: kind_of(layout, at),
+      kind: kind_of(layout, loop_labels, at),
       depth: row.depth,
       parent: if row.parent is some(parent) and parent > 0 { parent - 1 } else { none },
       children: row.children.map(child => Size(child - 1)),
@@ -52,7 +56,12 @@ pub fn unfold<Node: Key + Copy + Owned, E>(
   Outline { lines }
 }
 
-fn kind_of(layout: Layout, at: Size) -> Kind {
-  home = layout.homes[layout.rows[at].node] else panic("every node was given a home")
-  if home == at { :home } else { :repeat(home - 1) }
+fn kind_of(layout: Layout, loop_labels: [u32], at: Size) -> Kind {
+  row = layout.rows[at]
+  home = layout.homes[row.node] else panic("every node was given a home")
+  if home == at { return :home }
+
+  is_loop =
+    row.parent is some(parent) and loop_labels[layout.rows[parent].node] == loop_labels[row.node]
+  if is_loop { :loop(home - 1) } else { :repeat(home - 1) }
 }

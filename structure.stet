@@ -1,10 +1,21 @@
 // The caller's nodes and links, with each node replaced by a number.
+import graph { Graph }
 
 // Node 0 stands above the outline, and its children are the roots. That makes listing a root just
 // one more link. The caller's nodes are numbered from 1, nearest to the roots first.
 pub const top = 0
 
 pub data Structure { children: List<List<Size>> }
+
+// Labels the nodes so that two get the same label if each leads to the other. A link is part of a
+// loop exactly when both its ends have the same label.
+pub fn Structure.loop_labels(self) -> List<u32> {
+  Graph
+    .of(@children, (edges, children) => {
+      for child in children { edges.add(child) }
+    })
+    .strongly_connected_components().labels
+}
 
 pub data Explored<Node: Key + Owned> { structure: Structure, nodes: Set<Node> }
 

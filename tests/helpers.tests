@@ -9,7 +9,7 @@ pub fn children_in(links: Str, node: Char) -> List<Char> {
   []
 }
 
-// Writes an outline as in "a(b(c) =c)", where = marks a repeat.
+// Writes an outline as in "a(b(c) =c)", where = marks a repeat and ^ a loop.
 pub fn sketch(outline: Outline<Char>) -> Text {
   roots = List
     .filled_by(outline.lines.size, at => Size(at))
@@ -27,5 +27,6 @@ fn sketch_line(outline: Outline<Char>, at: Size) -> Text {
     :home if line.children.is_empty() => "{line.node}"
     :home => "{line.node}({sketch_lines(outline, line.children)})"
     :repeat(_) => "={line.node}"
+    :loop(_) => "^{line.node}"
   }
 }

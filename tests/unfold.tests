@@ -31,6 +31,19 @@ test "the first of two equally shallow appearances is the home" {
   expect unfolded("a", "a>cb b>d c>d", :shallowest) == "a(c(d) b(=d))"
 }
 
+test "a pointer to an enclosing line is a loop" {
+  expect unfolded("a", "a>a", each(Placement.all)) == "a(^a)"
+  expect unfolded("a", "a>b b>c c>ab", each(Placement.all)) == "a(b(c(^a ^b)))"
+}
+
+test "a loop between siblings is marked" {
+  expect unfolded("a", "a>bc b>c c>b", :shallowest) == "a(b(^c) c(^b))"
+}
+
+test "a pointer into a loop from outside it is a repeat" {
+  expect unfolded("a", "a>bc b>c c>b") == "a(b(c(^b)) =c)"
+}
+
 test "no roots make an empty outline" { expect unfolded("", "a>b") == "" }
 
 test "the child function is called once for each reachable node" {
