@@ -3,6 +3,8 @@
 
 pub module
 
+part drawing
+
 import ./homes
 import ./layout { Layout, lay_out }
 import ./structure { explore }

@@ -1,0 +1,50 @@
+// Draws an outline as text.
+part of outlines
+
+// Returns the outline as a tree, with its lines numbered from 1 so that pointers can refer to them.
+// A label's control characters are escaped, since one could forge a line or upset a terminal.
+pub fn Outline.draw(self, label: fn(Node) -> Text) -> Text {
+  number_width = "{@lines.size}".size
+
+  // For each level of nesting, whether a branch runs down through it to a later sibling.
+  var has_more = List<Bool>(), output = ""
+  for at, line in @lines {
+    output.add("{at + 1}".pad_start(number_width))
+    output.add("  ")
+    if line.parent is some(parent) {
+      has_more.truncate(line.depth - 1)
+      for continues in has_more {
+        output.add(if continues { "│  " } else { "   " })
+      }
+
+      is_last = @lines[parent].children.last() == at
+      output.add(if is_last { "└─ " } else { "├─ " })
+      has_more.push(not is_last)
+    }
+
+    output.add("{escaped(label(line.node))}{remark(line.kind)}\n")
+  }
+
+  output
+}
+
+fn remark(kind: Kind) -> Text {
+  match kind {
+    :home => ""
+    :repeat(home) => " (repeat, see line {home + 1})"
+    :loop(home) => " (loop, see line {home + 1})"
+  }
+}
+
+fn escaped(label: Str) -> Text {
+  var output = ""
+  for char in label.chars {
+    if char.is_unsafe_to_print() {
+      output.add("\\u{Int(char).hex(4)}")
+    } else {
+      output.push_char(char)
+    }
+  }
+
+  output
+}

@@ -1,0 +1,28 @@
+import outlines { unfold }
+import ./helpers { children_in }
+
+test "a drawing has branches, and numbers that its pointers refer to" {
+  outline = unfold(['a', 'x', 'c'], node => children_in("a>bd b>ce c>a d>ef x>d", node))
+  expect outline.draw(node => "{node}").lines() == [
+    " 1  a",
+    " 2  ├─ b",
+    " 3  │  ├─ c",
+    " 4  │  │  └─ a (loop, see line 1)",
+    " 5  │  └─ e",
+    " 6  └─ d",
+    " 7     ├─ e (repeat, see line 5)",
+    " 8     └─ f",
+    " 9  x",
+    "10  └─ d (repeat, see line 6)",
+    "11  c (repeat, see line 3)",
+  ]
+}
+
+test "an empty outline draws nothing" {
+  expect unfold(List<Int>(), _ => []).draw(node => "{node}") == ""
+}
+
+test "a label can't forge a line or control the terminal" {
+  drawing = unfold([1], _ => []).draw(_ => "café\n2  \u{1b}[2J")
+  expect drawing == "1  café\\u000a2  \\u001b[2J\n"
+}
