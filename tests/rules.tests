@@ -1,0 +1,82 @@
+// The rules in NOTES.md, checked on generated structures.
+import outlines { Kind, Outline }
+import ./worlds { World, worlds }
+
+fn home_lines(outline: Outline<Int>, node: Int) -> List<Size> {
+  List
+    .filled_by(outline.lines.size, at => Size(at))
+    .filter(at => outline.lines[at].node == node and outline.lines[at].kind is :home)
+}
+
+fn root_lines(outline: Outline<Int>) -> List<Size> {
+  List.filled_by(outline.lines.size, at => Size(at)).filter(at => outline.lines[at].parent is none)
+}
+
+test "every reachable node is expanded once, and no other is" (seed: u64) {
+  for world in worlds(seed) {
+    outline = world.outline()
+    distances = world.distances(world.roots, (_, _) => true)
+    for node in 0..world.children.size {
+      expect home_lines(outline, node).size == if distances.has(node) { 1 } else { 0 }
+    }
+  }
+}
+
+test "every link appears once, in order, under its parent's home" (seed: u64) {
+  for world in worlds(seed) {
+    outline = world.outline()
+    lines = outline.lines
+    expect root_lines(outline).map(at => lines[at].node) == world.roots
+    for line in lines {
+      links: List<Int> = if line.kind is :home { world.children[line.node] } else { [] }
+      expect line.children.map(at => lines[at].node) == links
+    }
+  }
+}
+
+// Returns the lines in reading order, checking each one's parent and depth on the way.
+fn read_down(outline: Outline<Int>, indexes: [Size], parent: Size?, depth: Int) -> List<Size> {
+  var order = List<Size>()
+  for at in indexes {
+    line = outline.lines[at]
+    expect line.parent == parent and line.depth == depth
+    order.push(at)
+    order.extend(read_down(outline, line.children, at, depth + 1))
+  }
+
+  order
+}
+
+test "the lines form a tree, in reading order" (seed: u64) {
+  for world in worlds(seed) {
+    outline = world.outline()
+    order = read_down(outline, root_lines(outline), none, 0)
+    expect order == List.filled_by(outline.lines.size, at => Size(at))
+  }
+}
+
+test "a pointer leads to its node's home, and is a loop exactly when it leads back" (seed: u64) {
+  for world in worlds(seed) {
+    outline = world.outline()
+    for line in outline.lines {
+      :repeat(home) | :loop(home) = line.kind else continue
+      expect home_lines(outline, line.node) == [home]
+      leads_back = line.parent is some(at) and world.leads(line.node, outline.lines[at].node)
+      expect (line.kind is :loop(_)) == leads_back
+    }
+  }
+}
+
+test "a home is its node's first appearance, or the first of its shallowest" (seed: u64) {
+  for world in worlds(seed) {
+    outline = world.outline()
+    distances = world.distances(world.roots, (_, _) => true)
+    for node, distance in distances {
+      first = outline.lines.find_where(
+        line => line.node == node
+          and (world.placement is :first_appearance or line.depth == distance)
+      )
+      expect first is some(at) and home_lines(outline, node) == [at]
+    }
+  }
+}
