@@ -33,6 +33,7 @@ fn remark(kind: Kind) -> Text {
     :home => ""
     :repeat(home) => " (repeat, see line {home + 1})"
     :loop(home) => " (loop, see line {home + 1})"
+    :cut_off => " (cut off)"
   }
 }
 

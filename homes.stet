@@ -1,4 +1,5 @@
 // Chooses the parent that each node is expanded under.
+import ./pins { Pins }
 import ./structure { Structure, top }
 
 pub type Placement = first_appearance | shallowest
@@ -11,13 +12,16 @@ pub fn choose_parents(structure: Structure, placement: Placement) -> List<Size?>
   }
 }
 
+// An appearance is passed over if a home there would push anything past the depth limit.
 fn by_first_appearance(structure: Structure) -> List<Size?> {
+  var pins = Pins.new(structure)
   var parents = List<Size?>.filled(structure.children.size, none)
 
   // The links that are still to be read, with the next one last.
   var waiting = structure.children[top].reversed().map(root => (Size(top), root))
   while waiting.pop() is some((parent, node)) {
     if parents[node] is not none { continue }
+    if structure.is_limit_in_reach() and not pins.try_settle(node, parent) { continue }
     parents[node] = parent
     for child in reverse structure.children[node] { waiting.push((node, child)) }
   }

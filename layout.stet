@@ -7,7 +7,8 @@ pub data Row { node: Size, depth: Int, parent: Size?, children: List<Size> = [] 
 // Row 0 is the top, at depth -1. `homes` gives the row where each node is expanded.
 pub data Layout { rows: List<Row>, homes: List<Size?> }
 
-// Each node's home is its first appearance under the node that `parents` gives for it.
+// Each node's home is its first appearance under the node that `parents` gives for it. A node
+// that's cut off has no home.
 pub fn lay_out(structure: Structure, parents: [Size?]) -> Layout {
   var rows: List<Row> = [Row { node: top, depth: -1, parent: none }]
   var homes = List<Size?>.filled(structure.children.size, none)
@@ -25,7 +26,7 @@ pub fn lay_out(structure: Structure, parents: [Size?]) -> Layout {
     next = rows.size
     rows[at].children.push(next)
     rows.push(Row { node, depth: rows[at].depth + 1, parent: at })
-    if homes[node] is none and parents[node] == parent {
+    if homes[node] is none and parents[node] == parent and not structure.is_cut_off[node] {
       homes[node] = next
       open.push(next)
     }

@@ -17,6 +17,7 @@ pub type Kind =
   | home          // The node is expanded here.
   | repeat(Size)  // A pointer that can't lead back to this line.
   | loop(Size)    // A pointer that can.
+  | cut_off       // The node has children, but they're past the depth limit. It has no home.
 
 // One appearance of a node. A root's line has depth 0 and no parent. `parent` and `children` are
 // indexes in the outline's `lines`.
@@ -33,12 +34,16 @@ pub type Outline<Node: Owned> { pub readonly lines: List<Line<Node>> }
 
 // Returns the outline of all that the roots lead to. It calls `children` once for each node, and
 // fails only if that does.
+//
+// With a `depth_limit`, it shows just the nodes within that many links of a root, and every home is
+// high enough for them all to fit. Nothing farther is explored, so the structure may be endless.
 pub fn unfold<Node: Key + Copy + Owned, E>(
   roots: [Node],
   children: fn(Node) -> List<Node> fails E,
   placement: Placement = :first_appearance,
+  depth_limit: Size? = none,
 ) -> Outline<Node> fails E {
-  explored = explore(roots, children)
+  explored = explore(roots, children, depth_limit)
   layout = lay_out(explored.structure, homes.choose_parents(explored.structure, placement))
   loop_labels = explored.structure.loop_labels()
 
@@ -48,7 +53,11 @@ pub fn unfold<Node: Key + Copy + Owned, E>(
     row = layout.rows[at]
     lines.push(Line {
       node: explored.node(row.node),
-      kind: kind_of(layout, loop_labels, at),
+      kind: if explored.structure.is_cut_off[row.node] {
+        :cut_off
+      } else {
+        kind_of(layout, loop_labels, at)
+      },
       depth: row.depth,
       parent: if row.parent is some(parent) and parent > 0 { parent - 1 } else { none },
       children: row.children.map(child => Size(child - 1)),

@@ -5,7 +5,20 @@ import graph { Graph }
 // one more link. The caller's nodes are numbered from 1, nearest to the roots first.
 pub const top = 0
 
-pub data Structure { children: List<List<Size>> }
+// It only has the nodes within the depth limit. One that's at the limit is cut off if it has
+// children, and those aren't listed.
+pub data Structure { children: List<List<Size>>, is_cut_off: List<Bool>, depth_limit: Size? }
+
+// Whether some choice of homes might go past the depth limit.
+pub fn Structure.is_limit_in_reach(self) -> Bool {
+  @depth_limit is some(limit) and limit < @children.size
+}
+
+// The greatest depth at which a node and its children can be shown.
+pub fn Structure.deepest(self, node: Size) -> Int {
+  limit = @depth_limit else @children.size
+  if @children[node].is_empty() { limit } else { limit - 1 }
+}
 
 // Labels the nodes so that two get the same label if each leads to the other. A link is part of a
 // loop exactly when both its ends have the same label.
@@ -27,15 +40,24 @@ pub fn Explored.number(self, node: Node) -> Size? { (try @nodes.position(node)) 
 pub fn explore<Node: Key + Copy + Owned, E>(
   roots: [Node],
   children: fn(Node) -> List<Node> fails E,
+  depth_limit: Size?,
 ) -> Explored<Node> fails E {
-  var nodes = Set<Node>(), links = List<List<Size>>()
+  var nodes = Set<Node>(), links = List<List<Size>>(), is_cut_off: List<Bool> = [false]
   links.push(number_all(edit nodes, roots))
+  var depth = 0
   while links.size <= nodes.size {
-    found = children(nodes.key_at(links.size - 1))
-    links.push(number_all(edit nodes, found))
+    is_at_limit = depth_limit == depth
+    level_end = nodes.size
+    for position in links.size - 1..level_end {
+      found = children(nodes.key_at(position))
+      is_cut_off.push(is_at_limit and not found.is_empty())
+      links.push(if is_at_limit { [] } else { number_all(edit nodes, found) })
+    }
+
+    depth += 1
   }
 
-  Explored { structure: Structure { children: links }, nodes }
+  Explored { structure: Structure { children: links, is_cut_off, depth_limit }, nodes }
 }
 
 // Returns the numbers of the nodes in `found`, giving the next free number to each that's new.

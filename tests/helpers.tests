@@ -9,7 +9,7 @@ pub fn children_in(links: Str, node: Char) -> List<Char> {
   []
 }
 
-// Writes an outline as in "a(b(c) =c)", where = marks a repeat and ^ a loop.
+// Writes an outline as in "a(b(c) =c)", where = marks a repeat, ^ a loop and + what's cut off.
 pub fn sketch(outline: Outline<Char>) -> Text {
   roots = List
     .filled_by(outline.lines.size, at => Size(at))
@@ -28,5 +28,6 @@ fn sketch_line(outline: Outline<Char>, at: Size) -> Text {
     :home => "{line.node}({sketch_lines(outline, line.children)})"
     :repeat(_) => "={line.node}"
     :loop(_) => "^{line.node}"
+    :cut_off => "{line.node}+"
   }
 }

@@ -12,12 +12,12 @@ fn root_lines(outline: Outline<Int>) -> List<Size> {
   List.filled_by(outline.lines.size, at => Size(at)).filter(at => outline.lines[at].parent is none)
 }
 
-test "every reachable node is expanded once, and no other is" (seed: u64) {
+test "every reachable node within the limit is expanded once, and no other is" (seed: u64) {
   for world in worlds(seed) {
     outline = world.outline()
-    distances = world.distances(world.roots, (_, _) => true)
+    expanded = world.expanded()
     for node in 0..world.children.size {
-      expect home_lines(outline, node).size == if distances.has(node) { 1 } else { 0 }
+      expect home_lines(outline, node).size == if expanded.has(node) { 1 } else { 0 }
     }
   }
 }
@@ -67,16 +67,35 @@ test "a pointer leads to its node's home, and is a loop exactly when it leads ba
   }
 }
 
-test "a home is its node's first appearance, or the first of its shallowest" (seed: u64) {
+test "the limit hides just what's too far from the roots, and a line says so" (seed: u64) {
   for world in worlds(seed) {
-    outline = world.outline()
-    distances = world.distances(world.roots, (_, _) => true)
-    for node, distance in distances {
-      first = outline.lines.find_where(
-        line => line.node == node
-          and (world.placement is :first_appearance or line.depth == distance)
-      )
-      expect first is some(at) and home_lines(outline, node) == [at]
+    lines = world.outline().lines
+    limit = world.depth_limit else world.children.size
+    near = world.distances(world.roots, (_, _) => true).filter((_, distance) => distance <= limit)
+    expect Set.of(lines.map(line => line.node)) == Set.of(near.keys())
+    for line in lines {
+      expect line.depth <= limit
+      expect (line.kind is :cut_off) == not world.has_room(line.node, near[line.node])
+    }
+  }
+}
+
+test "a home is its node's first, or first shallowest, appearance that hides nothing" (seed: u64) {
+  for world in worlds(seed) {
+    lines = world.outline().lines
+    var parents = Map<Int, Int?>()
+    least_depths = world.depths_under(parents)
+    for line in lines {
+      if line.kind is :cut_off { continue }
+      var proposed = copy parents
+      proposed[line.node] = line.parent.map(at => lines[at].node)
+      is_home = not parents.has(line.node) and match world.placement {
+        :first_appearance => world.allows(proposed)
+        :shallowest => line.depth == least_depths[line.node]
+      }
+
+      expect (line.kind is :home) == is_home
+      if is_home { parents = proposed }
     }
   }
 }

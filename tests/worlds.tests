@@ -3,7 +3,12 @@ import outlines { Outline, Placement, unfold }
 import random
 
 // A node is an index in `children`.
-pub data World { roots: List<Int>, children: List<List<Int>>, placement: Placement }
+pub data World {
+  roots: List<Int>,
+  children: List<List<Int>>,
+  placement: Placement,
+  depth_limit: Size?,
+}
 
 // Returns the same 100 worlds for the same seed. Most links go to one of the next few nodes, which
 // makes for deep outlines with many routes to each node.
@@ -20,13 +25,16 @@ pub fn worlds(seed: u64) -> List<World> {
 
     var roots: List<Int> = [0]
     for _ in 0..rng.below(3) { roots.push(rng.below(size)) }
-    all.push(World { roots, children, placement: Placement.all[rng.below(2)] })
+    depth_limit: Size? = if rng.below(3) == 0 { none } else { rng.below(7) }
+    all.push(World { roots, children, placement: Placement.all[rng.below(2)], depth_limit })
   }
 
   all
 }
 
-pub fn World.outline(self) -> Outline<Int> { unfold(@roots, node => @children[node], @placement) }
+pub fn World.outline(self) -> Outline<Int> {
+  unfold(@roots, node => @children[node], @placement, @depth_limit)
+}
 
 // Returns each node's least depth below `starts`, along the links that pass `may_follow`. A start's
 // link has no parent.
@@ -46,4 +54,31 @@ pub fn World.distances(self, starts: [Int], may_follow: fn(Int?, Int) -> Bool) -
   distances
 }
 
-pub fn World.leads(self, from: Int, to: Int) -> Bool { @distances([from], (_, _) => true).has(to) }
+// Whether a node has room for its children when it's at this depth.
+pub fn World.has_room(self, node: Int, depth: Int) -> Bool {
+  limit = @depth_limit else return true
+  depth < limit or (depth == limit and @children[node].is_empty())
+}
+
+// The nodes that ought to have homes.
+pub fn World.expanded(self) -> List<Int> {
+  @distances(@roots, (_, _) => true).filter((node, depth) => @has_room(node, depth)).keys()
+}
+
+// Whether the links that ought to be shown lead from one node to another.
+pub fn World.leads(self, from: Int, to: Int) -> Bool {
+  expanded = @expanded()
+  @distances([from], (parent, _) => parent is none or (parent is some(it) and expanded.has(it)))
+    .has(to)
+}
+
+// Each node's depth if those in `parents` can only be reached from the parent given there.
+pub fn World.depths_under(self, parents: Map<Int, Int?>) -> Map<Int, Int> {
+  @distances(@roots, (parent, node) => not parents.has(node) or parents[node] == parent)
+}
+
+// Whether every node can still have a home, if those in `parents` have theirs as given there.
+pub fn World.allows(self, parents: Map<Int, Int?>) -> Bool {
+  depths = @depths_under(parents)
+  @expanded().all(node => depths.get(node) is some(depth) and @has_room(node, depth))
+}

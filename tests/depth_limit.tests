@@ -1,0 +1,42 @@
+import outlines { Placement, unfold }
+import ./helpers { children_in, sketch }
+
+fn limited(links: Str, depth_limit: Size, placement: Placement = :first_appearance) -> Text {
+  sketch(unfold(['a'], node => children_in(links, node), placement, depth_limit))
+}
+
+test "a limit of 0 shows just the roots" {
+  expect limited("a>b", 0, each(Placement.all)) == "a+"
+  expect limited("", 0, each(Placement.all)) == "a"
+}
+
+test "a node whose children are hidden is never pointed to, but a leaf can be" {
+  expect limited("a>bc b>de c>de d>f", 2, each(Placement.all)) == "a(b(d+ e) c(d+ =e))"
+}
+
+test "a home moves up if its children wouldn't fit" {
+  expect limited("a>bc b>c c>d", 3) == "a(b(c(d)) =c)"
+  expect limited("a>bc b>c c>d", 2) == "a(b(=c) c(d))"
+}
+
+test "a home moves up if something further down wouldn't fit" {
+  expect limited("a>bc b>c c>d d>e", 3) == "a(b(=c) c(d(e)))"
+}
+
+test "a home stays if what's below it can go elsewhere" {
+  expect limited("a>bcx b>c c>d d>e x>d", 3) == "a(b(c(=d)) =c x(d(e)))"
+}
+
+test "the largest limit changes nothing" {
+  expect limited("a>bc b>c c>a", 1 << 56) == "a(b(c(^a)) ^c)"
+}
+
+test "an endless structure is only explored as far as the limit" {
+  var asked = List<Int>()
+  outline = unfold([1], node => {
+    asked.push(node)
+    [node * 2, node * 2 + 1]
+  }, depth_limit: 2)
+
+  expect asked == [1, 2, 3, 4, 5, 6, 7] and outline.lines.size == 7
+}
