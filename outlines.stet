@@ -37,14 +37,21 @@ pub type Outline<Node: Owned> { pub readonly lines: List<Line<Node>> }
 //
 // With a `depth_limit`, it shows just the nodes within that many links of a root, and every home is
 // high enough for them all to fit. Nothing farther is explored, so the structure may be endless.
+//
+// `preferred_parents` maps a node to the parent that it should be expanded under. That's honored
+// unless it would cut a node off from the roots, or push one past the limit. Where preferences
+// conflict, the one that's earlier in the map wins.
 pub fn unfold<Node: Key + Copy + Owned, E>(
   roots: [Node],
   children: fn(Node) -> List<Node> fails E,
   placement: Placement = :first_appearance,
   depth_limit: Size? = none,
+  preferred_parents: Map<Node, Node> = Map(),
 ) -> Outline<Node> fails E {
   explored = explore(roots, children, depth_limit)
-  layout = lay_out(explored.structure, homes.choose_parents(explored.structure, placement))
+  preferred = preferred_parents.filter_map((node, parent) => explored.link(parent, node))
+  parents = homes.choose_parents(explored.structure, placement, preferred)
+  layout = lay_out(explored.structure, parents)
   loop_labels = explored.structure.loop_labels()
 
   // The top's row isn't shown, so each line's index is one less than its row's.
@@ -75,4 +82,10 @@ fn kind_of(layout: Layout, loop_labels: [u32], at: Size) -> Kind {
   is_loop =
     row.parent is some(parent) and loop_labels[layout.rows[parent].node] == loop_labels[row.node]
   if is_loop { :loop(home - 1) } else { :repeat(home - 1) }
+}
+
+// Returns the index of the line where a node is expanded, or none if it's cut off or not shown.
+// This searches the lines, so to follow a pointer, use the index in its kind.
+pub fn Outline.home_of<Node: Equal + Owned>(self, node: Node) -> Size? {
+  @lines.find_where(line => line.kind is :home and line.node == node)
 }

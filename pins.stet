@@ -4,7 +4,7 @@
 // A pinned node can only be reached by the link from its parent, and any other node by all of its
 // links. This keeps each node's least depth along those open links. A new pin only recomputes the
 // depths that relied on a link that it closes, as in Ramalingam and Reps's shortest path algorithm.
-import ./structure { Structure, top }
+import ./structure { Link, Structure, top }
 
 // The depth of a node that no open link has reached yet.
 const unreached = 1 << 60
@@ -51,36 +51,50 @@ pub fn Pins.new(structure: Structure) -> Pins {
   Pins { nodes }
 }
 
-// Pins `node` under `parent` if every node still has a place afterward, and returns whether it did.
-// The parent and all its ancestors must be pinned already, so that its depth is final.
-pub fn Pins.try_settle(edit self, node: Size, parent: Size) -> Bool {
-  depth = @nodes[parent].depth + 1
-  if depth > @nodes[node].deepest { return false }
-  if @try_pin(node, parent) { return true }
+// Pins each link's node under its parent, unless that and the pins before it would leave some node
+// without a place. The links must be in the structure, and lead to different nodes that aren't
+// pinned.
+pub fn Pins.pin_in_order(edit self, links: [Link]) {
+  // Trying many at once saves moving the same nodes again for each of them.
+  if @try_pin(links) or links.size == 1 { return }
+  @pin_in_order(links[..links.size / 2])
+  @pin_in_order(links[links.size / 2..])
+}
+
+// Pins an open link's node under its parent if every node still has a place afterward, and returns
+// whether it did. The parent and its ancestors must be pinned already, so that its depth is final.
+pub fn Pins.try_settle(edit self, link: Link) -> Bool {
+  depth = @nodes[link.parent].depth + 1
+  if depth > @nodes[link.node].deepest { return false }
+  if @try_pin([link]) { return true }
 
   // No other parent at this depth could do better, so there's no need to try them.
-  @nodes[node].deepest = depth - 1
+  @nodes[link.node].deepest = depth - 1
   false
 }
 
-fn Pins.try_pin(edit self, node: Size, parent: Size) -> Bool {
-  @nodes[node].pinned_to = parent
-  if @nodes[parent].depth + 1 == @nodes[node].depth {
-    @nodes[node].supports = 1
+// Pins all of the links or none of them.
+fn Pins.try_pin(edit self, links: [Link]) -> Bool {
+  var unsupported = List<Size>()
+  for link in links {
+    @nodes[link.node].pinned_to = link.parent
+    is_supported = @is_support(link.parent, link.node)
+    @nodes[link.node].supports = if is_supported { 1 } else { 0 }
+    if not is_supported { unsupported.push(link.node) }
+  }
+
+  detached = @detach(unsupported)
+  @reattach(detached)
+  if detached.all(each => @nodes[each.node].depth <= @nodes[each.node].deepest) {
+    @restore_supports(detached)
     return true
   }
 
-  @nodes[node].supports = 0
-  detached = @detach([node])
-  @reattach(detached)
-  fits = detached.all(each => @nodes[each.node].depth <= @nodes[each.node].deepest)
-  if not fits {
-    @nodes[node].pinned_to = none
-    for each in detached { @nodes[each.node].depth = each.depth }
-  }
-
+  for link in links { @nodes[link.node].pinned_to = none }
+  for each in detached { @nodes[each.node].depth = each.depth }
   @restore_supports(detached)
-  fits
+  for link in links { @recount_supports(link.node) }
+  false
 }
 
 // Marks as unreached the given nodes, which have no support left, and all that then lose theirs.
@@ -145,7 +159,9 @@ fn Pins.recount_supports(edit self, node: Size) {
   @nodes[node].supports = @nodes[node].parents.count(parent => @is_support(parent, node))
 }
 
-fn Pins.is_open(self, parent: Size, child: Size) -> Bool {
+pub fn Pins.has_link(self, link: Link) -> Bool { @nodes[link.node].parents.has(link.parent) }
+
+pub fn Pins.is_open(self, parent: Size, child: Size) -> Bool {
   @nodes[child].pinned_to is none or @nodes[child].pinned_to == parent
 }
 

@@ -5,6 +5,8 @@ import graph { Graph }
 // one more link. The caller's nodes are numbered from 1, nearest to the roots first.
 pub const top = 0
 
+pub data Link { parent: Size, node: Size }
+
 // It only has the nodes within the depth limit. One that's at the limit is cut off if it has
 // children, and those aren't listed.
 pub data Structure { children: List<List<Size>>, is_cut_off: List<Bool>, depth_limit: Size? }
@@ -35,6 +37,11 @@ pub data Explored<Node: Key + Owned> { structure: Structure, nodes: Set<Node> }
 pub fn Explored.node(self, number: Size) -> read Node { @nodes.key_at(number - 1) }
 
 pub fn Explored.number(self, node: Node) -> Size? { (try @nodes.position(node)) + 1 }
+
+// Returns none if either node wasn't found. There may be no such link even if both were.
+pub fn Explored.link(self, parent: Node, node: Node) -> Link? {
+  Link { parent: try @number(parent), node: try @number(node) }
+}
 
 // Searches breadth first from the roots, and calls `children` once for each node that it finds.
 pub fn explore<Node: Key + Copy + Owned, E>(

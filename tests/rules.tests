@@ -80,22 +80,38 @@ test "the limit hides just what's too far from the roots, and a line says so" (s
   }
 }
 
-test "a home is its node's first, or first shallowest, appearance that hides nothing" (seed: u64) {
+test "a preferred parent is honored unless that would cut a node off" (seed: u64) {
+  for world in worlds(seed) {
+    outline = world.outline()
+    honored = world.honored()
+    for node, parent in world.preferred {
+      home = outline.home_of(node) else continue
+      is_under_parent = outline.lines[home].parent is some(at) and outline.lines[at].node == parent
+      expect is_under_parent == honored.has(node)
+    }
+  }
+}
+
+test "any other home is the first, or first shallowest, appearance that hides nothing" (seed: u64) {
   for world in worlds(seed) {
     lines = world.outline().lines
-    var parents = Map<Int, Int?>()
+    var parents = world.honored(), placed = Set<Int>()
     least_depths = world.depths_under(parents)
     for line in lines {
       if line.kind is :cut_off { continue }
       var proposed = copy parents
       proposed[line.node] = line.parent.map(at => lines[at].node)
-      is_home = not parents.has(line.node) and match world.placement {
+      is_open = not parents.has(line.node) or parents[line.node] == proposed[line.node]
+      is_home = is_open and not placed.has(line.node) and match world.placement {
         :first_appearance => world.allows(proposed)
         :shallowest => line.depth == least_depths[line.node]
       }
 
       expect (line.kind is :home) == is_home
-      if is_home { parents = proposed }
+      if is_home {
+        parents = proposed
+        placed.add(line.node)
+      }
     }
   }
 }

@@ -8,6 +8,7 @@ pub data World {
   children: List<List<Int>>,
   placement: Placement,
   depth_limit: Size?,
+  preferred: Map<Int, Int>,
 }
 
 // Returns the same 100 worlds for the same seed. Most links go to one of the next few nodes, which
@@ -26,14 +27,34 @@ pub fn worlds(seed: u64) -> List<World> {
     var roots: List<Int> = [0]
     for _ in 0..rng.below(3) { roots.push(rng.below(size)) }
     depth_limit: Size? = if rng.below(3) == 0 { none } else { rng.below(7) }
-    all.push(World { roots, children, placement: Placement.all[rng.below(2)], depth_limit })
+    preferred = preferences(edit rng, children)
+    all.push(World {
+      roots,
+      children,
+      placement: Placement.all[rng.below(2)],
+      depth_limit,
+      preferred,
+    })
   }
 
   all
 }
 
+// A third of the worlds have no preferences. In the rest, a few name a parent that has no such
+// child.
+fn preferences(edit rng: random.Rng, children: [List<Int>]) -> Map<Int, Int> {
+  var preferred = Map<Int, Int>()
+  for _ in 0..rng.below(3) * children.size {
+    parent = rng.below(children.size)
+    node = rng.choice(children[parent]) else rng.below(children.size)
+    preferred[node] = parent
+  }
+
+  preferred
+}
+
 pub fn World.outline(self) -> Outline<Int> {
-  unfold(@roots, node => @children[node], @placement, @depth_limit)
+  unfold(@roots, node => @children[node], @placement, @depth_limit, @preferred)
 }
 
 // Returns each node's least depth below `starts`, along the links that pass `may_follow`. A start's
@@ -81,4 +102,17 @@ pub fn World.depths_under(self, parents: Map<Int, Int?>) -> Map<Int, Int> {
 pub fn World.allows(self, parents: Map<Int, Int?>) -> Bool {
   depths = @depths_under(parents)
   @expanded().all(node => depths.get(node) is some(depth) and @has_room(node, depth))
+}
+
+// The preferences that ought to be honored: each in turn, if every node can still have a home.
+pub fn World.honored(self) -> Map<Int, Int?> {
+  expanded = @expanded()
+  var parents = Map<Int, Int?>()
+  for node, parent in @preferred {
+    if not expanded.has(node) { continue }
+    parents[node] = parent
+    if not @allows(parents) { parents.swap_remove(node) }
+  }
+
+  parents
 }

@@ -1,0 +1,54 @@
+import outlines { Placement, unfold }
+import ./helpers { children_in, sketch }
+
+// `wishes` is written as links are, so "b>c" prefers b as the parent of c. Each test here has the
+// same answer for both placements.
+fn preferring(roots: Str, links: Str, wishes: Str, depth_limit: Size? = none) -> Text {
+  preferred = Map.of(wishes.words().list(), wish => (Char(wish[2]), Char(wish[0])))
+  placement = each(Placement.all)
+  sketch(
+    unfold(roots.char_list(), node => children_in(links, node), placement, depth_limit, preferred)
+  )
+}
+
+test "a node is expanded under its preferred parent" {
+  expect preferring("a", "a>cb b>c c>d", "b>c") == "a(=c b(c(d)))"
+}
+
+test "a root can have a preferred parent" {
+  expect preferring("ab", "a>c b>a", "b>a") == "=a b(a(c))"
+}
+
+test "a node isn't put under itself, or under what only it leads to" {
+  expect preferring("a", "a>b b>bc c>b", each("b>b", "c>b")) == "a(b(^b c(^b)))"
+}
+
+test "a preferred parent moves out from under its child if it has another way in" {
+  expect preferring("a", "a>bc b>p c>d d>p p>b", "p>b") == "a(=b c(d(p(b(^p)))))"
+}
+
+test "of two preferences that conflict, the earlier wins" {
+  expect preferring("a", "a>bc b>c c>b", "c>b b>c") == "a(=b c(b(^c)))"
+  expect preferring("a", "a>bc b>c c>b", "b>c c>b") == "a(b(c(^b)) =c)"
+}
+
+test "a preference that only waits on a conflict is still honored" {
+  expect preferring("a", "a>xb b>c c>bx", "c>x c>b") == "a(=x b(c(^b x)))"
+}
+
+test "a parent that's unreachable, or doesn't have the node as a child, is passed over" {
+  expect preferring("a", "a>bc z>c", each("z>c", "b>c", "a>z")) == "a(b c)"
+}
+
+test "a preference gives way to the depth limit only when something would be hidden" {
+  links = "a>cb b>x x>c c>d d>e"
+  expect preferring("a", links, "x>c", 5) == "a(=c b(x(c(d(e)))))"
+  expect preferring("a", links, "x>c", 4) == "a(c(d(e)) b(x(=c)))"
+  expect preferring("a", links, "x>c", 2) == "a(c(d+) b(x+))"
+}
+
+test "home_of finds the home, and not an earlier pointer" {
+  outline = unfold(['a'], node => children_in("a>bc b>c c>d d>e", node), :shallowest, 2)
+  expect outline.home_of('c') == 3
+  expect outline.home_of('d') is none and outline.home_of('e') is none
+}
