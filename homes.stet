@@ -4,19 +4,22 @@ import ./structure { Link, Structure, top }
 
 pub type Placement = first_appearance | shallowest
 
-// Returns each node's parent, or none for the top. The `preferred` links come first, in their
-// order, and the placement decides the rest. No two of them may lead to the same node.
-pub fn choose_parents(
-  structure: Structure,
-  placement: Placement,
-  preferred: [Link],
-) -> List<Size?> {
+// `parents` has each node's parent, or none for the top. `missing_links` are the preferred links
+// that the structure doesn't have.
+pub data Choice { parents: List<Size?>, missing_links: Set<Link> }
+
+// The `preferred` links come first, in their order, and the placement decides the rest. No two of
+// them may lead to the same node.
+pub fn choose(structure: Structure, placement: Placement, preferred: [Link]) -> Choice {
   var pins = Pins.new(structure)
-  pins.pin_in_order(preferred.filter(link => pins.has_link(link)))
-  match placement {
+  missing_links = Set.of(preferred.filter(link => not pins.has_link(link)))
+  pins.pin_in_order(preferred.filter(link => not missing_links.has(link)))
+  parents = match placement {
     :first_appearance => by_first_appearance(structure, pins)
     :shallowest => by_depth(structure, pins)
   }
+
+  Choice { parents, missing_links }
 }
 
 // An appearance is passed over if a home there would push anything past the depth limit.

@@ -7,7 +7,7 @@ part drawing
 
 import ./homes
 import ./layout { Layout, lay_out }
-import ./structure { explore }
+import ./structure { Explored, explore }
 
 // Where a node is expanded: at its `:first_appearance` in reading order, or at its `:shallowest`.
 pub type Placement = homes.Placement
@@ -29,8 +29,20 @@ pub data Line<Node: Owned> {
   children: List<Size>,
 }
 
+// A preference that wasn't honored.
+pub data Overruled<Node: Owned> { node: Node, parent: Node, reason: Reason }
+
+pub type Reason =
+  | no_home        // The node isn't in the outline, or is cut off by the depth limit.
+  | no_link        // The outline has no link from that parent to the node.
+  | would_cut_off  // Some node would have been out of reach of the roots, or past the depth limit.
+
 // `lines` is in reading order, so each line comes just before those that are nested in it.
-pub type Outline<Node: Owned> { pub readonly lines: List<Line<Node>> }
+// `overruled` is in the order that the preferences were given.
+pub type Outline<Node: Owned> {
+  pub readonly lines: List<Line<Node>>,
+  pub readonly overruled: List<Overruled<Node>>,
+}
 
 // Returns the outline of all that the roots lead to. It calls `children` once for each node, and
 // fails only if that does.
@@ -50,8 +62,18 @@ pub fn unfold<Node: Key + Copy + Owned, E>(
 ) -> Outline<Node> fails E {
   explored = explore(roots, children, depth_limit)
   preferred = preferred_parents.filter_map((node, parent) => explored.link(parent, node))
-  parents = homes.choose_parents(explored.structure, placement, preferred)
-  layout = lay_out(explored.structure, parents)
+  choice = homes.choose(explored.structure, placement, preferred)
+  layout = lay_out(explored.structure, choice.parents)
+  Outline {
+    lines: lines_of(explored, layout),
+    overruled: overruled_of(explored, choice, preferred_parents),
+  }
+}
+
+fn lines_of<Node: Key + Copy + Owned>(
+  explored: Explored<Node>,
+  layout: Layout,
+) -> List<Line<Node>> {
   loop_labels = explored.structure.loop_labels()
 
   // The top's row isn't shown, so each line's index is one less than its row's.
@@ -71,7 +93,7 @@ pub fn unfold<Node: Key + Copy + Owned, E>(
     })
   }
 
-  Outline { lines }
+  lines
 }
 
 fn kind_of(layout: Layout, loop_labels: [u32], at: Size) -> Kind {
@@ -82,6 +104,30 @@ fn kind_of(layout: Layout, loop_labels: [u32], at: Size) -> Kind {
   is_loop =
     row.parent is some(parent) and loop_labels[layout.rows[parent].node] == loop_labels[row.node]
   if is_loop { :loop(home - 1) } else { :repeat(home - 1) }
+}
+
+fn overruled_of<Node: Key + Copy + Owned>(
+  explored: Explored<Node>,
+  choice: homes.Choice,
+  preferred_parents: Map<Node, Node>,
+) -> List<Overruled<Node>> {
+  preferred_parents.filter_map((node, parent) => {
+    Overruled { node, parent, reason: try reason_against(explored, choice, node, parent) }
+  })
+}
+
+// Returns none if the preference was honored.
+fn reason_against<Node: Key + Owned>(
+  explored: Explored<Node>,
+  choice: homes.Choice,
+  node: Node,
+  parent: Node,
+) -> Reason? {
+  number = explored.number(node) else return :no_home
+  if explored.structure.is_cut_off[number] { return :no_home }
+  link = explored.link(parent, node) else return :no_link
+  if choice.parents[number] == link.parent { return none }
+  if choice.missing_links.has(link) { :no_link } else { :would_cut_off }
 }
 
 // Returns the index of the line where a node is expanded, or none if it's cut off or not shown.

@@ -1,4 +1,4 @@
-import outlines { Placement, unfold }
+import outlines { Overruled, Placement, unfold }
 import ./helpers { children_in, sketch }
 
 // `wishes` is written as links are, so "b>c" prefers b as the parent of c. Each test here has the
@@ -45,6 +45,17 @@ test "a preference gives way to the depth limit only when something would be hid
   expect preferring("a", links, "x>c", 5) == "a(=c b(x(c(d(e)))))"
   expect preferring("a", links, "x>c", 4) == "a(c(d(e)) b(x(=c)))"
   expect preferring("a", links, "x>c", 2) == "a(c(d+) b(x+))"
+}
+
+test "the outline says which preferences were overruled, and why" {
+  preferred_parents = Map.of_pairs([('z', 'a'), ('d', 'c'), ('c', 'd'), ('b', 'c')])
+  outline =
+    unfold(['a'], node => children_in("a>bd b>c c>bd", node), preferred_parents: preferred_parents)
+  expect outline.overruled == [
+    Overruled { node: 'z', parent: 'a', reason: :no_home },
+    Overruled { node: 'c', parent: 'd', reason: :no_link },
+    Overruled { node: 'b', parent: 'c', reason: :would_cut_off },
+  ]
 }
 
 test "home_of finds the home, and not an earlier pointer" {

@@ -1,5 +1,5 @@
 // The rules in NOTES.md, checked on generated structures.
-import outlines { Kind, Outline }
+import outlines { Outline, Overruled, Reason }
 import ./worlds { World, worlds }
 
 fn home_lines(outline: Outline<Int>, node: Int) -> List<Size> {
@@ -89,6 +89,28 @@ test "a preferred parent is honored unless that would cut a node off" (seed: u64
       is_under_parent = outline.lines[home].parent is some(at) and outline.lines[at].node == parent
       expect is_under_parent == honored.has(node)
     }
+  }
+}
+
+test "each preference that isn't honored is reported, with its reason" (seed: u64) {
+  for world in worlds(seed) {
+    honored = world.honored()
+    expanded = world.expanded()
+    var expected = List<Overruled<Int>>()
+    for node, parent in world.preferred {
+      if honored.has(node) { continue }
+      reason: Reason = if not expanded.has(node) {
+        :no_home
+      } else if expanded.has(parent) and world.children[parent].has(node) {
+        :would_cut_off
+      } else {
+        :no_link
+      }
+
+      expected.push(Overruled { node, parent, reason })
+    }
+
+    expect world.outline().overruled == expected
   }
 }
 
