@@ -70,6 +70,36 @@ pub fn unfold<Node: Key + Copy + Owned, E>(
   }
 }
 
+// Returns the outline of all that leads from the roots to `target`, or none if they don't reach it.
+// The target is its only root, and under each node are that node's parents, nearest to the roots
+// first.
+//
+// The options are as for `unfold`, and apply to the outline that's returned. So depth counts from
+// the target, and a preferred parent is one of the node's children. The whole structure has to be
+// explored whatever the limit is, so it can't be endless.
+pub fn upside_down<Node: Key + Copy + Owned, E>(
+  target: Node,
+  roots: [Node],
+  children: fn(Node) -> List<Node> fails E,
+  placement: Placement = :first_appearance,
+  depth_limit: Size? = none,
+  preferred_parents: Map<Node, Node> = Map(),
+) -> Outline<Node>? fails E {
+  explored = explore(roots, children, none)
+  if explored.number(target) is none { return none }
+  parents = explored.structure.parents()
+  unfold(
+    [target],
+    node => {
+      number = explored.number(node) else panic("only explored nodes are parents")
+      parents[number].map(parent => copy explored.node(parent))
+    },
+    placement,
+    depth_limit,
+    preferred_parents,
+  )
+}
+
 fn lines_of<Node: Key + Copy + Owned>(
   explored: Explored<Node>,
   layout: Layout,

@@ -16,6 +16,17 @@ pub fn Structure.is_limit_in_reach(self) -> Bool {
   @depth_limit is some(limit) and limit < @children.size
 }
 
+// Each node's parents, nearest to the roots first, with one entry for each link. The top is left
+// out.
+pub fn Structure.parents(self) -> List<List<Size>> {
+  var parents = List.filled(@children.size, List<Size>())
+  for parent in top + 1..@children.size {
+    for child in @children[parent] { parents[child].push(parent) }
+  }
+
+  parents
+}
+
 // The greatest depth at which a node and its children can be shown.
 pub fn Structure.deepest(self, node: Size) -> Int {
   limit = @depth_limit else @children.size

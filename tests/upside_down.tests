@@ -1,0 +1,66 @@
+import outlines { Placement, upside_down }
+import ./helpers { children_in, sketch }
+import ./worlds { worlds }
+
+fn leading_to(
+  target: Char,
+  links: Str,
+  placement: Placement = :first_appearance,
+  depth_limit: Size? = none,
+  preferred_parents: Map<Char, Char> = Map(),
+) -> Text? {
+  outline = upside_down(
+    target,
+    ['a'],
+    node => children_in(links, node),
+    placement,
+    depth_limit,
+    preferred_parents,
+  )
+  sketch(try outline)
+}
+
+test "every route to the target is shown, and nothing else" {
+  expect leading_to('d', "a>bcx b>d c>d d>e z>d") == "d(b(a) c(=a))"
+}
+
+test "a root leads to itself, and an unreachable node has no outline" {
+  expect leading_to('a', "a>b") == "a"
+  expect leading_to('z', "a>b z>a") is none
+}
+
+test "what leads back to the target is shown as a loop" {
+  expect leading_to('b', "a>b b>c c>b") == "b(a c(^b))"
+}
+
+test "the options apply to the upturned outline" {
+  links = "a>bc b>cd c>d"
+  expect leading_to('d', links) == "d(b(a) c(=a =b))"
+  expect leading_to('d', links, depth_limit: 1) == "d(b+ c+)"
+  expect leading_to('d', links, preferred_parents: Map.of_pairs([('b', 'c')])) == "d(=b c(a b(=a)))"
+  expect leading_to('d', "a>bc b>d c>e e>bd", :shallowest) == "d(b(a =e) e(c(=a)))"
+}
+
+test "all that leads to the target is expanded once, with each of its links" (seed: u64) {
+  for drawn in worlds(seed) {
+    var world = copy drawn
+    world.depth_limit = none
+    target = world.children.size / 2
+    leaders = world.expanded().filter(node => world.leads(node, target))
+    outline = upside_down(target, world.roots, node => world.children[node], world.placement) else {
+      expect leaders.is_empty()
+      continue
+    }
+
+    lines = outline.lines
+    expect lines.filter(line => line.parent is none).map(line => line.node) == [target]
+    expect lines.filter(line => line.kind is :home).map(line => line.node).sorted()
+      == leaders.sorted()
+
+    shown = lines.filter_map(line => (line.node, lines[try line.parent].node))
+    links = leaders.flat_map(
+      node => world.children[node].filter(child => leaders.has(child)).map(child => (node, child))
+    )
+    expect shown.sorted() == links.sorted()
+  }
+}
