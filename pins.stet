@@ -55,10 +55,20 @@ pub fn Pins.new(structure: Structure) -> Pins {
 // without a place. The links must be in the structure, and lead to different nodes that aren't
 // pinned.
 pub fn Pins.pin_in_order(edit self, links: [Link]) {
-  // Trying many at once saves moving the same nodes again for each of them.
-  if @try_pin(links) or links.size == 1 { return }
-  @pin_in_order(links[..links.size / 2])
-  @pin_in_order(links[links.size / 2..])
+  // Pinning many at once saves moving the same nodes again for each, but one refusal wastes the
+  // whole batch. So a batch doubles after a success, and halves after a failure.
+  var rest = links, batch_size = links.size
+  while not rest.is_empty() {
+    batch = rest.first_items(batch_size)
+    if @try_pin(batch) {
+      rest = rest[batch.size..]
+      batch_size = batch.size * 2
+    } else if batch.size == 1 {
+      rest = rest[1..]
+    } else {
+      batch_size = batch.size / 2
+    }
+  }
 }
 
 // Pins an open link's node under its parent if every node still has a place afterward, and returns
