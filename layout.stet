@@ -10,6 +10,9 @@ pub data Layout { rows: List<Row>, homes: List<Size?> }
 // Each node's home is its first appearance under the node that `parents` gives for it. A node
 // that's cut off has no home.
 pub fn lay_out(structure: Structure, parents: [Size?]) -> Layout {
+  claim result.is_part_of(structure)
+  claim result.has_every_link(structure)
+
   var rows: List<Row> = [Row { node: top, depth: -1, parent: none }]
   var homes = List<Size?>.filled(structure.children.size, none)
   homes[top] = 0
@@ -17,6 +20,18 @@ pub fn lay_out(structure: Structure, parents: [Size?]) -> Layout {
   // The homes that enclose the next row, outermost first.
   var open: List<Size> = [0]
   while open.last() is some(at) {
+    invariant rows.size > 0 and rows[0].node == top and rows[0].depth == -1
+    invariant are_homes(structure, rows, homes) and homes[top] == 0
+    invariant are_links(structure, rows, homes)
+    invariant are_listed(rows)
+    invariant every level, home in open {
+      home < rows.size and homes[rows[home].node] == home and rows[home].depth + 1 == level
+    }
+
+    invariant every i, row in rows {
+      if homes[row.node] == i and not is_complete(structure, row) { open.get(row.depth + 1) == i }
+    }
+
     parent = rows[at].node
     node = structure.children[parent].get(rows[at].children.size) else {
       _ = open.pop()
@@ -33,4 +48,64 @@ pub fn lay_out(structure: Structure, parents: [Size?]) -> Layout {
   }
 
   Layout { rows, homes }
+}
+
+// The claims above are written in terms of these definitions, which are never compiled.
+
+pub spec fn Layout.has_every_link(self, structure: Structure) -> Bool {
+  every at, row in @rows {
+    row.node < @homes.size and if @homes[row.node] == at { is_complete(structure, row) }
+  }
+}
+
+pub spec fn Layout.is_part_of(self, structure: Structure) -> Bool {
+  @rows.size > 0
+    and @rows[0].node == top
+    and @rows[0].depth == -1
+    and are_homes(structure, @rows, @homes)
+    and @homes[top] == 0
+    and are_links(structure, @rows, @homes)
+    and are_listed(@rows)
+}
+
+// Each home is a row of its own node, which isn't cut off.
+spec fn are_homes(structure: Structure, rows: [Row], homes: [Size?]) -> Bool {
+  homes.size == structure.children.size
+    and homes.size > 0
+    and (every row in rows { row.node < homes.size })
+    and every node, home in homes {
+      if home is some(at) {
+        at < rows.size
+          and rows[at].node == node
+          and (node == top or structure.is_cut_off.get(node) == false)
+      }
+    }
+}
+
+// Only a home has rows under it, and they show the first of its node's links, in order.
+spec fn are_links(structure: Structure, rows: [Row], homes: [Size?]) -> Bool {
+  every at, row in rows {
+    row.node < homes.size
+      and row.node < structure.children.size
+      and row.children.size <= structure.children[row.node].size
+      and (homes[row.node] == at or row.children.size == 0)
+      and every i, child in row.children {
+        at < child < rows.size
+          and rows[child].parent == at
+          and rows[child].depth == row.depth + 1
+          and rows[child].node == structure.children[row.node][i]
+          and (i == 0 or row.children[i - 1] < child)
+      }
+  }
+}
+
+// Every row but the top's is among its parent's children.
+spec fn are_listed(rows: [Row]) -> Bool {
+  every at in 1..rows.size {
+    rows[at].parent is some(parent) and parent < at and rows[parent].children.has(at)
+  }
+}
+
+spec fn is_complete(structure: Structure, row: Row) -> Bool {
+  row.node < structure.children.size and row.children.size == structure.children[row.node].size
 }

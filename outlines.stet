@@ -3,11 +3,11 @@
 
 pub module
 
-part drawing
+part drawing, lines, rules
 
 import ./homes
 import ./layout { Layout, lay_out }
-import ./structure { Explored, explore }
+import ./structure { Explored, are_numbers, explore }
 
 // Where a node is expanded: at its `:first_appearance` in reading order, or at its `:shallowest`.
 pub type Placement = homes.Placement
@@ -38,11 +38,17 @@ pub type Reason =
   | would_cut_off  // Some node would have been out of reach of the roots, or past the depth limit.
 
 // `lines` is in reading order, so each line comes just before those that are nested in it.
-// `overruled` is in the order that the preferences were given.
+// `roots` has the index of each root's line. `overruled` is in the order that the preferences were
+// given.
 pub type Outline<Node: Owned> {
   pub readonly lines: List<Line<Node>>,
+  pub readonly roots: List<Size>,
   pub readonly overruled: List<Overruled<Node>>,
 }
+  claim has_one_home_each(@lines)
+  claim pointers_lead_home(@lines)
+  claim is_tree(@lines)
+  claim lists_roots(@lines, @roots)
 
 // Returns the outline of all that the roots lead to. It calls `children` once for each node, and
 // fails only if that does.
@@ -60,12 +66,40 @@ pub fn unfold<Node: Key + Copy + Owned, E>(
   depth_limit: Size? = none,
   preferred_parents: Map<Node, Node> = Map(),
 ) -> Outline<Node> fails E {
+  // Every root has a line, and under each home is a line for each of its node's children.
+  claim if succeeds { shows(result.lines, result.roots, roots) }
+  claim if succeeds {
+    every line in result.lines {
+      if line.kind is :home { shows(result.lines, line.children, children(line.node)) }
+    }
+  }
+
+  claim if succeeds and depth_limit is none {
+    every line in result.lines { line.kind is not :cut_off }
+  }
+
   explored = explore(roots, children, depth_limit)
   preferred = preferred_parents.filter_map((node, parent) => explored.link(parent, node))
   choice = homes.choose(explored.structure, placement, preferred)
   layout = lay_out(explored.structure, choice.parents)
+  lines = lines_of(explored, layout)
+  prove every at, line in lines {
+    if line.kind is :home {
+      are_numbers(
+        explored.nodes,
+        explored.structure.children[layout.rows[at + 1].node],
+        children(line.node),
+      )
+    }
+  }
+
+  prove every line in lines {
+    if line.kind is :home { shows(lines, line.children, children(line.node)) }
+  }
+
   Outline {
-    lines: lines_of(explored, layout),
+    lines,
+    roots: line_indexes(layout.rows[0].children),
     overruled: overruled_of(explored, choice, preferred_parents),
   }
 }
@@ -87,53 +121,8 @@ pub fn upside_down<Node: Key + Copy + Owned, E>(
 ) -> Outline<Node>? fails E {
   explored = explore(roots, children, none)
   if explored.number(target) is none { return none }
-  parents = explored.structure.parents()
-  unfold(
-    [target],
-    node => {
-      number = explored.number(node) else panic("only explored nodes are parents")
-      parents[number].map(parent => copy explored.node(parent))
-    },
-    placement,
-    depth_limit,
-    preferred_parents,
-  )
-}
-
-fn lines_of<Node: Key + Copy + Owned>(
-  explored: Explored<Node>,
-  layout: Layout,
-) -> List<Line<Node>> {
-  loop_labels = explored.structure.loop_labels()
-
-  // The top's row isn't shown, so each line's index is one less than its row's.
-  var lines = List<Line<Node>>()
-  for at in 1..layout.rows.size {
-    row = layout.rows[at]
-    lines.push(Line {
-      node: explored.node(row.node),
-      kind: if explored.structure.is_cut_off[row.node] {
-        :cut_off
-      } else {
-        kind_of(layout, loop_labels, at)
-      },
-      depth: row.depth,
-      parent: if row.parent is some(parent) and parent > 0 { parent - 1 } else { none },
-      children: row.children.map(child => Size(child - 1)),
-    })
-  }
-
-  lines
-}
-
-fn kind_of(layout: Layout, loop_labels: [u32], at: Size) -> Kind {
-  row = layout.rows[at]
-  home = layout.homes[row.node] else panic("every node was given a home")
-  if home == at { return :home }
-
-  is_loop =
-    row.parent is some(parent) and loop_labels[layout.rows[parent].node] == loop_labels[row.node]
-  if is_loop { :loop(home - 1) } else { :repeat(home - 1) }
+  parents = explored.parents()
+  unfold([target], node => parents.get(node) else [], placement, depth_limit, preferred_parents)
 }
 
 fn overruled_of<Node: Key + Copy + Owned>(

@@ -16,17 +16,6 @@ pub fn Structure.is_limit_in_reach(self) -> Bool {
   @depth_limit is some(limit) and limit < @children.size
 }
 
-// Each node's parents, nearest to the roots first, with one entry for each link. The top is left
-// out.
-pub fn Structure.parents(self) -> List<List<Size>> {
-  var parents = List.filled(@children.size, List<Size>())
-  for parent in top + 1..@children.size {
-    for child in @children[parent] { parents[child].push(parent) }
-  }
-
-  parents
-}
-
 // The greatest depth at which a node and its children can be shown.
 pub fn Structure.deepest(self, node: Size) -> Int {
   limit = @depth_limit else @children.size
@@ -54,19 +43,76 @@ pub fn Explored.link(self, parent: Node, node: Node) -> Link? {
   Link { parent: try @number(parent), node: try @number(node) }
 }
 
+// Each node's parents, nearest to the roots first, with one entry for each link. A root that
+// nothing leads to is left out.
+pub fn Explored.parents<Node: Key + Copy + Owned>(self) -> Map<Node, List<Node>> {
+  var parents = Map<Node, List<Node>>()
+  for parent in top + 1..@structure.children.size {
+    for child in @structure.children[parent] {
+      parents.get_or_insert(@node(child), []).push(@node(parent))
+    }
+  }
+
+  parents
+}
+
 // Searches breadth first from the roots, and calls `children` once for each node that it finds.
 pub fn explore<Node: Key + Copy + Owned, E>(
   roots: [Node],
   children: fn(Node) -> List<Node> fails E,
   depth_limit: Size?,
 ) -> Explored<Node> fails E {
+  claim if succeeds {
+    result.structure.children.size == result.nodes.size + 1
+      and result.structure.is_cut_off.size == result.nodes.size + 1
+  }
+
+  claim if succeeds {
+    are_numbers(result.nodes, result.structure.children[top], roots)
+  }
+
+  claim if succeeds {
+    every at in 1..result.structure.children.size {
+      if result.structure.is_cut_off[at] {
+        depth_limit is not none
+      } else {
+        are_numbers(
+          result.nodes,
+          result.structure.children[at],
+          children(result.nodes.key_at(at - 1)),
+        )
+      }
+    }
+  }
+
   var nodes = Set<Node>(), links = List<List<Size>>(), is_cut_off: List<Bool> = [false]
   links.push(number_all(edit nodes, roots))
   var depth = 0
   while links.size <= nodes.size {
+    invariant 1 <= links.size <= nodes.size + 1 and is_cut_off.size == links.size
+    invariant are_numbers(nodes, links[top], roots)
+    invariant every at in 1..links.size {
+      if is_cut_off[at] {
+        depth_limit is not none
+      } else {
+        are_numbers(nodes, links[at], children(nodes.key_at(at - 1)))
+      }
+    }
+
     is_at_limit = depth_limit == depth
     level_end = nodes.size
     for position in links.size - 1..level_end {
+      invariant links.size == position + 1 and level_end <= nodes.size
+      invariant 1 <= links.size <= nodes.size + 1 and is_cut_off.size == links.size
+      invariant are_numbers(nodes, links[top], roots)
+      invariant every at in 1..links.size {
+        if is_cut_off[at] {
+          depth_limit is not none
+        } else {
+          are_numbers(nodes, links[at], children(nodes.key_at(at - 1)))
+        }
+      }
+
       found = children(nodes.key_at(position))
       is_cut_off.push(is_at_limit and not found.is_empty())
       links.push(if is_at_limit { [] } else { number_all(edit nodes, found) })
@@ -80,8 +126,12 @@ pub fn explore<Node: Key + Copy + Owned, E>(
 
 // Returns the numbers of the nodes in `found`, giving the next free number to each that's new.
 fn number_all<Node: Key + Copy + Owned>(edit nodes: Set<Node>, found: [Node]) -> List<Size> {
+  claim are_numbers(nodes, result, found), has_only_grown(old nodes, nodes)
+
   var numbers = List<Size>()
-  for node in found {
+  for at, node in found {
+    invariant are_numbers(nodes, numbers, found[..at]) and has_only_grown(old nodes, nodes)
+
     if nodes.position(node) is some(position) {
       numbers.push(position + 1)
     } else {
@@ -91,4 +141,21 @@ fn number_all<Node: Key + Copy + Owned>(edit nodes: Set<Node>, found: [Node]) ->
   }
 
   numbers
+}
+
+// The claims above are written in terms of these definitions, which are never compiled.
+
+pub spec fn are_numbers<Node: Key + Owned>(
+  nodes: Set<Node>,
+  numbers: [Size],
+  found: [Node],
+) -> Bool {
+  numbers.size == found.size and every i, number in numbers {
+    0 < number <= nodes.size and identical(nodes.key_at(number - 1), found[i])
+  }
+}
+
+spec fn has_only_grown<Node: Key + Owned>(before: Set<Node>, after: Set<Node>) -> Bool {
+  before.size <= after.size
+    and every i in 0..before.size { identical(before.key_at(i), after.key_at(i)) }
 }

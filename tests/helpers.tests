@@ -10,12 +10,7 @@ pub fn children_in(links: Str, node: Char) -> List<Char> {
 }
 
 // Writes an outline as in "a(b(c) =c)", where = marks a repeat, ^ a loop and + what's cut off.
-pub fn sketch(outline: Outline<Char>) -> Text {
-  roots = List
-    .filled_by(outline.lines.size, at => Size(at))
-    .filter(at => outline.lines[at].parent is none)
-  sketch_lines(outline, roots)
-}
+pub fn sketch(outline: Outline<Char>) -> Text { sketch_lines(outline, outline.roots) }
 
 fn sketch_lines(outline: Outline<Char>, indexes: [Size]) -> Text {
   indexes.map(at => sketch_line(outline, at)).join(" ")

@@ -8,10 +8,6 @@ fn home_lines(outline: Outline<Int>, node: Int) -> List<Size> {
     .filter(at => outline.lines[at].node == node and outline.lines[at].kind is :home)
 }
 
-fn root_lines(outline: Outline<Int>) -> List<Size> {
-  List.filled_by(outline.lines.size, at => Size(at)).filter(at => outline.lines[at].parent is none)
-}
-
 test "every reachable node within the limit is expanded once, and no other is" (seed: u64) {
   for world in worlds(seed) {
     outline = world.outline()
@@ -26,7 +22,7 @@ test "every link appears once, in order, under its parent's home" (seed: u64) {
   for world in worlds(seed) {
     outline = world.outline()
     lines = outline.lines
-    expect root_lines(outline).map(at => lines[at].node) == world.roots
+    expect outline.roots.map(at => lines[at].node) == world.roots
     for line in lines {
       links: List<Int> = if line.kind is :home { world.children[line.node] } else { [] }
       expect line.children.map(at => lines[at].node) == links
@@ -50,7 +46,7 @@ fn read_down(outline: Outline<Int>, indexes: [Size], parent: Size?, depth: Int) 
 test "the lines form a tree, in reading order" (seed: u64) {
   for world in worlds(seed) {
     outline = world.outline()
-    order = read_down(outline, root_lines(outline), none, 0)
+    order = read_down(outline, outline.roots, none, 0)
     expect order == List.filled_by(outline.lines.size, at => Size(at))
   }
 }

@@ -1,0 +1,103 @@
+// Turns a layout's rows, which hold numbers, into lines that hold the caller's nodes.
+part of outlines
+
+fn lines_of<Node: Key + Copy + Owned>(
+  explored: Explored<Node>,
+  layout: Layout,
+) -> List<Line<Node>> {
+  proved require layout.is_part_of(explored.structure)
+  proved require layout.has_every_link(explored.structure)
+  claim has_one_home_each(result), pointers_lead_home(result), is_tree(result)
+  claim result.size == layout.rows.size - 1
+  claim every i, line in result { shows_row(explored, layout, line, i + 1) }
+  claim every i, line in result {
+    if line.kind is :home {
+      shows_numbers(
+        explored,
+        result,
+        line.children,
+        explored.structure.children[layout.rows[i + 1].node],
+      )
+    }
+  }
+
+  loop_labels = explored.structure.loop_labels()
+
+  var lines = List<Line<Node>>()
+  for at in 1..layout.rows.size {
+    invariant lines.size == at - 1
+    invariant every i, line in lines { shows_row(explored, layout, line, i + 1) }
+
+    row = layout.rows[at]
+    lines.push(Line {
+      node: explored.node(row.node),
+      kind: if explored.structure.is_cut_off[row.node] {
+        :cut_off
+      } else {
+        kind_of(layout, loop_labels, at)
+      },
+      depth: row.depth,
+      parent: if row.parent is some(parent) and parent > 0 { parent - 1 } else { none },
+      children: line_indexes(row.children),
+    })
+  }
+
+  // Equal nodes have the same number, and a number has one home.
+  prove every i, line in lines {
+    explored.nodes.position(line.node) == layout.rows[i + 1].node - 1
+  }
+
+  lines
+}
+
+// The top's row isn't shown, so each line's index is one less than its row's.
+fn line_indexes(rows: [Size]) -> List<Size> { rows.map(row => Size(row - 1)) }
+
+fn kind_of(layout: Layout, loop_labels: [u32], at: Size) -> Kind {
+  row = layout.rows[at]
+  home = layout.homes[row.node] else panic("every node was given a home")
+  if home == at { return :home }
+
+  is_loop =
+    row.parent is some(parent) and loop_labels[layout.rows[parent].node] == loop_labels[row.node]
+  if is_loop { :loop(home - 1) } else { :repeat(home - 1) }
+}
+
+// The claims above are written in terms of these definitions, which are never compiled.
+
+spec fn shows_row<Node: Key + Owned>(
+  explored: Explored<Node>,
+  layout: Layout,
+  line: Line<Node>,
+  at: Int,
+) -> Bool {
+  0 < at < layout.rows.size and {
+    row = layout.rows[at]
+    0 < row.node <= explored.nodes.size
+      and identical(line.node, explored.nodes.key_at(row.node - 1))
+      and line.depth == row.depth
+      and (if line.parent is some(parent) { row.parent == parent + 1 } else { row.parent == 0 })
+      and line.children.size == row.children.size
+      and (every i, child in line.children { child + 1 == row.children[i] })
+      and row.node < layout.homes.size
+      and match line.kind {
+        :home => layout.homes[row.node] == at
+        :repeat(home) | :loop(home) => layout.homes[row.node] == home + 1 and home + 1 != at
+        :cut_off =>
+          layout.homes[row.node] is none and explored.structure.is_cut_off.get(row.node) == true
+      }
+  }
+}
+
+spec fn shows_numbers<Node: Key + Owned>(
+  explored: Explored<Node>,
+  lines: [Line<Node>],
+  indexes: [Size],
+  numbers: [Size],
+) -> Bool {
+  indexes.size == numbers.size and every i, at in indexes {
+    at < lines.size
+      and 0 < numbers[i] <= explored.nodes.size
+      and identical(lines[at].node, explored.nodes.key_at(numbers[i] - 1))
+  }
+}

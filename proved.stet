@@ -1,0 +1,28 @@
+// This file is only here for its proofs, and the package's users can't import it.
+import ./outlines { Outline, Placement, unfold }
+
+// Whatever route is taken from a root, every node on it is expanded. This also has the package's
+// claims proved for nodes that are Texts.
+pub fn unfold_along(
+  route: [Text],
+  roots: [Text],
+  links: Map<Text, List<Text>>,
+  placement: Placement,
+  preferred_parents: Map<Text, Text>,
+) -> Outline<Text> {
+  proved require route.size > 0 and roots.has(route[0])
+  proved require every i in 1..route.size {
+    links.get(route[i - 1]) is some(next) and next.has(route[i])
+  }
+
+  claim every i in 0..route.size { is_expanded(result, route[i]) }
+
+  outline = unfold(roots, node => links.get(node) else [], placement, none, preferred_parents)
+  prove every line in outline.lines { is_expanded(outline, line.node) }
+  prove every i in 0..route.size { is_expanded(outline, route[i]) }
+  outline
+}
+
+spec fn is_expanded(outline: Outline<Text>, node: Text) -> Bool {
+  any line in outline.lines { line.kind is :home and line.node == node }
+}

@@ -1,0 +1,55 @@
+// The definitions that the package's claims are written in. None of this is compiled.
+part of outlines
+
+spec fn has_one_home_each<Node: Owned>(lines: [Line<Node>]) -> Bool {
+  every i, line in lines {
+    every j in 0..i {
+      if line.kind is :home and lines[j].kind is :home { not identical(line.node, lines[j].node) }
+    }
+  }
+}
+
+spec fn pointers_lead_home<Node: Owned>(lines: [Line<Node>]) -> Bool {
+  every line in lines {
+    match line.kind {
+      :repeat(home) | :loop(home) =>
+        home < lines.size and lines[home].kind is :home and identical(lines[home].node, line.node)
+      :home | :cut_off => true
+    }
+  }
+}
+
+// Each line is a root's, or is listed once by its parent, which is a home one level above it.
+spec fn is_tree<Node: Owned>(lines: [Line<Node>]) -> Bool {
+  every at, line in lines {
+    (if line.parent is some(parent) {
+      parent < at
+        and lines[parent].kind is :home
+        and lines[parent].children.has(at)
+        and line.depth == lines[parent].depth + 1
+    } else {
+      line.depth == 0
+    })
+      and every i, child in line.children {
+        child < lines.size
+          and lines[child].parent == at
+          and (i == 0 or line.children[i - 1] < child)
+      }
+  }
+}
+
+// The lines at `indexes` show exactly these nodes, in order.
+spec fn shows<Node: Owned>(lines: [Line<Node>], indexes: [Size], nodes: [Node]) -> Bool {
+  indexes.size == nodes.size
+    and every i, at in indexes { at < lines.size and identical(lines[at].node, nodes[i]) }
+}
+
+// `roots` has each line that has no parent, once.
+spec fn lists_roots<Node: Owned>(lines: [Line<Node>], roots: [Size]) -> Bool {
+  (every at, line in lines {
+    if line.parent is none { roots.has(at) }
+  })
+    and every i, at in roots {
+      at < lines.size and lines[at].parent is none and (i == 0 or roots[i - 1] < at)
+    }
+}
