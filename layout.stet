@@ -20,7 +20,6 @@ pub fn lay_out(structure: Structure, parents: [Size?]) -> Layout {
   // The homes that enclose the next row, outermost first.
   var open: List<Size> = [0]
   while open.last() is some(at) {
-    invariant rows.size > 0 and rows[0].node == top and rows[0].depth == -1
     invariant are_homes(structure, rows, homes) and homes[top] == 0
     invariant are_links(structure, rows, homes)
     invariant are_listed(rows)

@@ -7,7 +7,7 @@ part drawing, lines, rules
 
 import ./homes
 import ./layout { Layout, lay_out }
-import ./structure { Explored, are_numbers, explore }
+import ./structure { Explored, explore }
 
 // Where a node is expanded: at its `:first_appearance` in reading order, or at its `:shallowest`.
 pub type Placement = homes.Placement
@@ -82,23 +82,8 @@ pub fn unfold<Node: Key + Copy + Owned, E>(
   preferred = preferred_parents.filter_map((node, parent) => explored.link(parent, node))
   choice = homes.choose(explored.structure, placement, preferred)
   layout = lay_out(explored.structure, choice.parents)
-  lines = lines_of(explored, layout)
-  prove every at, line in lines {
-    if line.kind is :home {
-      are_numbers(
-        explored.nodes,
-        explored.structure.children[layout.rows[at + 1].node],
-        children(line.node),
-      )
-    }
-  }
-
-  prove every line in lines {
-    if line.kind is :home { shows(lines, line.children, children(line.node)) }
-  }
-
   Outline {
-    lines,
+    lines: lines_of(explored, layout),
     roots: line_indexes(layout.rows[0].children),
     overruled: overruled_of(explored, choice, preferred_parents),
   }

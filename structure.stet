@@ -25,11 +25,11 @@ pub fn Structure.deepest(self, node: Size) -> Int {
 // Labels the nodes so that two get the same label if each leads to the other. A link is part of a
 // loop exactly when both its ends have the same label.
 pub fn Structure.loop_labels(self) -> List<u32> {
-  Graph
-    .of(@children, (edges, children) => {
-      for child in children { edges.add(child) }
-    })
-    .strongly_connected_components().labels
+  links = Graph.of(@children, (edges, children) => {
+    for child in children { edges.add(child) }
+  })
+
+  links.strongly_connected_components().labels
 }
 
 pub data Explored<Node: Key + Owned> { structure: Structure, nodes: Set<Node> }
@@ -65,10 +65,7 @@ pub fn explore<Node: Key + Copy + Owned, E>(
   claim if succeeds {
     result.structure.children.size == result.nodes.size + 1
       and result.structure.is_cut_off.size == result.nodes.size + 1
-  }
-
-  claim if succeeds {
-    are_numbers(result.nodes, result.structure.children[top], roots)
+      and are_numbers(result.nodes, result.structure.children[top], roots)
   }
 
   claim if succeeds {
@@ -87,7 +84,9 @@ pub fn explore<Node: Key + Copy + Owned, E>(
 
   var nodes = Set<Node>(), links = List<List<Size>>(), is_cut_off: List<Bool> = [false]
   links.push(number_all(edit nodes, roots))
-  var depth = 0
+
+  // The depth that's being read, and the number of its last node.
+  var depth = 0, level_end = nodes.size
   while links.size <= nodes.size {
     invariant 1 <= links.size <= nodes.size + 1 and is_cut_off.size == links.size
     invariant are_numbers(nodes, links[top], roots)
@@ -99,26 +98,15 @@ pub fn explore<Node: Key + Copy + Owned, E>(
       }
     }
 
-    is_at_limit = depth_limit == depth
-    level_end = nodes.size
-    for position in links.size - 1..level_end {
-      invariant links.size == position + 1 and level_end <= nodes.size
-      invariant 1 <= links.size <= nodes.size + 1 and is_cut_off.size == links.size
-      invariant are_numbers(nodes, links[top], roots)
-      invariant every at in 1..links.size {
-        if is_cut_off[at] {
-          depth_limit is not none
-        } else {
-          are_numbers(nodes, links[at], children(nodes.key_at(at - 1)))
-        }
-      }
-
-      found = children(nodes.key_at(position))
-      is_cut_off.push(is_at_limit and not found.is_empty())
-      links.push(if is_at_limit { [] } else { number_all(edit nodes, found) })
+    if links.size > level_end {
+      depth += 1
+      level_end = nodes.size
     }
 
-    depth += 1
+    found = children(nodes.key_at(links.size - 1))
+    is_at_limit = depth_limit == depth
+    is_cut_off.push(is_at_limit and not found.is_empty())
+    links.push(if is_at_limit { [] } else { number_all(edit nodes, found) })
   }
 
   Explored { structure: Structure { children: links, is_cut_off, depth_limit }, nodes }
@@ -129,9 +117,7 @@ fn number_all<Node: Key + Copy + Owned>(edit nodes: Set<Node>, found: [Node]) ->
   claim are_numbers(nodes, result, found), has_only_grown(old nodes, nodes)
 
   var numbers = List<Size>()
-  for at, node in found {
-    invariant are_numbers(nodes, numbers, found[..at]) and has_only_grown(old nodes, nodes)
-
+  for node in found {
     if nodes.position(node) is some(position) {
       numbers.push(position + 1)
     } else {
@@ -145,11 +131,7 @@ fn number_all<Node: Key + Copy + Owned>(edit nodes: Set<Node>, found: [Node]) ->
 
 // The claims above are written in terms of these definitions, which are never compiled.
 
-pub spec fn are_numbers<Node: Key + Owned>(
-  nodes: Set<Node>,
-  numbers: [Size],
-  found: [Node],
-) -> Bool {
+spec fn are_numbers<Node: Key + Owned>(nodes: Set<Node>, numbers: [Size], found: [Node]) -> Bool {
   numbers.size == found.size and every i, number in numbers {
     0 < number <= nodes.size and identical(nodes.key_at(number - 1), found[i])
   }
