@@ -1,0 +1,50 @@
+// Unfolds structures that are far deeper and wider than the tests' own, to catch recursion that
+// runs out of stack and work that grows with the square of the size.
+import outlines { Outline, Placement, unfold, upside_down }
+
+const size = 200_000
+
+data WrongAnswer { shape: Text }
+
+fn verify(shape: Str, outline: Outline<Int>, lines: Int, depth: Int, overruled: Int = 0) {
+  is_right = outline.lines.count(line => line.kind is :home) == size
+    and outline.lines.size == lines
+    and outline.lines.map(line => line.depth).max() == depth
+    and outline.overruled.size == overruled
+  if not is_right { fail WrongAnswer { shape } }
+}
+
+fn ring(node: Int) -> List<Int> { [(node + 1) % size] }
+
+// Node 0 leads to all the others, and each of those to the next.
+fn fan(node: Int) -> List<Int> {
+  if node == 0 {
+    List.filled_by(size - 1, at => at + 1)
+  } else if node < size - 1 {
+    [node + 1]
+  } else {
+    []
+  }
+}
+
+// A binary tree in which every node also leads to the last, as packages do to a standard library.
+fn hub(node: Int) -> List<Int> {
+  [node * 2 + 1, node * 2 + 2, size - 1].filter(child => child < size and child != node)
+}
+
+fn main() {
+  // Each node prefers the one before it. The last comes first, so each moves all that came before.
+  var chain = Map<Int, Int>()
+  for node in reverse 1..size { chain[node] = node - 1 }
+
+  for placement in Placement.all {
+    verify("ring", unfold([0], ring, placement), size + 1, size)
+    upturned = upside_down(0, [0], ring, placement) else fail WrongAnswer { shape: "upturned ring" }
+    verify("upturned ring", upturned, size + 1, size)
+    verify("chained fan", unfold([0], fan, placement, none, chain), size * 2 - 2, size - 1)
+
+    // One preference in ten has to give way, apart from node 1's.
+    verify("limited fan", unfold([0], fan, placement, 11, chain), size * 2 - 2, 11, size / 10 - 1)
+    verify("hub", unfold([0], hub, placement, 18), size * 2 - 1, 18)
+  }
+}
