@@ -11,10 +11,22 @@
 - **Which preference gives way when several can't all be honored?** Here it's the later one.
 
 ## Rules that must always hold
-1. Every node that I can reach from the roots is expanded exactly once.
+1. Every node that I can reach from the roots, short of the depth limit, is expanded exactly once.
 2. Every link appears exactly once, under its parent's home and in the order that I gave.
 3. A pointer leads to its node's home, and never to something that the depth limit hides.
 4. A depth limit hides only what is farther than that from every root.
 5. My preferred parent is honored unless that would cut a node off from the roots.
 6. Every loop is marked, so following repeats never takes me in a circle.
 7. Upside down, I see everything that leads to my node, and nothing else.
+
+## Other rules
+- A root is placed like any other node. By first appearance, one that an earlier root leads to is
+  expanded there, and its own line is a pointer.
+- A root or a child that's listed twice is two links, and gets two lines.
+- A node that's exactly at the depth limit is an ordinary home if it has no children. Otherwise each of
+  its appearances is cut off. The child function is called on it to find out which.
+- With a depth limit, a pointer is only marked as a loop if the whole loop is shown.
+- A preference that names an unknown node or a link that isn't there is reported, and isn't a failure.
+- Upside down, a node's parents are listed nearest to the roots first, and a parent that the roots
+  don't reach is left out.
+- A drawing writes a label's control characters as escapes, such as `\u000a`.
