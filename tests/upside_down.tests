@@ -1,6 +1,7 @@
 import outlines { Placement, upside_down }
+import random
 import ./helpers { children_in, sketch }
-import ./worlds { worlds }
+import ./worlds { World, preferences, worlds }
 
 fn leading_to(
   target: Char,
@@ -33,6 +34,34 @@ test "what leads back to the target is shown as a loop" {
   expect leading_to('b', "a>b b>c c>b") == "b(a c(^b))"
 }
 
+test "parents are listed nearest to the roots first, and once for each link" {
+  expect leading_to('t', "a>zyt z>b b>t y>tt", :shallowest) == "t(a y(=a) =y b(z(=a)))"
+}
+
+test "the child function is called once for each reachable node, whatever the target and limit" {
+  var asked = List<Char>()
+  limits: List<Size?> = [none, 0, 1]
+  _ = upside_down(each('a', 'c', 'x'), ['a', 'a'], node => {
+    asked.push(node)
+    children_in("a>bc b>ca c>cd d>e x>a", node)
+  }, depth_limit: each(limits))
+
+  expect asked == ['a', 'b', 'c', 'd', 'e']
+}
+
+data Unreadable { node: Char }
+
+test "the child function's failure ends the call, even once the target has been found" {
+  var asked = List<Char>()
+  expect upside_down(each('a', 'b', 'x'), ['a'], node => {
+    asked.push(node)
+    if node == 'c' { fail Unreadable { node } }
+    children_in("a>bcd", node)
+  }) fails Unreadable { node: 'c' }
+
+  expect asked == ['a', 'b', 'c']
+}
+
 test "the options apply to the upturned outline" {
   links = "a>bc b>cd c>d"
   expect leading_to('d', links) == "d(b(a) c(=a =b))"
@@ -62,5 +91,35 @@ test "all that leads to the target is expanded once, with each of its links" (se
       node => world.children[node].filter(child => leaders.has(child)).map(child => (node, child))
     )
     expect shown.sorted() == links.sorted()
+  }
+}
+
+// rules.tests checks `unfold` against the rules, so this carries them all over.
+test "with any options, it's the outline of the reversed links" (seed: u64) {
+  var rng = random.new(seed)
+  for world in worlds(seed) {
+    target = rng.below(world.children.size)
+    parents = world.parents()
+    preferred = preferences(edit rng, parents)
+    var asked = List<Int>()
+    found = upside_down(
+      target,
+      world.roots,
+      node => {
+        asked.push(node)
+        world.children[node]
+      },
+      world.placement,
+      world.depth_limit,
+      preferred,
+    )
+
+    expect asked == world.nearest_first()
+    expect (found is not none) == asked.has(target)
+
+    outline = found else continue
+    expected = World { ..world, roots: [target], children: parents, preferred }.outline()
+    expect outline.lines == expected.lines
+    expect outline.roots == expected.roots and outline.overruled == expected.overruled
   }
 }

@@ -42,7 +42,7 @@ pub fn worlds(seed: u64) -> List<World> {
 
 // A third of the worlds have no preferences. In the rest, a few name a parent that has no such
 // child.
-fn preferences(edit rng: random.Rng, children: [List<Int>]) -> Map<Int, Int> {
+pub fn preferences(edit rng: random.Rng, children: [List<Int>]) -> Map<Int, Int> {
   var preferred = Map<Int, Int>()
   for _ in 0..rng.below(3) * children.size {
     parent = rng.below(children.size)
@@ -115,4 +115,23 @@ pub fn World.honored(self) -> Map<Int, Int?> {
   }
 
   parents
+}
+
+// The nodes that the roots lead to, whatever the limit is. Nearer ones come first, and ties are in
+// the order of the links that lead to them.
+pub fn World.nearest_first(self) -> List<Int> {
+  var found = List<Int>()
+  for root in @roots { found.push_unique(root) }
+  for at in 0..@children.size {
+    parent = found.get(at) else break
+    for child in @children[parent] { found.push_unique(child) }
+  }
+
+  found
+}
+
+// Each node's parents, once for each link, as they ought to be listed upside down.
+pub fn World.parents(self) -> List<List<Int>> {
+  links = @nearest_first().flat_map(parent => @children[parent].map(child => (parent, child)))
+  List.filled_by(@children.size, node => links.filter(link => link.1 == node).map(link => link.0))
 }
