@@ -63,6 +63,29 @@ test "a pointer leads to its node's home, and is a loop exactly when it leads ba
   }
 }
 
+// Whether a reader can get from one line to another, by going down and by following pointers.
+fn can_walk(outline: Outline<Int>, from: Size, to: Size) -> Bool {
+  var seen = Set<Size>(), waiting: List<Size> = [from]
+  while waiting.pop() is some(at) {
+    if seen.has(at) { continue }
+    seen.add(at)
+    waiting.extend(outline.lines[at].children)
+    if outline.lines[at].kind is :repeat(home) | :loop(home) { waiting.push(home) }
+  }
+
+  seen.has(to)
+}
+
+test "a reader can come back to a loop's line, and never to a repeat's" (seed: u64) {
+  for world in worlds(seed) {
+    outline = world.outline()
+    for at, line in outline.lines {
+      :repeat(home) | :loop(home) = line.kind else continue
+      expect (line.kind is :loop(_)) == can_walk(outline, home, at)
+    }
+  }
+}
+
 test "the limit hides just what's too far from the roots, and a line says so" (seed: u64) {
   for world in worlds(seed) {
     lines = world.outline().lines
@@ -86,6 +109,21 @@ test "a preferred parent is honored unless that would cut a node off" (seed: u64
       expect is_under_parent == honored.has(node)
     }
   }
+}
+
+test "the drawn worlds include high limits that overrule preferences" {
+  var count = 0
+  for seed in 0..40 {
+    for world in worlds(u64(seed)) {
+      if (world.depth_limit else 0) <= 12 { continue }
+      unlimited = World { ..world, depth_limit: none }
+      if world.expanded() == unlimited.expanded() and world.honored() != unlimited.honored() {
+        count += 1
+      }
+    }
+  }
+
+  expect count >= 5
 }
 
 test "each preference that isn't honored is reported, with its reason" (seed: u64) {

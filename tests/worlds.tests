@@ -11,33 +11,39 @@ pub data World {
   preferred: Map<Int, Int>,
 }
 
-// Returns the same 100 worlds for the same seed. Most links go to one of the next few nodes, which
-// makes for deep outlines with many routes to each node.
+// One node in `leaf_odds` has no children, and one link in `far_odds` may go anywhere.
+table Scale | min_size: Int | max_size: Int | max_limit: Int | leaf_odds: Int | far_odds: Int {
+  small     | 1             | 12            | 6              | 5              | 4
+  large     | 30            | 80            | 30             | 16             | 24
+}
+
+// Returns the same worlds for the same seed: 100 small ones, and one that's large enough for long
+// chains of preferences to conflict, and for a high limit to matter.
 pub fn worlds(seed: u64) -> List<World> {
   var rng = random.new(seed), all = List<World>()
-  for _ in 0..100 {
-    size = 1 + rng.below(12)
-    var children = List.filled(size, List<Int>())
-    for node in 0..size {
-      for _ in 0..rng.below(5) {
-        children[node].push((node + 1 + rng.below(if rng.below(4) == 0 { size } else { 3 })) % size)
-      }
-    }
+  for _ in 0..100 { all.push(draw_world(edit rng, :small)) }
+  all.push(draw_world(edit rng, :large))
+  all
+}
 
-    var roots: List<Int> = [0]
-    for _ in 0..rng.below(3) { roots.push(rng.below(size)) }
-    depth_limit: Size? = if rng.below(3) == 0 { none } else { rng.below(7) }
-    preferred = preferences(edit rng, children)
-    all.push(World {
-      roots,
-      children,
-      placement: Placement.all[rng.below(2)],
-      depth_limit,
-      preferred,
-    })
+// Most links go to one of the next few nodes, which makes for deep outlines with many routes to
+// each node.
+fn draw_world(edit rng: random.Rng, scale: Scale) -> World {
+  size = scale.min_size + rng.below(scale.max_size - scale.min_size + 1)
+  var children = List.filled(size, List<Int>())
+  for node in 0..size {
+    if rng.below(scale.leaf_odds) == 0 { continue }
+    for _ in 0..1 + rng.below(4) {
+      span = if rng.below(scale.far_odds) == 0 { size } else { 3 }
+      children[node].push((node + 1 + rng.below(span)) % size)
+    }
   }
 
-  all
+  var roots: List<Int> = [0]
+  for _ in 0..rng.below(3) { roots.push(rng.below(size)) }
+  depth_limit: Size? = if rng.below(3) == 0 { none } else { rng.below(scale.max_limit + 1) }
+  preferred = preferences(edit rng, children)
+  World { roots, children, placement: Placement.all[rng.below(2)], depth_limit, preferred }
 }
 
 // A third of the worlds have no preferences. In the rest, a few name a parent that has no such
