@@ -10,16 +10,7 @@ fn lines_of<Node: Key + Copy + Owned>(
   claim has_one_home_each(result), pointers_lead_home(result), is_tree(result)
   claim result.size == layout.rows.size - 1
   claim every i, line in result { shows_row(explored, layout, line, i + 1) }
-  claim every i, line in result {
-    if line.kind is :home {
-      shows_numbers(
-        explored,
-        result,
-        line.children,
-        explored.structure.children[layout.rows[i + 1].node],
-      )
-    }
-  }
+  claim shows_structure(explored, result)
 
   loop_labels = explored.structure.loop_labels()
 
@@ -100,4 +91,50 @@ spec fn shows_numbers<Node: Key + Owned>(
       and 0 < numbers[i] <= explored.nodes.size
       and identical(lines[at].node, explored.nodes.key_at(numbers[i] - 1))
   }
+}
+
+// Each line is of a node that was found, and each home has that node's links under it.
+spec fn shows_structure<Node: Key + Owned>(explored: Explored<Node>, lines: [Line<Node>]) -> Bool {
+  every line in lines {
+    number = explored.number_of(line.node)
+    0 < number < explored.structure.children.size
+      and (line.kind is :cut_off) == explored.structure.is_cut_off[number]
+      and if line.kind is :home {
+        shows_numbers(explored, lines, line.children, explored.structure.children[number])
+      }
+  }
+}
+
+proof fn is_on_a_line<Node: Key + Owned>(
+  explored: Explored<Node>,
+  outline: Outline<Node>,
+  number: Int,
+) {
+  require shows_numbers(explored, outline.lines, outline.roots, explored.structure.children[top])
+  require shows_structure(explored, outline.lines), 0 < number <= explored.nodes.size
+  decreases number
+  claim is_shown(outline.lines, explored.nodes.key_at(number - 1))
+
+  parent = explored.structure.finder(number)
+  if parent != top {
+    is_on_a_line(explored, outline, parent)
+    prove any line in outline.lines {
+      line.kind is :home and explored.number_of(line.node) == parent
+    }
+  }
+}
+
+proof fn roots_are_listed<Node: Key + Owned>(
+  explored: Explored<Node>,
+  layout: Layout,
+  lines: [Line<Node>],
+  roots: [Size],
+) {
+  require layout.is_part_of(explored.structure), layout.has_every_link(explored.structure)
+  require lines.size == layout.rows.size - 1
+  require every i, line in lines { shows_row(explored, layout, line, i + 1) }
+  require roots.size == layout.rows[0].children.size
+  require every i, root in roots { root + 1 == layout.rows[0].children[i] }
+  claim lists_roots(lines, roots)
+  claim shows_numbers(explored, lines, roots, explored.structure.children[top])
 }

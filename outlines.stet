@@ -7,7 +7,8 @@ part drawing, lines, rules
 
 import ./homes
 import ./layout { Layout, lay_out }
-import ./structure { Explored, explore }
+import ./reach { is_within }
+import ./structure { Explored, distance_is_enough, explore, nothing_near_is_missed, top }
 
 // Where a node is expanded: at its `:first_appearance` in reading order, or at its `:shallowest`.
 pub type Placement = homes.Placement
@@ -78,15 +79,62 @@ pub fn unfold<Node: Key + Copy + Owned, E>(
     every line in result.lines { line.kind is not :cut_off }
   }
 
+  // Every node within the limit is shown.
+  claim if succeeds {
+    every node: Node {
+      every links: Size {
+        if is_within(node, links, roots, children) and fits(links, depth_limit) {
+          is_shown(result.lines, node)
+        }
+      }
+    }
+  }
+
+  // A node is only cut off if it has children, and is as far as the limit from every root.
+  claim if succeeds and depth_limit is some(limit) {
+    every line in result.lines {
+      if line.kind is :cut_off {
+        children(line.node).size > 0 and not is_within(line.node, limit - 1, roots, children)
+      }
+    }
+  }
+
   explored = explore(roots, children, depth_limit)
+  outline = outline_of(explored, placement, preferred_parents)
+  prove every node: Node {
+    every links: Size {
+      if is_within(node, links, roots, children) and fits(links, depth_limit) {
+        explored.has_within(node, links)
+      }
+    }
+  } by {
+    nothing_near_is_missed(explored, node, links, roots, children)
+  }
+
+  prove every at in 0..explored.nodes.size {
+    is_shown(outline.lines, explored.nodes.key_at(at))
+  } by {
+    is_on_a_line(explored, outline, at + 1)
+  }
+
+  outline
+}
+
+fn outline_of<Node: Key + Copy + Owned>(
+  explored: Explored<Node>,
+  placement: Placement,
+  preferred_parents: Map<Node, Node>,
+) -> Outline<Node> {
+  claim shows_numbers(explored, result.lines, result.roots, explored.structure.children[top])
+  claim shows_structure(explored, result.lines)
+
   preferred = preferred_parents.filter_map((node, parent) => explored.link(parent, node))
   choice = homes.choose(explored.structure, placement, preferred)
   layout = lay_out(explored.structure, choice.parents)
-  Outline {
-    lines: lines_of(explored, layout),
-    roots: line_indexes(layout.rows[0].children),
-    overruled: overruled_of(explored, choice, preferred_parents),
-  }
+  lines = lines_of(explored, layout)
+  roots = line_indexes(layout.rows[0].children)
+  proof roots_are_listed(explored, layout, lines, roots)
+  Outline { lines, roots, overruled: overruled_of(explored, choice, preferred_parents) }
 }
 
 // Returns the outline of all that leads from the roots to `target`, or none if they don't reach it.

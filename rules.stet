@@ -53,3 +53,11 @@ spec fn lists_roots<Node: Owned>(lines: [Line<Node>], roots: [Size]) -> Bool {
       at < lines.size and lines[at].parent is none and (i == 0 or roots[i - 1] < at)
     }
 }
+
+spec fn fits(depth: Int, depth_limit: Size?) -> Bool {
+  if depth_limit is some(limit) { depth <= limit }
+}
+
+spec fn is_shown<Node: Owned>(lines: [Line<Node>], node: Node) -> Bool {
+  any line in lines { identical(line.node, node) }
+}

@@ -1,5 +1,6 @@
 // The caller's nodes and links, with each node replaced by a number.
 import graph { Graph }
+import ./reach { is_among, is_child, is_within }
 
 // Node 0 stands above the outline, and its children are the roots. That makes listing a root just
 // one more link. The caller's nodes are numbered from 1, nearest to the roots first.
@@ -9,7 +10,24 @@ pub data Link { parent: Size, node: Size }
 
 // It only has the nodes within the depth limit. One that's at the limit is cut off if it has
 // children, and those aren't listed.
-pub data Structure { children: List<List<Size>>, is_cut_off: List<Bool>, depth_limit: Size? }
+// `distances` has the number of links from the nearest root to each node.
+pub type Structure {
+  pub readonly children: List<List<Size>>,
+  pub readonly is_cut_off: List<Bool>,
+  pub readonly depth_limit: Size?,
+  pub readonly distances: ProofOnly<List<Int>>,
+}
+  claim 0 < @children.size and @is_cut_off.size == @children.size
+  claim @distances.size == @children.size and @distances[top] == -1 and not @is_cut_off[top]
+  claim are_distances(@children, @distances)
+  claim every node in 0..@children.size {
+    (if @depth_limit is some(limit) { @distances[node] <= limit })
+      and if @depth_limit == @distances[node] {
+        @children[node].size == 0
+      } else {
+        not @is_cut_off[node]
+      }
+  }
 
 // Whether some choice of homes might go past the depth limit.
 pub fn Structure.is_limit_in_reach(self) -> Bool {
@@ -32,7 +50,11 @@ pub fn Structure.loop_labels(self) -> List<u32> {
   links.strongly_connected_components().labels
 }
 
-pub data Explored<Node: Key + Owned> { structure: Structure, nodes: Set<Node> }
+pub type Explored<Node: Key + Owned> {
+  pub readonly structure: Structure,
+  pub readonly nodes: Set<Node>,
+}
+  claim @structure.children.size == @nodes.size + 1
 
 pub fn Explored.node(self, number: Size) -> read Node { @nodes.key_at(number - 1) }
 
@@ -62,40 +84,38 @@ pub fn explore<Node: Key + Copy + Owned, E>(
   children: fn(Node) -> List<Node> fails E,
   depth_limit: Size?,
 ) -> Explored<Node> fails E {
-  claim if succeeds {
-    result.structure.children.size == result.nodes.size + 1
-      and result.structure.is_cut_off.size == result.nodes.size + 1
-      and are_numbers(result.nodes, result.structure.children[top], roots)
-  }
-
-  claim if succeeds {
-    every at in 1..result.structure.children.size {
-      if result.structure.is_cut_off[at] {
-        depth_limit is not none
-      } else {
-        are_numbers(
-          result.nodes,
-          result.structure.children[at],
-          children(result.nodes.key_at(at - 1)),
-        )
-      }
-    }
-  }
+  claim if succeeds { result.structure.depth_limit == depth_limit }
+  claim if succeeds { result.stands_for(roots, children) }
 
   var nodes = Set<Node>(), links = List<List<Size>>(), is_cut_off: List<Bool> = [false]
   links.push(number_all(edit nodes, roots))
 
   // The depth that's being read, and the number of its last node.
   var depth = 0, level_end = nodes.size
+  spec var distances = extended([-1], nodes.size + 1, 0)
   while links.size <= nodes.size {
     invariant 1 <= links.size <= nodes.size + 1 and is_cut_off.size == links.size
     invariant are_numbers(nodes, links[top], roots)
     invariant every at in 1..links.size {
-      if is_cut_off[at] {
-        depth_limit is not none
-      } else {
-        are_numbers(nodes, links[at], children(nodes.key_at(at - 1)))
-      }
+      are_children(nodes, at, links[at], is_cut_off[at], children)
+    }
+
+    invariant distances.size == nodes.size + 1 and distances[top] == -1 and not is_cut_off[top]
+    invariant 0 <= depth < links.size <= level_end + 1 and level_end <= nodes.size
+    invariant are_distances(links, distances)
+    invariant every at, distance in distances {
+      (if depth_limit is some(limit) { distance <= limit })
+        and if at > level_end {
+          distance == depth + 1
+        } else if at >= links.size {
+          distance == depth
+        } else {
+          -1 <= distance <= depth
+        }
+    }
+
+    invariant every at in 0..links.size {
+      if depth_limit == distances[at] { links[at].size == 0 } else { not is_cut_off[at] }
     }
 
     if links.size > level_end {
@@ -106,15 +126,27 @@ pub fn explore<Node: Key + Copy + Owned, E>(
     found = children(nodes.key_at(links.size - 1))
     is_at_limit = depth_limit == depth
     is_cut_off.push(is_at_limit and not found.is_empty())
-    links.push(if is_at_limit { [] } else { number_all(edit nodes, found) })
+    numbers: List<Size> = if is_at_limit { [] } else { number_all(edit nodes, found) }
+    proof one_more_node(links, distances, numbers, nodes.size + 1)
+    spec distances = extended(distances, nodes.size + 1, depth + 1)
+    links.push(numbers)
   }
 
-  Explored { structure: Structure { children: links, is_cut_off, depth_limit }, nodes }
+  Explored {
+    structure: Structure {
+      children: links,
+      is_cut_off,
+      depth_limit,
+      distances: proof_only(distances),
+    },
+    nodes,
+  }
 }
 
 // Returns the numbers of the nodes in `found`, giving the next free number to each that's new.
 fn number_all<Node: Key + Copy + Owned>(edit nodes: Set<Node>, found: [Node]) -> List<Size> {
   claim are_numbers(nodes, result, found), has_only_grown(old nodes, nodes)
+  claim every number in old nodes.size + 1..nodes.size + 1 { lists(result, number) }
 
   var numbers = List<Size>()
   for node in found {
@@ -141,3 +173,138 @@ spec fn has_only_grown<Node: Key + Owned>(before: Set<Node>, after: Set<Node>) -
   before.size <= after.size
     and every i in 0..before.size { identical(before.key_at(i), after.key_at(i)) }
 }
+
+// The nodes are in order of distance, no link skips a level, and each node is one level below some
+// parent. `links` may only cover the first of the nodes.
+spec fn are_distances(links: [List<Size>], distances: [Int]) -> Bool {
+  links.size <= distances.size
+    and (every j in 0..distances.size {
+      every i in 0..j { distances[i] <= distances[j] }
+    })
+    and (every parent, children in links {
+      every child in children {
+        0 < child < distances.size and distances[child] <= distances[parent] + 1
+      }
+    })
+    and every node in 1..distances.size {
+      0 <= distances[node] < node and is_found(links, distances, node)
+    }
+}
+
+pub spec fn lists(numbers: [Size], number: Int) -> Bool {
+  any each in numbers { each == number }
+}
+
+pub spec fn is_found(links: [List<Size>], distances: [Int], node: Int) -> Bool {
+  require links.size <= distances.size and 0 <= node < distances.size
+
+  any parent in 0..links.size {
+    lists(links[parent], node) and distances[parent] + 1 == distances[node]
+  }
+}
+
+spec fn extended(distances: [Int], size: Int, distance: Int) -> [Int] {
+  opaque
+
+  require distances.size <= size
+  claim result.size == size
+  claim every at in 0..size {
+    result[at] == if at < distances.size { distances[at] } else { distance }
+  }
+
+  range_list(0, size).map(at => distances.get(at) else distance)
+}
+
+proof fn one_more_node(links: [List<Size>], distances: [Int], children: [Size], size: Int) {
+  require are_distances(links, distances), 0 < links.size < distances.size <= size
+  require every distance in distances { distance <= distances[links.size] + 1 }
+  require every child in children { 0 < child < size }
+  require every node in distances.size..size { lists(children, node) }
+  claim are_distances(links + [children], extended(distances, size, distances[links.size] + 1))
+}
+
+// The numbered links are the caller's own.
+pub spec fn Explored.stands_for<Node: Key + Owned, E>(
+  self,
+  roots: [Node],
+  children: fn(Node) -> List<Node> fails E,
+) -> Bool {
+  are_numbers(@nodes, @structure.children[top], roots) and every at in 1..@structure.children.size {
+    are_children(@nodes, at, @structure.children[at], @structure.is_cut_off[at], children)
+  }
+}
+
+spec fn are_children<Node: Key + Owned, E>(
+  nodes: Set<Node>,
+  parent: Int,
+  numbers: [Size],
+  is_cut_off: Bool,
+  children: fn(Node) -> List<Node> fails E,
+) -> Bool {
+  0 < parent <= nodes.size
+    and children(nodes.key_at(parent - 1)) returns found
+    and if is_cut_off { found.size > 0 } else { are_numbers(nodes, numbers, found) }
+}
+
+pub spec fn Explored.has_within(self, node: Node, links: Int) -> Bool {
+  @nodes.position(node) is some(at) and @structure.distances[at + 1] <= links
+}
+
+pub proof fn distance_is_enough<Node: Key + Owned, E>(
+  explored: Explored<Node>,
+  node: Node,
+  links: Int,
+  roots: [Node],
+  children: fn(Node) -> List<Node> fails E,
+) {
+  require explored.stands_for(roots, children), explored.has_within(node, links)
+  decreases max(links + 1, 0)
+  claim is_within(node, links, roots, children)
+
+  structure = explored.structure
+  number = (explored.nodes.position(node) else 0) + 1
+  parent = structure.finder(number)
+  if parent != top {
+    distance_is_enough(explored, explored.nodes.key_at(parent - 1), links - 1, roots, children)
+    prove is_child(node, explored.nodes.key_at(parent - 1), children)
+  } else {
+    prove is_among(node, roots)
+  }
+}
+
+pub proof fn nothing_near_is_missed<Node: Key + Owned, E>(
+  explored: Explored<Node>,
+  node: Node,
+  links: Int,
+  roots: [Node],
+  children: fn(Node) -> List<Node> fails E,
+) {
+  require explored.stands_for(roots, children), is_within(node, links, roots, children)
+  require if explored.structure.depth_limit is some(limit) { links <= limit }
+  decreases max(links + 1, 0)
+  claim explored.has_within(node, links)
+
+  prove every parent: Node {
+    if is_within(parent, links - 1, roots, children) and is_child(node, parent, children) {
+      explored.has_within(node, links)
+    }
+  } by {
+    nothing_near_is_missed(explored, parent, links - 1, roots, children)
+  }
+}
+
+// A parent that's one level nearer to the roots.
+pub spec fn Structure.finder(self, node: Int) -> Int {
+  opaque
+
+  require 0 < node < @children.size
+  claim 0 <= result < node and lists(@children[result], node)
+  claim @distances[result] + 1 == @distances[node]
+
+  range_list(0, @children.size).find_where(
+    parent => lists(@children[parent], node) and @distances[parent] + 1 == @distances[node]
+  ) else 0
+}
+
+// The top stands in for a node that wasn't found.
+pub spec fn Explored.number_of(self, node: Node) -> Int { (@nodes.position(node) else -1) + 1 }
