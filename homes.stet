@@ -1,6 +1,9 @@
 // Chooses the parent that each node is expanded under.
-import ./pins { Pins }
-import ./structure { Link, Structure, top }
+
+part proofs/homes
+
+import ./pins { Pins, unpinned_link_was_outranked }
+import ./structure { Link, Plan, Structure, are_for_different_nodes, lists, top }
 
 pub type Placement = first_appearance | shallowest
 
@@ -11,12 +14,33 @@ pub data Choice { parents: List<Size?>, missing_links: Set<Link> }
 // The `preferred` links come first, in their order, and the placement decides the rest. No two of
 // them may lead to the same node.
 pub fn choose(structure: Structure, placement: Placement, preferred: [Link]) -> Choice {
+  proved require are_for_different_nodes(preferred)
+  proved require every link in preferred { link.node < structure.children.size }
+  claim structure.allows_parents(result.parents)
+  claim every at in 0..preferred.size {
+    is_honored_or_outranked(structure, result.parents, preferred, at)
+  }
+
+  claim every link in preferred { result.missing_links.has(link) != structure.has_link(link) }
+
   var pins = Pins.new(structure)
+  spec unpinned = pins
   missing_links = Set.of(preferred.filter(link => not pins.has_link(link)))
-  pins.pin_in_order(preferred.filter(link => not missing_links.has(link)))
+  possible = preferred.filter(link => not missing_links.has(link))
+  prove every link in preferred { missing_links.has(link) != structure.has_link(link) }
+  proof filter_keeps_order(preferred, link => not missing_links.has(link))
+  pins.pin_in_order(possible)
+  spec pinned = pins
+  prove pins.is_for(structure)
   parents = match placement {
     :first_appearance => by_first_appearance(structure, pins)
     :shallowest => by_depth(structure, pins)
+  }
+
+  prove every at in 0..preferred.size {
+    is_honored_or_outranked(structure, parents, preferred, at)
+  } by {
+    preference_is_decided(structure, unpinned, pinned, parents, preferred, possible, at)
   }
 
   Choice { parents, missing_links }
@@ -24,33 +48,159 @@ pub fn choose(structure: Structure, placement: Placement, preferred: [Link]) -> 
 
 // An appearance is passed over if a home there would push anything past the depth limit.
 fn by_first_appearance(structure: Structure, take pins: Pins) -> List<Size?> {
+  proved require pins.is_ready(), pins.is_for(structure)
+  claim structure.allows_parents(result), keeps_pins(result, pins)
+
   var parents = List<Size?>.filled(structure.children.size, none)
 
   // The links that are still to be read, with the next one last.
-  var waiting = structure.children[top].reversed().map(node => Link { parent: top, node })
-  while waiting.pop() is some(link) {
-    if parents[link.node] is not none or not pins.is_open(link.parent, link.node) { continue }
-    if structure.is_limit_in_reach() and not pins.try_settle(link) { continue }
-    parents[link.node] = link.parent
-    for node in reverse structure.children[link.node] {
-      waiting.push(Link { parent: link.node, node })
+  var waiting = List<Link>()
+  push_links(edit waiting, structure, top)
+
+  // When each node was placed. That's always after its parent was.
+  spec var turns = range_list(0, parents.size).map(_ => -1)
+  spec given = pins
+  while waiting.last() is some(link) {
+    invariant pins.is_ready(), pins.is_for(structure)
+    invariant every node in 0..parents.size {
+      given.pin(node) is none or pins.pin(node) == given.pin(node)
     }
+
+    invariant are_placed_in_turn(structure, parents, turns),
+      agree_with_pins(structure, parents, pins)
+    invariant are_waiting(structure, parents, pins, waiting)
+    decreases (parents.size - placed_count(parents), waiting.size)
+
+    spec (pins_before, parents_before, waiting_before) = (pins, parents, waiting)
+    _ = waiting.pop()
+    if parents[link.node] is not none or not may_place(structure, edit pins, link) {
+      proof passes_over(structure, parents, pins_before, pins, waiting_before)
+      continue
+    }
+
+    proof takes_its_turn(structure, parents, turns, link)
+    spec turns = turns.with_item_at(link.node, placed_count(parents))
+    parents[link.node] = link.parent
+    push_links(edit waiting, structure, link.node)
+    proof goes_down(structure, parents_before, pins_before, pins, waiting_before, waiting)
+  }
+
+  prove every node in 0..parents.size { is_placed(parents, node) } by {
+    is_reached(structure, parents, pins, node)
+  }
+
+  proof if structure.is_limit_in_reach() {
+    pins_give_a_plan(structure, parents, pins)
+  } else {
+    turns_give_a_plan(structure, parents, turns)
   }
 
   parents
 }
 
+// Whether the link's node can have its home under that parent. If the limit matters, this also pins
+// it there.
+fn may_place(structure: Structure, edit pins: Pins, link: Link) -> Bool {
+  proved require pins.is_ready(), pins.is_for(structure), structure.has_link(link)
+  claim pins.is_ready(), pins.is_for(structure), pins.has_narrowed_from(old pins)
+  claim if result {
+    (old pins).opens(link.parent, link.node)
+  } else {
+    is_closed(pins, link.parent, link.node)
+  }
+
+  claim every node in 0..structure.children.size {
+    pins.pin(node)
+      == if result and structure.is_limit_in_reach() and node == link.node {
+        link.parent
+      } else {
+        (old pins).pin(node)
+      }
+  }
+
+  pins.is_open(link.parent, link.node)
+    and (not structure.is_limit_in_reach() or pins.try_settle(link))
+}
+
+fn push_links(edit waiting: List<Link>, structure: Structure, parent: Size) {
+  proved require parent < structure.children.size
+  claim adds_links(old waiting, waiting, structure, parent, 0)
+
+  for at, node in reverse structure.children[parent] {
+    invariant adds_links(old waiting, waiting, structure, parent, at)
+
+    waiting.push(Link { parent, node })
+  }
+}
+
 // A level is searched in reading order, so the first of several equally shallow appearances wins.
 fn by_depth(structure: Structure, pins: Pins) -> List<Size?> {
+  proved require pins.is_ready(), pins.is_for(structure)
+  claim structure.allows_parents(result), keeps_pins(result, pins)
+
   var parents = List<Size?>.filled(structure.children.size, none), waiting = Deque<Size>()
   waiting.push_back(top)
   while waiting.pop_front() is some(parent) {
-    for node in structure.children[parent] {
-      if parents[node] is not none or not pins.is_open(parent, node) { continue }
+    invariant are_supports(structure, parents, pins)
+    invariant every node in waiting.items() { is_placed(parents, node) }
+    invariant every node in 0..parents.size {
+      lists(waiting.items(), node) or has_placed_children(structure, parents, pins, node)
+    }
+
+    decreases parents.size - placed_count(parents) + waiting.size
+
+    spec (parents_before, waiting_before) = (parents, waiting.items())
+    for done, node in structure.children[parent] {
+      invariant are_supports(structure, parents, pins)
+      invariant every each in 0..parents.size {
+        if is_placed(parents_before, each) {
+          is_placed(parents, each)
+        } else {
+          lists(waiting.items(), each) == is_placed(parents, each)
+        }
+      }
+
+      invariant every each in waiting.items() { is_placed(parents, each) }
+      invariant every each in waiting_before { lists(waiting.items(), each) }
+      invariant every i in 0..done {
+        is_placed(parents, structure.children[parent][i])
+          or not is_on_the_way(pins, parent, structure.children[parent][i])
+      }
+
+      invariant waiting.size - placed_count(parents)
+        == waiting_before.size - placed_count(parents_before)
+
+      if parents[node] is not none or not pins.is_support(parent, node) { continue }
       parents[node] = parent
       waiting.push_back(node)
     }
   }
 
+  prove every node in 0..parents.size { is_placed(parents, node) } by {
+    is_reached(structure, parents, pins, node)
+  }
+
+  proof supports_give_a_plan(structure, parents, pins)
   parents
+}
+
+// The preferred link is used, or else any plan that uses it loses an earlier one that is.
+pub spec fn is_honored_or_outranked(
+  structure: Structure,
+  parents: [Size?],
+  preferred: [Link],
+  at: Int,
+) -> Bool {
+  0 <= at < preferred.size
+    and (uses_link(parents, preferred[at]) or every plan: Plan {
+      if structure.allows(plan) and plan.has(preferred[at]) {
+        any i in 0..at {
+          uses_link(parents, preferred[i]) and not plan.has(preferred[i])
+        }
+      }
+    })
+}
+
+pub spec fn uses_link(parents: [Size?], link: Link) -> Bool {
+  link.node < parents.size and parents[link.node] == link.parent
 }

@@ -3,12 +3,14 @@
 
 pub module
 
-part drawing, lines, rules
+part drawing, lines, preferences, rules
 
 import ./homes
 import ./layout { Layout, lay_out }
 import ./reach { is_within }
-import ./structure { Explored, distance_is_enough, explore, nothing_near_is_missed, top }
+import ./structure {
+  Explored, Link, are_for_different_nodes, distance_is_enough, explore, nothing_near_is_missed, top,
+}
 
 // Where a node is expanded: at its `:first_appearance` in reading order, or at its `:shallowest`.
 pub type Placement = homes.Placement
@@ -128,7 +130,7 @@ fn outline_of<Node: Key + Copy + Owned>(
   claim shows_numbers(explored, result.lines, result.roots, explored.structure.children[top])
   claim shows_structure(explored, result.lines)
 
-  preferred = preferred_parents.filter_map((node, parent) => explored.link(parent, node))
+  preferred = preferred_links(explored, preferred_parents)
   choice = homes.choose(explored.structure, placement, preferred)
   layout = lay_out(explored.structure, choice.parents)
   lines = lines_of(explored, layout)
@@ -156,30 +158,6 @@ pub fn upside_down<Node: Key + Copy + Owned, E>(
   if explored.number(target) is none { return none }
   parents = explored.parents()
   unfold([target], node => parents.get(node) else [], placement, depth_limit, preferred_parents)
-}
-
-fn overruled_of<Node: Key + Copy + Owned>(
-  explored: Explored<Node>,
-  choice: homes.Choice,
-  preferred_parents: Map<Node, Node>,
-) -> List<Overruled<Node>> {
-  preferred_parents.filter_map((node, parent) => {
-    Overruled { node, parent, reason: try reason_against(explored, choice, node, parent) }
-  })
-}
-
-// Returns none if the preference was honored.
-fn reason_against<Node: Key + Owned>(
-  explored: Explored<Node>,
-  choice: homes.Choice,
-  node: Node,
-  parent: Node,
-) -> Reason? {
-  number = explored.number(node) else return :no_home
-  if explored.structure.is_cut_off[number] { return :no_home }
-  link = explored.link(parent, node) else return :no_link
-  if choice.parents[number] == link.parent { return none }
-  if choice.missing_links.has(link) { :no_link } else { :would_cut_off }
 }
 
 // Returns the index of the line where a node is expanded, or none if it's cut off or not shown.

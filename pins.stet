@@ -4,7 +4,10 @@
 // A pinned node can only be reached by the link from its parent, and any other node by all of its
 // links. This keeps each node's least depth along those open links. A new pin only recomputes the
 // depths that relied on a link that it closes, as in Ramalingam and Reps's shortest path algorithm.
-import ./structure { Link, Structure, top }
+
+part proofs/pins
+
+import ./structure { Link, Plan, Structure, are_for_different_nodes, lists, top }
 
 // The depth of a node that no open link has reached yet.
 const unreached = 1 << 60
@@ -31,42 +34,75 @@ pub type Pins { nodes: List<Node> }
 data Level { node: Size, depth: Int }
 
 pub fn Pins.new(structure: Structure) -> Pins {
+  claim result.is_ready(), result.is_for(structure), result.has_all_its_room(structure)
+  claim every node in 0..structure.children.size { result.pin(node) is none }
+
   var nodes =
     List.filled_by(structure.children.size, node => Node { deepest: structure.deepest(node) })
   nodes[top].depth = -1
 
   // Nodes are numbered breadth first, so the first link to each is on a shortest path.
   for parent, children in structure.children {
-    depth = nodes[parent].depth + 1
-    for child in children {
-      if nodes[child].parents.last() == parent { continue }
-      nodes[parent].children.push(child)
-      edit node = nodes[child]
-      node.parents.push(parent)
-      node.depth = min(node.depth, depth)
-      if node.depth == depth { node.supports += 1 }
+    invariant has_links_before(nodes, structure, parent, 0), is_measured(nodes, structure)
+
+    for at, child in children {
+      invariant has_links_before(nodes, structure, parent, at), is_measured(nodes, structure)
+
+      spec before = nodes
+      add_link(edit nodes, parent, child)
+      proof one_more_link(before, nodes, structure, parent, at)
+      proof stays_measured(before, nodes, structure, parent, at)
     }
+
+    proof next_parent(nodes, structure, parent)
   }
 
+  proof has_all_links(nodes, structure)
+  proof starts_settled(nodes, structure)
   Pins { nodes }
+}
+
+fn add_link(edit nodes: List<Node>, parent: Size, child: Size) {
+  proved require parent < nodes.size and child < nodes.size
+  claim adds_link(old nodes, nodes, parent, child)
+
+  if nodes[child].parents.last() == parent { return }
+  depth = nodes[parent].depth + 1
+  nodes[parent].children.push(child)
+  edit node = nodes[child]
+  node.parents.push(parent)
+  node.depth = min(node.depth, depth)
+  if node.depth == depth { node.supports += 1 }
 }
 
 // Pins each link's node under its parent, unless that and the pins before it would leave some node
 // without a place. The links must be in the structure, and lead to different nodes that aren't
 // pinned.
 pub fn Pins.pin_in_order(edit self, links: [Link]) {
+  proved require @is_ready(), are_for_different_nodes(links)
+  proved require every link in links { @knows(link) and @pin(link.node) is none }
+  claim @is_ready(), @has_decided(old self, links)
+
   // Pinning many at once saves moving the same nodes again for each, but one refusal wastes the
   // whole batch. So a batch doubles after a success, and halves after a failure.
-  var rest = links, batch_size = links.size
-  while not rest.is_empty() {
-    batch = rest.first_items(batch_size)
+  var done: Size = 0, batch_size: Int = links.size
+  while done < links.size {
+    invariant done <= links.size and (batch_size > 0 or links.size == 0)
+    invariant @is_ready(), same_room(old @nodes, @nodes)
+    invariant has_pinned_only(old @nodes, @nodes, links, done)
+    invariant every at in 0..done { is_decided(old @nodes, @nodes, links, at) }
+    decreases (links.size - done, batch_size)
+
+    batch = links[done..].first_items(batch_size)
+    spec before = @nodes
+    proof batch_is_unpinned(old @nodes, before, links, done, batch)
     if @try_pin(batch) {
-      rest = rest[batch.size..]
+      proof batch_is_decided(old @nodes, before, @nodes, links, done, batch)
+      done += batch.size
       batch_size = batch.size * 2
-    } else if batch.size == 1 {
-      rest = rest[1..]
     } else {
-      batch_size = batch.size / 2
+      proof refusal_is_decided(old @nodes, before, @nodes, links, done, batch)
+      if batch.size == 1 { done += 1 } else { batch_size = batch.size / 2 }
     }
   }
 }
@@ -74,107 +110,451 @@ pub fn Pins.pin_in_order(edit self, links: [Link]) {
 // Pins an open link's node under its parent if every node still has a place afterward, and returns
 // whether it did. The parent and its ancestors must be pinned already, so that its depth is final.
 pub fn Pins.try_settle(edit self, link: Link) -> Bool {
+  proved require @is_ready(), @opens(link.parent, link.node)
+  claim @is_ready(), same_links(old @nodes, @nodes), @has_narrowed_from(old self)
+  claim every node in 0..@nodes.size {
+    @pin(node) == if result and node == link.node { link.parent } else { (old self).pin(node) }
+  }
+
+  claim result or @rules_out(link.parent, link.node)
+
   depth = @nodes[link.parent].depth + 1
   if depth > @nodes[link.node].deepest { return false }
   if @try_pin([link]) { return true }
 
   // No other parent at this depth could do better, so there's no need to try them.
+  spec before = @nodes
   @nodes[link.node].deepest = depth - 1
+  proof stays_ready(before, @nodes)
   false
 }
 
 // Pins all of the links or none of them.
 fn Pins.try_pin(edit self, links: [Link]) -> Bool {
+  proved require @is_ready(), are_open(@nodes, links)
+  proved require are_unpinned(@nodes, links) or move_nothing(@nodes, links)
+  claim @is_ready(), same_room(old @nodes, @nodes)
+  claim if result {
+    adds_pins(old @nodes, @nodes, links) and is_no_shallower(old @nodes, @nodes)
+  }
+
+  claim result or (same_depths(old @nodes, @nodes) and are_impossible(old @nodes, links))
+  claim result or not move_nothing(old @nodes, links)
+
+  spec start = @nodes
+  unsupported = @pin_all(links)
+  spec pinned = @nodes
+  detached = @detach(unsupported)
+  spec parted = @nodes
+  proof rest_is_rooted(start, pinned, parted, detached)
+  @reattach(detached)
+  spec moved = @nodes
+  proof depths_are_least(start, pinned, parted, moved, links, detached)
+  if detached.all(each => @nodes[each.node].depth <= @nodes[each.node].deepest) {
+    @restore_supports(detached)
+    proof success_is_settled(start, parted, moved, @nodes, links, detached)
+    return true
+  }
+
+  proof refusal_is_forced(start, parted, moved, links, detached)
+  @unpin_all(links, detached)
+  spec unpinned = @nodes
+  proof unpinning_undoes(start, parted, moved, unpinned, links, detached)
+  @restore_supports(detached)
+  proof refusal_keeps_counts(start, parted, moved, unpinned, @nodes, links, detached)
+  for done, link in links {
+    invariant same_depths(start, @nodes)
+    invariant every at, node in @nodes {
+      node.supports == start[at].supports or pins_from(links, done, at)
+    }
+
+    proof stays_linked(start, @nodes)
+    proof same_count(start, @nodes, link.node)
+    @recount_supports(link.node)
+  }
+
+  proof stays_ready(start, @nodes)
+  false
+}
+
+// Returns the nodes that this leaves with no support.
+fn Pins.pin_all(edit self, links: [Link]) -> List<Size> {
+  proved require @is_ready(), are_open(@nodes, links)
+  claim adds_pins(old @nodes, @nodes, links), same_levels(old @nodes, @nodes)
+  claim is_linked(@nodes), is_counted(@nodes), are_unsupported(@nodes, result)
+  claim if move_nothing(old @nodes, links) { result.size == 0 }
+
   var unsupported = List<Size>()
-  for link in links {
+  for done, link in links {
+    invariant has_pinned_to(old @nodes, @nodes, links, done)
+    invariant lists_unsupported(old @nodes, links, done, unsupported)
+
+    spec before = @nodes
+    spec listed = unsupported
     @nodes[link.node].pinned_to = link.parent
     is_supported = @is_support(link.parent, link.node)
     @nodes[link.node].supports = if is_supported { 1 } else { 0 }
     if not is_supported { unsupported.push(link.node) }
+    proof one_more_pin(old @nodes, before, @nodes, links, done)
+    proof one_more_listed(old @nodes, links, done, listed, unsupported)
   }
 
-  detached = @detach(unsupported)
-  @reattach(detached)
-  if detached.all(each => @nodes[each.node].depth <= @nodes[each.node].deepest) {
-    @restore_supports(detached)
-    return true
+  proof pins_are_counted(old @nodes, @nodes, links, unsupported)
+  unsupported
+}
+
+// Takes the pins out again, and gives the detached nodes the depths that they had.
+fn Pins.unpin_all(edit self, links: [Link], detached: [Level]) {
+  proved require are_different_nodes(detached, @nodes.size),
+    every link in links { link.node < @nodes.size }
+  claim unpins(old @nodes, @nodes, links, links.size, detached, detached.size)
+
+  for done, link in links {
+    invariant unpins(old @nodes, @nodes, links, done, detached, 0)
+
+    @nodes[link.node].pinned_to = none
   }
 
-  for link in links { @nodes[link.node].pinned_to = none }
-  for each in detached { @nodes[each.node].depth = each.depth }
-  @restore_supports(detached)
-  for link in links { @recount_supports(link.node) }
-  false
+  for done, each in detached {
+    invariant unpins(old @nodes, @nodes, links, links.size, detached, done)
+
+    @nodes[each.node].depth = each.depth
+  }
 }
 
 // Marks as unreached the given nodes, which have no support left, and all that then lose theirs.
 // Returns them all with the depths that they had.
 fn Pins.detach(edit self, unsupported: [Size]) -> List<Level> {
-  var detached = List<Level>(), waiting = copy unsupported
-  while waiting.pop() is some(node) {
-    for at in 0..@nodes[node].children.size {
-      child = @nodes[node].children[at]
-      if not @is_support(node, child) { continue }
-      @nodes[child].supports -= 1
-      if @nodes[child].supports == 0 { waiting.push(child) }
-    }
+  proved require is_linked(@nodes), is_counted(@nodes), are_unsupported(@nodes, unsupported)
+  proved require every node in @nodes { -1 <= node.depth < @nodes.size }
+  claim same_pins(old @nodes, @nodes), is_counted(@nodes), are_unsupported(@nodes, [])
+  claim are_detached(old @nodes, @nodes, result), if unsupported.size == 0 { result.size == 0 }
 
+  var detached = List<Level>(), waiting = copy unsupported
+  while waiting.last() is some(node) {
+    invariant same_pins(old @nodes, @nodes), is_linked(@nodes), is_counted(@nodes)
+    invariant are_unsupported(@nodes, waiting), are_detached(old @nodes, @nodes, detached)
+    invariant if unsupported.size == 0 { waiting.size == 0 and detached.size == 0 }
+
+    spec before = @nodes
     detached.push(Level { node, depth: @nodes[node].depth })
-    @nodes[node].depth = unreached
+    @detach_last(edit waiting)
+    proof stays_linked(before, @nodes)
   }
 
   detached
 }
 
+// Detaches the last node that's waiting, and puts in its place those that only it supported.
+fn Pins.detach_last(edit self, edit waiting: List<Size>) {
+  proved require is_linked(@nodes), is_counted(@nodes), are_in_range(@nodes)
+  proved require are_unsupported(@nodes, waiting), waiting.size > 0
+  claim moves(old @nodes, @nodes, (old waiting)[old waiting.size - 1], unreached)
+  claim is_counted(@nodes), are_unsupported(@nodes, waiting)
+
+  node = waiting.remove(waiting.size - 1)
+  spec before = @nodes
+  prove every child in 0..before.size {
+    if supports(before, node, child) { before[child].supports > 0 }
+  } by {
+    count_is_positive(before, child)
+  }
+
+  for at in 0..@nodes[node].children.size {
+    invariant same_depths(before, @nodes)
+    invariant every child, each in @nodes {
+      each.supports
+        == before[child].supports
+          - Int(lists_before(before[node].children, at, child) and is_above(before, node, child))
+    }
+
+    invariant are_distinct(waiting)
+    invariant every each in waiting { each != node and is_unsupported(@nodes, each) }
+    invariant every each in 0..@nodes.size {
+      if each != node and is_unsupported(@nodes, each) { lists(waiting, each) }
+    }
+
+    child = @nodes[node].children[at]
+    if not @is_support(node, child) { continue }
+    prove supports(before, node, child) and not lists_before(before[node].children, at, child)
+    @nodes[child].supports -= 1
+    if @nodes[child].supports == 0 { waiting.push(child) }
+  }
+
+  @nodes[node].depth = unreached
+  proof stays_counted_without(before, @nodes, node)
+}
+
 // Gives each detached node its least depth along the open links, if it can still be reached.
 fn Pins.reattach(edit self, detached: [Level]) {
-  var offers = Heap<Level>()
-  for each in detached {
-    var best = unreached
-    for parent in @nodes[each.node].parents {
-      if @is_open(parent, each.node) { best = min(best, @nodes[parent].depth + 1) }
+  proved require is_linked(@nodes),
+    are_in_range(@nodes),
+    is_rooted(@nodes),
+    are_unreached(@nodes, detached)
+  claim only_reattaches(old @nodes, @nodes), are_in_range(@nodes), is_rooted(@nodes)
+  claim is_tight_where_detached(old @nodes, @nodes), has_every_offer(@nodes, [])
+
+  var offers = @first_offers(detached)
+  spec var floor = 0
+  spec var pending = offers.items()
+  while take_shallowest(edit offers) is some(offer) {
+    invariant pending == offers.items(), is_heap(offers.items(), is_shallower)
+    invariant only_reattaches(old @nodes, @nodes),
+      is_linked(@nodes),
+      are_in_range(@nodes),
+      is_rooted(@nodes)
+    invariant are_offers(@nodes, offers.items(), floor), has_every_offer(@nodes, offers.items())
+    invariant is_tight_where_detached(old @nodes, @nodes), is_done_to(old @nodes, @nodes, floor)
+
+    spec before = @nodes
+    spec rest = offers.items()
+    if @nodes[offer.node].depth == unreached {
+      @nodes[offer.node].depth = offer.depth
+      proof stays_linked(before, @nodes)
+      proof offer_is_rooted(before, @nodes, pending, rest, offer, floor)
+      proof offer_is_tight(old @nodes, before, @nodes, pending, offer, floor)
+      @offer_children(offer, edit offers)
+      proof offers_stay_complete(before, @nodes, pending, rest, offers.items(), offer)
+      spec floor = offer.depth
     }
 
-    if best < unreached {
-      offers.push(Level { node: each.node, depth: best }, is_shallower)
-    }
+    spec pending = offers.items()
   }
+}
 
-  while offers.pop(is_shallower) is some(offer) {
-    if @nodes[offer.node].depth != unreached { continue }
-    @nodes[offer.node].depth = offer.depth
-    for child in @nodes[offer.node].children {
-      if @nodes[child].depth == unreached and @is_open(offer.node, child) {
-        offers.push(Level { node: child, depth: offer.depth + 1 }, is_shallower)
+// Offers each detached node a place under the shallowest of its parents.
+fn Pins.first_offers(self, detached: [Level]) -> Heap<Level> {
+  proved require is_linked(@nodes), are_in_range(@nodes), are_unreached(@nodes, detached)
+  claim is_heap(result.items(), is_shallower)
+  claim are_offers(@nodes, result.items(), 0), has_every_offer(@nodes, result.items())
+
+  var offers = Heap<Level>()
+  for done, each in detached {
+    invariant is_heap(offers.items(), is_shallower), are_offers(@nodes, offers.items(), 0)
+    invariant every i in 0..done {
+      every parent in 0..@nodes.size {
+        is_offered(@nodes, offers.items(), parent, detached[i].node)
       }
     }
+
+    best = @least_depth(each.node)
+    if best < unreached {
+      add_offer(edit offers, Level { node: each.node, depth: best })
+    }
   }
+
+  offers
+}
+
+fn Pins.least_depth(self, node: Size) -> Int {
+  proved require is_linked(@nodes), are_in_range(@nodes), node < @nodes.size
+  claim result >= 0, if result < unreached { has_parent_at(@nodes, node, result - 1) }
+  claim every parent in 0..@nodes.size {
+    if leads(@nodes, parent, node) { result <= @nodes[parent].depth + 1 }
+  }
+
+  var best = unreached
+  for parent in @nodes[node].parents {
+    invariant 0 <= best, if best < unreached { has_parent_at(@nodes, node, best - 1) }
+
+    if @is_open(parent, node) { best = min(best, @nodes[parent].depth + 1) }
+  }
+
+  best
+}
+
+fn Pins.offer_children(self, parent: Level, edit offers: Heap<Level>) {
+  proved require is_linked(@nodes), parent.node < @nodes.size, 0 <= parent.depth < @nodes.size
+  proved require @nodes[parent.node].depth == parent.depth
+  proved require is_heap(offers.items(), is_shallower),
+    are_offers(@nodes, offers.items(), parent.depth)
+  claim is_heap(offers.items(), is_shallower), are_offers(@nodes, offers.items(), parent.depth)
+  claim every offer in (old offers).items() { holds(offers.items(), offer) }
+  claim every child in 0..@nodes.size { is_offered(@nodes, offers.items(), parent.node, child) }
+
+  for done, child in @nodes[parent.node].children {
+    invariant is_heap(offers.items(), is_shallower),
+      are_offers(@nodes, offers.items(), parent.depth)
+    invariant every offer in (old offers).items() { holds(offers.items(), offer) }
+    invariant every i in 0..done {
+      is_offered(@nodes, offers.items(), parent.node, @nodes[parent.node].children[i])
+    }
+
+    if @nodes[child].depth == unreached and @is_open(parent.node, child) {
+      prove leads(@nodes, parent.node, child) and has_parent_at(@nodes, child, parent.depth)
+      add_offer(edit offers, Level { node: child, depth: parent.depth + 1 })
+    }
+  }
+}
+
+fn add_offer(edit offers: Heap<Level>, offer: Level) {
+  proved require is_heap(offers.items(), is_shallower)
+  claim is_heap(offers.items(), is_shallower),
+    has_one_more(offers.items(), (old offers).items(), offer)
+
+  offers.push(offer, is_shallower)
+}
+
+fn take_shallowest(edit offers: Heap<Level>) -> Level? {
+  proved require is_heap(offers.items(), is_shallower)
+  claim is_heap(offers.items(), is_shallower)
+  claim if result is some(offer) {
+    has_one_more((old offers).items(), offers.items(), offer)
+      and every other in (old offers).items() { offer.depth <= other.depth }
+  } else {
+    (old offers).items().size == 0
+  }
+
+  offers.pop(is_shallower)
 }
 
 fn is_shallower(a: Level, b: Level) -> Bool { a.depth < b.depth }
 
 // Counts the support that the detached nodes give and get at the depths that they now have.
 fn Pins.restore_supports(edit self, detached: [Level]) {
-  for each in detached {
-    for at in 0..@nodes[each.node].children.size {
-      child = @nodes[each.node].children[at]
-      if @is_support(each.node, child) { @nodes[child].supports += 1 }
+  proved require is_linked(@nodes), are_in_range(@nodes), are_different_nodes(detached, @nodes.size)
+  proved require every node in @nodes { 0 <= node.supports <= node.parents.size }
+  claim restores(old @nodes, @nodes, detached)
+
+  spec before = @nodes
+  for done, each in detached {
+    invariant same_depths(before, @nodes)
+    invariant every at, node in @nodes {
+      node.supports == before[at].supports + count_from(before, at, detached, done)
     }
+
+    proof stays_linked(before, @nodes)
+    prove every at in 0..before.size {
+      count_from(before, at, detached, done + 1)
+        == count_from(before, at, detached, done) + Int(supports(before, each.node, at))
+    } by {
+      count_from_one_more(before, at, detached, done)
+    }
+
+    @give_support(each.node)
   }
 
-  for each in detached { @recount_supports(each.node) }
+  for done, each in detached {
+    invariant same_depths(before, @nodes)
+    invariant every at, node in @nodes {
+      node.supports
+        == if names(detached, done, at) {
+          support_count(before, at)
+        } else {
+          before[at].supports + count_from(before, at, detached, detached.size)
+        }
+    }
+
+    proof stays_linked(before, @nodes)
+    proof same_count(before, @nodes, each.node)
+    @recount_supports(each.node)
+  }
+}
+
+fn Pins.give_support(edit self, parent: Size) {
+  proved require is_linked(@nodes), are_in_range(@nodes), parent < @nodes.size
+  proved require every node in @nodes { node.supports < unreached }
+  claim same_depths(old @nodes, @nodes)
+  claim every at, node in @nodes {
+    node.supports == (old @nodes)[at].supports + Int(supports(old @nodes, parent, at))
+  }
+
+  spec before = @nodes
+  for at in 0..@nodes[parent].children.size {
+    invariant same_depths(before, @nodes)
+    invariant every child, each in @nodes {
+      each.supports
+        == before[child].supports + Int(
+          lists_before(before[parent].children, at, child) and is_above(before, parent, child)
+        )
+    }
+
+    child = @nodes[parent].children[at]
+    prove not lists_before(before[parent].children, at, child)
+    if @is_support(parent, child) { @nodes[child].supports += 1 }
+  }
 }
 
 fn Pins.recount_supports(edit self, node: Size) {
+  proved require is_linked(@nodes), are_in_range(@nodes), node < @nodes.size
+  claim same_depths(old @nodes, @nodes)
+  claim every at, each in @nodes {
+    each.supports
+      == if at == node { support_count(old @nodes, at) } else { (old @nodes)[at].supports }
+  }
+
+  proof unfold support_count(@nodes, node)
   @nodes[node].supports = @nodes[node].parents.count(parent => @is_support(parent, node))
 }
 
-pub fn Pins.has_link(self, link: Link) -> Bool { @nodes[link.node].parents.has(link.parent) }
+pub fn Pins.has_link(self, link: Link) -> Bool {
+  claim result == @knows(link)
+
+  @nodes[link.node].parents.has(link.parent)
+}
 
 pub fn Pins.is_open(self, parent: Size, child: Size) -> Bool {
   @nodes[child].pinned_to is none or @nodes[child].pinned_to == parent
 }
 
-fn Pins.is_support(self, parent: Size, child: Size) -> Bool {
+pub fn Pins.is_support(self, parent: Size, child: Size) -> Bool {
   @nodes[parent].depth + 1 == @nodes[child].depth and @is_open(parent, child)
+}
+
+// Other modules' claims are written in terms of these definitions, which are never compiled.
+
+// Each node is at its least depth along the open links, and has room there.
+pub spec fn Pins.is_ready(self) -> Bool { is_linked(@nodes) and is_settled(@nodes) }
+
+pub spec fn Pins.is_for(self, structure: Structure) -> Bool {
+  are_links_of(@nodes, structure)
+    and every at, node in @nodes { node.deepest <= structure.deepest(at) }
+}
+
+pub spec fn Pins.has_all_its_room(self, structure: Structure) -> Bool {
+  @nodes.size == structure.children.size
+    and every at, node in @nodes { node.deepest == structure.deepest(at) }
+}
+
+pub spec fn Pins.pin(self, node: Int) -> Size? {
+  if 0 <= node < @nodes.size { @nodes[node].pinned_to } else { none }
+}
+
+pub spec fn Pins.depth(self, node: Int) -> Int {
+  if 0 <= node < @nodes.size { @nodes[node].depth } else { 0 }
+}
+
+pub spec fn Pins.knows(self, link: Link) -> Bool {
+  link.node < @nodes.size and lists(@nodes[link.node].parents, link.parent)
+}
+
+pub spec fn Pins.opens(self, parent: Int, child: Int) -> Bool { leads(@nodes, parent, child) }
+
+// The child would have no room under this parent, now or later.
+pub spec fn Pins.rules_out(self, parent: Int, child: Int) -> Bool {
+  0 <= child < @nodes.size and @nodes[child].deepest <= @depth(parent)
+}
+
+pub spec fn Pins.has_narrowed_from(self, before: Pins) -> Bool {
+  is_no_shallower(before.nodes, @nodes)
+    and every at, node in @nodes { node.deepest <= before.nodes[at].deepest }
+}
+
+// A parent on the level above the node, whose link to it is open.
+pub spec fn Pins.supporter(self, structure: Structure, node: Int) -> Int {
+  opaque
+
+  require @is_ready(), @is_for(structure), 0 < node < structure.children.size
+  claim 0 <= result < structure.children.size and lists(structure.children[result], node)
+  claim @opens(result, node),
+    not @rules_out(result, node),
+    0 <= @depth(node),
+    @depth(node) == @depth(result) + 1
+
+  parent_at(@nodes, node, @nodes[node].depth - 1)
+}
+
+pub spec fn Pins.has_decided(self, before: Pins, links: [Link]) -> Bool {
+  same_room(before.nodes, @nodes)
+    and every at in 0..links.size { is_decided(before.nodes, @nodes, links, at) }
 }

@@ -308,3 +308,55 @@ pub spec fn Structure.finder(self, node: Int) -> Int {
 
 // The top stands in for a node that wasn't found.
 pub spec fn Explored.number_of(self, node: Node) -> Int { (@nodes.position(node) else -1) + 1 }
+
+// One way to give each node a parent, with the depth that it would then have.
+pub spec data Plan { parents: List<Int>, depths: List<Int> }
+
+pub spec fn Plan.has(self, link: Link) -> Bool {
+  0 < link.node < @parents.size and @parents[link.node] == link.parent
+}
+
+// Each node is deeper than its parent, so none is cut off from the top.
+pub spec fn Plan.is_tree(self, size: Int) -> Bool {
+  @parents.size == size
+    and @depths.size == size
+    and size > 0
+    and @depths[top] == -1
+    and every node in 1..size {
+      0 <= @parents[node] < size and 0 <= @depths[node] and @depths[@parents[node]] < @depths[node]
+    }
+}
+
+// The plan only uses the structure's links, and keeps every node within the limit.
+pub spec fn Structure.allows(self, plan: Plan) -> Bool {
+  plan.is_tree(@children.size) and every node in 1..@children.size {
+    lists(@children[plan.parents[node]], node) and @has_room(node, plan.depths[node])
+  }
+}
+
+pub spec fn Structure.has_room(self, node: Int, depth: Int) -> Bool {
+  0 <= node < @children.size
+    and if @depth_limit is some(limit) {
+      depth < limit or (depth == limit and @children[node].size == 0)
+    }
+}
+
+pub spec fn are_for_different_nodes(links: [Link]) -> Bool {
+  every j in 0..links.size {
+    every i in 0..j { links[i].node != links[j].node }
+  }
+}
+
+// Every node but the top has a parent, and together they make a plan that's allowed.
+pub spec fn Structure.allows_parents(self, parents: [Size?]) -> Bool {
+  parents.size == @children.size and any plan: Plan { @allows(plan) and plan.gives(parents) }
+}
+
+pub spec fn Plan.gives(self, parents: [Size?]) -> Bool {
+  parents.size == @parents.size
+    and every node in 1..parents.size { parents[node] == @parents[node] }
+}
+
+pub spec fn Structure.has_link(self, link: Link) -> Bool {
+  link.parent < @children.size and lists(@children[link.parent], link.node)
+}

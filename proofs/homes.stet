@@ -1,0 +1,291 @@
+// Why homes.stet finds a parent for every node. None of this is compiled.
+part of homes
+
+spec fn is_placed(parents: [Size?], node: Int) -> Bool {
+  0 <= node < parents.size and (node == top or parents[node] is not none)
+}
+
+spec fn placed_count(parents: [Size?]) -> Int { parents.count(parent => parent is not none) }
+
+spec fn keeps_pins(parents: [Size?], pins: Pins) -> Bool {
+  every node, parent in parents {
+    node == top or pins.pin(node) is none or pins.pin(node) == parent
+  }
+}
+
+spec fn is_closed(pins: Pins, parent: Int, child: Int) -> Bool {
+  not pins.opens(parent, child) or pins.rules_out(parent, child)
+}
+
+// The link is on one of the shortest routes that the pins leave to the child.
+spec fn is_on_the_way(pins: Pins, parent: Int, child: Int) -> Bool {
+  not is_closed(pins, parent, child) and pins.depth(child) == pins.depth(parent) + 1
+}
+
+spec fn has_placed_children(
+  structure: Structure,
+  parents: [Size?],
+  pins: Pins,
+  parent: Int,
+) -> Bool {
+  if is_placed(parents, parent) and parent < structure.children.size {
+    every child in structure.children[parent] {
+      is_placed(parents, child) or not is_on_the_way(pins, parent, child)
+    }
+  }
+}
+
+// The pins always leave a route to each node, and a search that has ended has followed it.
+proof fn is_reached(structure: Structure, parents: [Size?], pins: Pins, node: Int) {
+  require pins.is_ready(),
+    pins.is_for(structure),
+    parents.size == structure.children.size,
+    0 <= node < parents.size
+  require every parent in 0..parents.size { has_placed_children(structure, parents, pins, parent) }
+  decreases max(pins.depth(node) + 1, 0)
+  claim is_placed(parents, node)
+
+  if node != top {
+    parent = pins.supporter(structure, node)
+    is_reached(structure, parents, pins, parent)
+    prove has_placed_children(structure, parents, pins, parent)
+  }
+}
+
+proof fn depths_give_a_plan(structure: Structure, parents: [Size?], depths: [Int]) {
+  require parents.size == structure.children.size, depths.size == parents.size, depths[top] == -1
+  require every node in 1..parents.size {
+    parents[node] is some(parent)
+      and parent < parents.size
+      and lists(structure.children[parent], node)
+      and 0 <= depths[node]
+      and depths[parent] < depths[node]
+      and structure.has_room(node, depths[node])
+  }
+
+  claim structure.allows_parents(parents)
+
+  plan = Plan { parents: parents.map(parent => Int(parent else top)), depths }
+  prove structure.allows(plan) and plan.gives(parents)
+}
+
+// ## By depth
+
+spec fn are_supports(structure: Structure, parents: [Size?], pins: Pins) -> Bool {
+  parents.size == structure.children.size and every node in 1..parents.size {
+    if parents[node] is some(parent) {
+      pins.opens(parent, node) and pins.depth(node) == pins.depth(parent) + 1
+    }
+  }
+}
+
+proof fn supports_give_a_plan(structure: Structure, parents: [Size?], pins: Pins) {
+  require pins.is_ready(), pins.is_for(structure), are_supports(structure, parents, pins)
+  require every node in 0..parents.size { is_placed(parents, node) }
+  claim structure.allows_parents(parents)
+
+  depths_give_a_plan(structure, parents, range_list(0, parents.size).map(node => pins.depth(node)))
+}
+
+// ## By first appearance
+
+spec fn are_placed_in_turn(structure: Structure, parents: [Size?], turns: [Int]) -> Bool {
+  parents.size == structure.children.size
+    and turns.size == parents.size
+    and turns[top] == -1
+    and every node in 1..parents.size {
+      if parents[node] is some(parent) {
+        is_placed(parents, parent)
+          and lists(structure.children[parent], node)
+          and turns[parent] < turns[node]
+          and 0 <= turns[node] < placed_count(parents)
+      }
+    }
+}
+
+spec fn agree_with_pins(structure: Structure, parents: [Size?], pins: Pins) -> Bool {
+  every node, parent in parents {
+    parent is none
+      or pins.pin(node) == parent
+      or (pins.pin(node) is none and not structure.is_limit_in_reach())
+  }
+}
+
+spec fn holds_link(links: [Link], parent: Int, node: Int) -> Bool {
+  any link in links { link.parent == parent and link.node == node }
+}
+
+// The parent's links from `start` on have been added.
+spec fn adds_links(
+  before: [Link],
+  after: [Link],
+  structure: Structure,
+  parent: Size,
+  start: Int,
+) -> Bool {
+  parent < structure.children.size
+    and before.size <= after.size
+    and (every i, link in after {
+      if i < before.size {
+        link == before[i]
+      } else {
+        link.parent == parent and structure.has_link(link)
+      }
+    })
+    and every i, child in structure.children[parent] {
+      i < start or holds_link(after, parent, child)
+    }
+}
+
+// Each link from a placed node is waiting, unless it can't be its node's home.
+spec fn are_waiting(structure: Structure, parents: [Size?], pins: Pins, waiting: [Link]) -> Bool {
+  (every link in waiting { is_placed(parents, link.parent) and structure.has_link(link) })
+    and every parent, children in structure.children {
+      if is_placed(parents, parent) {
+        every child in children {
+          is_placed(parents, child)
+            or is_closed(pins, parent, child)
+            or holds_link(waiting, parent, child)
+        }
+      }
+    }
+}
+
+spec fn only_closes(before: Pins, after: Pins, size: Int) -> Bool {
+  every parent in 0..size {
+    every child in 0..size {
+      if is_closed(before, parent, child) { is_closed(after, parent, child) }
+    }
+  }
+}
+
+proof fn passes_over(
+  structure: Structure,
+  parents: [Size?],
+  before: Pins,
+  after: Pins,
+  waiting: [Link],
+) {
+  require are_waiting(structure, parents, before, waiting),
+    only_closes(before, after, structure.children.size)
+  require waiting.last() is some(link)
+    and (is_placed(parents, link.node) or is_closed(after, link.parent, link.node))
+  claim are_waiting(structure, parents, after, waiting[..waiting.size - 1])
+}
+
+proof fn goes_down(
+  structure: Structure,
+  parents: [Size?],
+  before: Pins,
+  after: Pins,
+  waiting: [Link],
+  next: [Link],
+) {
+  require are_waiting(structure, parents, before, waiting),
+    only_closes(before, after, structure.children.size)
+  require waiting.size > 0, parents.size == structure.children.size
+
+  spec link = waiting[waiting.size - 1]
+
+  require adds_links(waiting[..waiting.size - 1], next, structure, link.node, 0)
+
+  claim are_waiting(structure, parents.with_item_at(link.node, link.parent), after, next)
+
+  prove every i in 0..waiting.size - 1 { next[i] == waiting[i] }
+}
+
+proof fn takes_its_turn(structure: Structure, parents: [Size?], turns: [Int], link: Link) {
+  require are_placed_in_turn(structure, parents, turns), structure.has_link(link)
+  require is_placed(parents, link.parent), not is_placed(parents, link.node)
+
+  spec next = parents.with_item_at(link.node, link.parent)
+  claim placed_count(next) == placed_count(parents) + 1
+  claim are_placed_in_turn(structure, next, turns.with_item_at(link.node, placed_count(parents)))
+}
+
+// No node is deeper than its turn, so a limit that's out of reach can't be passed.
+proof fn turns_give_a_plan(structure: Structure, parents: [Size?], turns: [Int]) {
+  require are_placed_in_turn(structure, parents, turns), not structure.is_limit_in_reach()
+  require every node in 0..parents.size { is_placed(parents, node) }
+  claim structure.allows_parents(parents)
+
+  depths_give_a_plan(structure, parents, turns)
+}
+
+proof fn pins_give_a_plan(structure: Structure, parents: [Size?], pins: Pins) {
+  require pins.is_ready(), pins.is_for(structure), structure.is_limit_in_reach()
+  require parents.size == structure.children.size, agree_with_pins(structure, parents, pins)
+  require every node in 0..parents.size { is_placed(parents, node) }
+  claim structure.allows_parents(parents)
+
+  prove every node in 1..parents.size { parents[node] == pins.supporter(structure, node) }
+
+  supports_give_a_plan(structure, parents, pins)
+}
+
+// ## Preferences
+
+// Any two of `some_links` are in `all` too, in the same order.
+spec fn is_in_order_of(some_links: [Link], all: [Link]) -> Bool {
+  every j, link in some_links {
+    any at, same in all {
+      same == link and every i in 0..j {
+        any earlier in 0..at { all[earlier] == some_links[i] }
+      }
+    }
+  }
+}
+
+proof fn filter_keeps_order(links: [Link], is_kept: fn(Link) -> Bool) {
+  require are_for_different_nodes(links)
+  claim is_in_order_of(links.filter(is_kept), links), are_for_different_nodes(links.filter(is_kept))
+
+  if links.last() is some(last) {
+    rest = links[..links.size - 1]
+    filter_keeps_order(rest, is_kept)
+    prove links.filter(is_kept)
+      == if is_kept(last) { rest.filter(is_kept) + [last] } else { rest.filter(is_kept) }
+  }
+}
+
+proof fn preference_is_decided(
+  structure: Structure,
+  before: Pins,
+  after: Pins,
+  parents: [Size?],
+  preferred: [Link],
+  possible: [Link],
+  at: Int,
+) {
+  require before.is_for(structure),
+    before.has_all_its_room(structure),
+    after.has_decided(before, possible)
+  require every node in 0..structure.children.size { before.pin(node) is none }
+  require parents.size == structure.children.size, keeps_pins(parents, after)
+  require are_for_different_nodes(preferred),
+    is_in_order_of(possible, preferred),
+    0 <= at < preferred.size
+  require every link in possible { structure.has_link(link) }
+  require if structure.has_link(preferred[at]) {
+    any link in possible { link == preferred[at] }
+  }
+
+  claim is_honored_or_outranked(structure, parents, preferred, at)
+
+  if not uses_link(parents, preferred[at])
+      and possible.find_where(link => link == preferred[at]) is some(position) {
+    prove every plan: Plan {
+      if structure.allows(plan) and plan.has(preferred[at]) {
+        any i in 0..position {
+          uses_link(parents, possible[i]) and not plan.has(possible[i])
+        }
+      }
+    } by {
+      unpinned_link_was_outranked(structure, before, after, possible, position, plan)
+    }
+
+    prove every i in 0..position {
+      any earlier in 0..at { preferred[earlier] == possible[i] }
+    }
+  }
+}
