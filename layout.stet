@@ -1,5 +1,5 @@
 // Puts a structure's links in reading order, once each node's parent has been chosen.
-import ./structure { Structure, top }
+import ./structure { Plan, Structure, top }
 
 // One appearance of a node. `parent` and `children` are positions in the list of rows.
 pub data Row { node: Size, depth: Int, parent: Size?, children: List<Size> = [] }
@@ -10,8 +10,11 @@ pub data Layout { rows: List<Row>, homes: List<Size?> }
 // Each node's home is its first appearance under the node that `parents` gives for it. A node
 // that's cut off has no home.
 pub fn lay_out(structure: Structure, parents: [Size?]) -> Layout {
+  proved require structure.allows_parents(parents)
   claim result.is_part_of(structure)
   claim result.has_every_link(structure)
+  claim result.has_every_home(structure), result.is_within_limit(structure)
+  claim result.follows(parents)
 
   var rows: List<Row> = [Row { node: top, depth: -1, parent: none }]
   var homes = List<Size?>.filled(structure.children.size, none)
@@ -22,7 +25,8 @@ pub fn lay_out(structure: Structure, parents: [Size?]) -> Layout {
   while open.last() is some(at) {
     invariant are_homes(structure, rows, homes) and homes[top] == 0
     invariant are_links(structure, rows, homes)
-    invariant are_listed(rows)
+    invariant are_listed(rows), are_under(parents, rows, homes)
+    invariant miss_no_home(structure, parents, rows, homes)
     invariant every level, home in open {
       home < rows.size and homes[rows[home].node] == home and rows[home].depth + 1 == level
     }
@@ -46,7 +50,16 @@ pub fn lay_out(structure: Structure, parents: [Size?]) -> Layout {
     }
   }
 
-  Layout { rows, homes }
+  layout = Layout { rows, homes }
+  prove every plan: Plan {
+    if structure.allows(plan) and plan.gives(parents) {
+      layout.has_every_home(structure) and layout.is_within_limit(structure)
+    }
+  } by {
+    plan_is_carried_out(structure, parents, layout, plan)
+  }
+
+  layout
 }
 
 // The claims above are written in terms of these definitions, which are never compiled.
@@ -56,6 +69,18 @@ pub spec fn Layout.has_every_link(self, structure: Structure) -> Bool {
     row.node < @homes.size and if @homes[row.node] == at { is_complete(structure, row) }
   }
 }
+
+pub spec fn Layout.has_every_home(self, structure: Structure) -> Bool {
+  every node, home in @homes { home is not none or structure.is_cut_off.get(node) == true }
+}
+
+pub spec fn Layout.is_within_limit(self, structure: Structure) -> Bool {
+  if structure.depth_limit is some(limit) {
+    every row in @rows { row.depth <= limit }
+  }
+}
+
+pub spec fn Layout.follows(self, parents: [Size?]) -> Bool { are_under(parents, @rows, @homes) }
 
 pub spec fn Layout.is_part_of(self, structure: Structure) -> Bool {
   @rows.size > 0
@@ -107,4 +132,68 @@ spec fn are_listed(rows: [Row]) -> Bool {
 
 spec fn is_complete(structure: Structure, row: Row) -> Bool {
   row.node < structure.children.size and row.children.size == structure.children[row.node].size
+}
+
+spec fn is_under_its_parent(parents: [Size?], rows: [Row], row: Row) -> Bool {
+  row.node < parents.size
+    and row.parent is some(at)
+    and at < rows.size
+    and parents[row.node] == rows[at].node
+}
+
+spec fn are_under(parents: [Size?], rows: [Row], homes: [Size?]) -> Bool {
+  every at in 1..rows.size {
+    rows[at].node < homes.size
+      and if homes[rows[at].node] == at { is_under_its_parent(parents, rows, rows[at]) }
+  }
+}
+
+spec fn miss_no_home(structure: Structure, parents: [Size?], rows: [Row], homes: [Size?]) -> Bool {
+  homes.size == structure.children.size and every row in rows {
+    row.node < homes.size
+      and if is_under_its_parent(parents, rows, row) {
+        homes[row.node] is not none or structure.is_cut_off[row.node]
+      }
+  }
+}
+
+proof fn home_is_as_planned(
+  structure: Structure,
+  parents: [Size?],
+  layout: Layout,
+  plan: Plan,
+  node: Int,
+) {
+  require layout.is_part_of(structure), layout.has_every_link(structure), layout.follows(parents)
+  require miss_no_home(structure, parents, layout.rows, layout.homes)
+  require structure.allows(plan),
+    plan.gives(parents),
+    0 <= node < parents.size,
+    not structure.is_cut_off[node]
+  decreases plan.depths[node] + 1
+  claim layout.homes[node] is some(home) and layout.rows[home].depth <= plan.depths[node]
+
+  if node == top { return }
+  parent = plan.parents[node]
+  home_is_as_planned(structure, parents, layout, plan, parent)
+  if layout.homes[parent] is some(above)
+      and structure.children[parent].find_where(child => child == node) is some(i) {
+    prove is_under_its_parent(parents, layout.rows, layout.rows[layout.rows[above].children[i]])
+    prove layout.homes[node] is some(home) and layout.rows[home].parent == above
+  }
+}
+
+proof fn plan_is_carried_out(structure: Structure, parents: [Size?], layout: Layout, plan: Plan) {
+  require layout.is_part_of(structure), layout.has_every_link(structure), layout.follows(parents)
+  require miss_no_home(structure, parents, layout.rows, layout.homes)
+  require structure.allows(plan), plan.gives(parents)
+  claim layout.has_every_home(structure), layout.is_within_limit(structure)
+
+  prove every node in 0..parents.size {
+    if not structure.is_cut_off[node] {
+      layout.homes[node] is some(home) and layout.rows[home].depth <= plan.depths[node]
+    }
+  } by {
+    home_is_as_planned(structure, parents, layout, plan, node)
+  }
 }

@@ -6,7 +6,8 @@ fn lines_of<Node: Key + Copy + Owned>(
   layout: Layout,
 ) -> List<Line<Node>> {
   proved require layout.is_part_of(explored.structure)
-  proved require layout.has_every_link(explored.structure)
+  proved require layout.has_every_link(explored.structure),
+    layout.has_every_home(explored.structure)
   claim has_one_home_each(result), pointers_lead_home(result), is_tree(result)
   claim result.size == layout.rows.size - 1
   claim every i, line in result { shows_row(explored, layout, line, i + 1) }
@@ -45,6 +46,10 @@ fn lines_of<Node: Key + Copy + Owned>(
 fn line_indexes(rows: [Size]) -> List<Size> { rows.map(row => Size(row - 1)) }
 
 fn kind_of(layout: Layout, loop_labels: [u32], at: Size) -> Kind {
+  proved require layout.rows.get(at) is some(row)
+    and layout.homes.get(row.node) is some(home)
+    and home is not none
+
   row = layout.rows[at]
   home = layout.homes[row.node] else panic("every node was given a home")
   if home == at { return :home }

@@ -81,7 +81,11 @@ pub fn unfold<Node: Key + Copy + Owned, E>(
     every line in result.lines { line.kind is not :cut_off }
   }
 
-  // Every node within the limit is shown.
+  // No line is past the limit, and every node within it is shown.
+  claim if succeeds {
+    every line in result.lines { fits(line.depth, depth_limit) }
+  }
+
   claim if succeeds {
     every node: Node {
       every links: Size {
@@ -129,6 +133,7 @@ fn outline_of<Node: Key + Copy + Owned>(
 ) -> Outline<Node> {
   claim shows_numbers(explored, result.lines, result.roots, explored.structure.children[top])
   claim shows_structure(explored, result.lines)
+  claim every line in result.lines { fits(line.depth, explored.structure.depth_limit) }
 
   preferred = preferred_links(explored, preferred_parents)
   choice = homes.choose(explored.structure, placement, preferred)
