@@ -13,7 +13,7 @@ fn lines_of<Node: Key + Copy + Owned>(
   claim every i, line in result { shows_row(explored, layout, line, i + 1) }
   claim shows_structure(explored, result)
 
-  loop_labels = explored.structure.loop_labels()
+  labels = loop_labels(explored.structure)
 
   var lines = List<Line<Node>>()
   for at in 1..layout.rows.size {
@@ -26,7 +26,7 @@ fn lines_of<Node: Key + Copy + Owned>(
       kind: if explored.structure.is_cut_off[row.node] {
         :cut_off
       } else {
-        kind_of(layout, loop_labels, at)
+        kind_of(layout, labels, at)
       },
       depth: row.depth,
       parent: if row.parent is some(parent) and parent > 0 { parent - 1 } else { none },
@@ -45,7 +45,7 @@ fn lines_of<Node: Key + Copy + Owned>(
 // The top's row isn't shown, so each line's index is one less than its row's.
 fn line_indexes(rows: [Size]) -> List<Size> { rows.map(row => Size(row - 1)) }
 
-fn kind_of(layout: Layout, loop_labels: [u32], at: Size) -> Kind {
+fn kind_of(layout: Layout, labels: [Size], at: Size) -> Kind {
   proved require layout.rows.get(at) is some(row)
     and layout.homes.get(row.node) is some(home)
     and home is not none
@@ -54,8 +54,7 @@ fn kind_of(layout: Layout, loop_labels: [u32], at: Size) -> Kind {
   home = layout.homes[row.node] else panic("every node was given a home")
   if home == at { return :home }
 
-  is_loop =
-    row.parent is some(parent) and loop_labels[layout.rows[parent].node] == loop_labels[row.node]
+  is_loop = row.parent is some(parent) and labels[layout.rows[parent].node] == labels[row.node]
   if is_loop { :loop(home - 1) } else { :repeat(home - 1) }
 }
 

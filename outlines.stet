@@ -7,6 +7,7 @@ part drawing, lines, preferences, rules
 
 import ./homes
 import ./layout { Layout, lay_out }
+import ./loops { loop_labels }
 import ./reach { is_within }
 import ./structure {
   Explored, Link, are_for_different_nodes, distance_is_enough, explore, nothing_near_is_missed, top,

@@ -1,5 +1,4 @@
 // The caller's nodes and links, with each node replaced by a number.
-import graph { Graph }
 import ./reach { is_among, is_child, is_within }
 
 // Node 0 stands above the outline, and its children are the roots. That makes listing a root just
@@ -38,16 +37,6 @@ pub fn Structure.is_limit_in_reach(self) -> Bool {
 pub fn Structure.deepest(self, node: Size) -> Int {
   limit = @depth_limit else @children.size
   if @children[node].is_empty() { limit } else { limit - 1 }
-}
-
-// Labels the nodes so that two get the same label if each leads to the other. A link is part of a
-// loop exactly when both its ends have the same label.
-pub fn Structure.loop_labels(self) -> List<u32> {
-  links = Graph.of(@children, (edges, children) => {
-    for child in children { edges.add(child) }
-  })
-
-  links.strongly_connected_components().labels
 }
 
 pub type Explored<Node: Key + Owned> {
