@@ -8,7 +8,7 @@ fn lines_of<Node: Key + Copy + Owned>(
   proved require layout.is_part_of(explored.structure)
   proved require layout.has_every_link(explored.structure),
     layout.has_every_home(explored.structure)
-  claim has_one_home_each(result), pointers_lead_home(result), is_tree(result)
+  claim has_one_home_each(result), pointers_lead_home(result), is_tree(result), marks_loops(result)
   claim result.size == layout.rows.size - 1
   claim every i, line in result { shows_row(explored, layout, line, i + 1) }
   claim shows_structure(explored, result)
@@ -19,6 +19,7 @@ fn lines_of<Node: Key + Copy + Owned>(
   for at in 1..layout.rows.size {
     invariant lines.size == at - 1
     invariant every i, line in lines { shows_row(explored, layout, line, i + 1) }
+    invariant every i, line in lines { is_marked_by(layout, labels, line, i + 1) }
 
     row = layout.rows[at]
     lines.push(Line {
@@ -39,6 +40,7 @@ fn lines_of<Node: Key + Copy + Owned>(
     explored.nodes.position(line.node) == layout.rows[i + 1].node - 1
   }
 
+  proof loops_are_marked(explored, layout, lines, labels)
   lines
 }
 
@@ -107,38 +109,4 @@ spec fn shows_structure<Node: Key + Owned>(explored: Explored<Node>, lines: [Lin
         shows_numbers(explored, lines, line.children, explored.structure.children[number])
       }
   }
-}
-
-proof fn is_on_a_line<Node: Key + Owned>(
-  explored: Explored<Node>,
-  outline: Outline<Node>,
-  number: Int,
-) {
-  require shows_numbers(explored, outline.lines, outline.roots, explored.structure.children[top])
-  require shows_structure(explored, outline.lines), 0 < number <= explored.nodes.size
-  decreases number
-  claim is_shown(outline.lines, explored.nodes.key_at(number - 1))
-
-  parent = explored.structure.finder(number)
-  if parent != top {
-    is_on_a_line(explored, outline, parent)
-    prove any line in outline.lines {
-      line.kind is :home and explored.number_of(line.node) == parent
-    }
-  }
-}
-
-proof fn roots_are_listed<Node: Key + Owned>(
-  explored: Explored<Node>,
-  layout: Layout,
-  lines: [Line<Node>],
-  roots: [Size],
-) {
-  require layout.is_part_of(explored.structure), layout.has_every_link(explored.structure)
-  require lines.size == layout.rows.size - 1
-  require every i, line in lines { shows_row(explored, layout, line, i + 1) }
-  require roots.size == layout.rows[0].children.size
-  require every i, root in roots { root + 1 == layout.rows[0].children[i] }
-  claim lists_roots(lines, roots)
-  claim shows_numbers(explored, lines, roots, explored.structure.children[top])
 }

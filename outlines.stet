@@ -3,14 +3,15 @@
 
 pub module
 
-part drawing, lines, preferences, rules
+part drawing, lines, preferences, rules, proofs/lines
 
 import ./homes
 import ./layout { Layout, lay_out }
-import ./loops { loop_labels }
+import ./loops { Steps, are_loop_labels, leads_to, leads_within, loop_labels }
 import ./reach { is_within }
 import ./structure {
-  Explored, Link, are_for_different_nodes, distance_is_enough, explore, nothing_near_is_missed, top,
+  Explored, Link, are_for_different_nodes, distance_is_enough, explore, lists,
+  nothing_near_is_missed, top,
 }
 
 // Where a node is expanded: at its `:first_appearance` in reading order, or at its `:shallowest`.
@@ -51,6 +52,7 @@ pub type Outline<Node: Owned> {
 }
   claim has_one_home_each(@lines)
   claim pointers_lead_home(@lines)
+  claim marks_loops(@lines)
   claim is_tree(@lines)
   claim lists_roots(@lines, @roots)
 

@@ -19,6 +19,38 @@ spec fn pointers_lead_home<Node: Owned>(lines: [Line<Node>]) -> Bool {
   }
 }
 
+// A pointer is marked as a loop exactly when a reader who follows it can get back to it.
+spec fn marks_loops<Node: Owned>(lines: [Line<Node>]) -> Bool {
+  opaque
+
+  every at, line in lines {
+    match line.kind {
+      :repeat(home) => not can_walk(lines, home, at)
+      :loop(home) => can_walk(lines, home, at)
+      :home | :cut_off => true
+    }
+  }
+}
+
+spec fn can_walk<Node: Owned>(lines: [Line<Node>], from: Int, to: Int) -> Bool {
+  any steps: Steps { walks_within(lines, from, to, steps.count) }
+}
+
+spec fn walks_within<Node: Owned>(lines: [Line<Node>], from: Int, to: Int, steps: Int) -> Bool {
+  decreases max(steps + 1, 0)
+
+  steps >= 0
+    and (from == to or any at, line in lines {
+      steps_to(line, to) and walks_within(lines, from, at, steps - 1)
+    })
+}
+
+// A reader goes down from a line to one that's under it, or from a pointer to its home.
+spec fn steps_to<Node: Owned>(line: Line<Node>, to: Int) -> Bool {
+  (any child in line.children { child == to })
+    or (line.kind is :repeat(home) | :loop(home) and home == to)
+}
+
 // Each line is a root's, or is listed once by its parent, which is a home one level above it.
 spec fn is_tree<Node: Owned>(lines: [Line<Node>]) -> Bool {
   every at, line in lines {
