@@ -110,3 +110,7 @@ spec fn shows_structure<Node: Key + Owned>(explored: Explored<Node>, lines: [Lin
       }
   }
 }
+
+spec fn shows_every_node<Node: Key + Owned>(explored: Explored<Node>, lines: [Line<Node>]) -> Bool {
+  every at in 0..explored.nodes.size { is_shown(lines, explored.nodes.key_at(at)) }
+}

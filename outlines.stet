@@ -3,14 +3,14 @@
 
 pub module
 
-part drawing, lines, preferences, rules, proofs/lines
+part drawing, lines, preferences, rules, proofs/lines, proofs/preferences
 
 import ./homes
 import ./layout { Layout, lay_out }
 import ./loops { Steps, are_loop_labels, leads_to, leads_within, loop_labels }
 import ./reach { is_within }
 import ./structure {
-  Explored, Link, are_for_different_nodes, distance_is_enough, explore, lists,
+  Explored, Plan, Link, are_for_different_nodes, distance_is_enough, explore, lists,
   nothing_near_is_missed, top,
 }
 
@@ -108,6 +108,14 @@ pub fn unfold<Node: Key + Copy + Owned, E>(
     }
   }
 
+  // A preference is honored unless no outline could honor it along with the earlier ones that are,
+  // and each that isn't is reported.
+  claim if succeeds {
+    honors_all_it_can(result.lines, preferred_parents, depth_limit)
+  }
+
+  claim if succeeds { reports(result.overruled, result.lines, preferred_parents) }
+
   explored = explore(roots, children, depth_limit)
   outline = outline_of(explored, placement, preferred_parents)
   prove every node: Node {
@@ -120,12 +128,6 @@ pub fn unfold<Node: Key + Copy + Owned, E>(
     nothing_near_is_missed(explored, node, links, roots, children)
   }
 
-  prove every at in 0..explored.nodes.size {
-    is_shown(outline.lines, explored.nodes.key_at(at))
-  } by {
-    is_on_a_line(explored, outline, at + 1)
-  }
-
   outline
 }
 
@@ -135,16 +137,30 @@ fn outline_of<Node: Key + Copy + Owned>(
   preferred_parents: Map<Node, Node>,
 ) -> Outline<Node> {
   claim shows_numbers(explored, result.lines, result.roots, explored.structure.children[top])
-  claim shows_structure(explored, result.lines)
+  claim shows_structure(explored, result.lines), shows_every_node(explored, result.lines)
   claim every line in result.lines { fits(line.depth, explored.structure.depth_limit) }
+  claim honors_all_it_can(result.lines, preferred_parents, explored.structure.depth_limit)
+  claim reports(result.overruled, result.lines, preferred_parents)
 
   preferred = preferred_links(explored, preferred_parents)
   choice = homes.choose(explored.structure, placement, preferred)
   layout = lay_out(explored.structure, choice.parents)
   lines = lines_of(explored, layout)
   roots = line_indexes(layout.rows[0].children)
-  proof roots_are_listed(explored, layout, lines, roots)
-  Outline { lines, roots, overruled: overruled_of(explored, choice, preferred_parents) }
+  overruled = overruled_of(explored, choice, preferred_parents)
+  proof {
+    roots_are_listed(explored, layout, lines, roots)
+    prove every at in 0..explored.nodes.size { is_shown(lines, explored.nodes.key_at(at)) } by {
+      is_on_a_line(explored, lines, roots, at + 1)
+    }
+
+    links_are_shown(explored, lines, roots)
+    homes_are_as_chosen(explored, layout, lines, choice.parents)
+    preferences_are_honored(explored, lines, choice.parents, preferred_parents, preferred)
+    reasons_are_true(explored, lines, choice, preferred_parents, preferred, overruled)
+  }
+
+  Outline { lines, roots, overruled }
 }
 
 // Returns the outline of all that leads from the roots to `target`, or none if they don't reach it.

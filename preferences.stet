@@ -28,9 +28,20 @@ fn overruled_of<Node: Key + Copy + Owned>(
   choice: homes.Choice,
   preferred_parents: Map<Node, Node>,
 ) -> List<Overruled<Node>> {
-  preferred_parents.filter_map((node, parent) => {
-    Overruled { node, parent, reason: try reason_against(explored, choice, node, parent) }
-  })
+  proved require choice.parents.size == explored.structure.children.size
+  claim lists_reasons(explored, choice, preferred_parents, preferred_parents.size, result)
+
+  var overruled = List<Overruled<Node>>()
+  for rank in 0..preferred_parents.size {
+    invariant lists_reasons(explored, choice, preferred_parents, rank, overruled)
+
+    node = preferred_parents.key_at(rank)
+    parent = preferred_parents.value_at(rank)
+    reason = reason_against(explored, choice, node, parent) else continue
+    overruled.push(Overruled { node, parent, reason })
+  }
+
+  overruled
 }
 
 // Returns none if the preference was honored.
@@ -79,5 +90,25 @@ spec fn are_preferred_links<Node: Key + Owned>(
           and explored.number_of(preferred_parents.value_at(rank)) != top {
         any link in links { rank_of(explored, preferred_parents, link) == rank }
       }
+    }
+}
+
+spec fn lists_reasons<Node: Key + Owned>(
+  explored: Explored<Node>,
+  choice: homes.Choice,
+  preferred: Map<Node, Node>,
+  end: Int,
+  overruled: [Overruled<Node>],
+) -> Bool {
+  end <= preferred.size
+    and choice.parents.size == explored.structure.children.size
+    and (every each in overruled {
+      preferred.position(each.node) is some(rank)
+        and identical(preferred.value_at(rank), each.parent)
+        and reason_against(explored, choice, each.node, each.parent) == each.reason
+    })
+    and every rank in 0..end {
+      reason_against(explored, choice, preferred.key_at(rank), preferred.value_at(rank)) is none
+        or any each in overruled { identical(each.node, preferred.key_at(rank)) }
     }
 }

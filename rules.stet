@@ -93,3 +93,110 @@ spec fn fits(depth: Int, depth_limit: Size?) -> Bool {
 spec fn is_shown<Node: Owned>(lines: [Line<Node>], node: Node) -> Bool {
   any line in lines { identical(line.node, node) }
 }
+
+spec fn is_expanded<Node: Owned>(lines: [Line<Node>], node: Node) -> Bool {
+  any line in lines { line.kind is :home and identical(line.node, node) }
+}
+
+spec fn is_under<Node: Owned>(lines: [Line<Node>], line: Line<Node>, parent: Node) -> Bool {
+  line.parent is some(at) and at < lines.size and identical(lines[at].node, parent)
+}
+
+spec fn honors<Node: Owned>(lines: [Line<Node>], node: Node, parent: Node) -> Bool {
+  any line in lines {
+    line.kind is :home and identical(line.node, node) and is_under(lines, line, parent)
+  }
+}
+
+// If a node's home isn't under its preferred parent, then any other arrangement that puts it there
+// gives up an earlier preference that this one honors.
+spec fn honors_all_it_can<Node: Key + Owned>(
+  lines: [Line<Node>],
+  preferred: Map<Node, Node>,
+  depth_limit: Size?,
+) -> Bool {
+  opaque
+
+  every other: List<Line<Node>> {
+    every rank in 0..preferred.size {
+      if is_rearrangement(other, lines, depth_limit)
+          and is_expanded(lines, preferred.key_at(rank))
+          and does_better(other, lines, preferred, rank) {
+        any earlier in 0..rank { does_better(lines, other, preferred, earlier) }
+      }
+    }
+  }
+}
+
+// `a` honors the preference at this position in the map, and `b` doesn't.
+spec fn does_better<Node: Key + Owned>(
+  a: [Line<Node>],
+  b: [Line<Node>],
+  preferred: Map<Node, Node>,
+  rank: Int,
+) -> Bool {
+  0 <= rank < preferred.size
+    and honors(a, preferred.key_at(rank), preferred.value_at(rank))
+    and not honors(b, preferred.key_at(rank), preferred.value_at(rank))
+}
+
+// `other` shows the same roots and links within the limit, so it has cut nothing off.
+spec fn is_rearrangement<Node: Owned>(
+  other: [Line<Node>],
+  lines: [Line<Node>],
+  depth_limit: Size?,
+) -> Bool {
+  is_tree(other)
+    and has_one_home_each(other)
+    and has_links_of(other, lines)
+    and has_links_of(lines, other)
+    and every line in other { fits(line.depth, depth_limit) }
+}
+
+spec fn has_links_of<Node: Owned>(lines: [Line<Node>], other: [Line<Node>]) -> Bool {
+  opaque
+
+  every wanted in other {
+    any line in lines { is_same_link(lines, line, other, wanted) }
+  }
+}
+
+spec fn is_same_link<Node: Owned>(
+  lines: [Line<Node>],
+  line: Line<Node>,
+  other: [Line<Node>],
+  wanted: Line<Node>,
+) -> Bool {
+  identical(line.node, wanted.node)
+    and if wanted.parent is some(at) {
+      at < other.size and is_under(lines, line, other[at].node)
+    } else {
+      line.parent is none
+    }
+}
+
+// `overruled` has just the preferences that weren't honored, each with its reason.
+spec fn reports<Node: Key + Owned>(
+  overruled: [Overruled<Node>],
+  lines: [Line<Node>],
+  preferred: Map<Node, Node>,
+) -> Bool {
+  opaque
+
+  (every each in overruled {
+    preferred.get(each.node) is some(parent)
+      and identical(parent, each.parent)
+      and true_reason(lines, each.node, parent) == each.reason
+  })
+    and every rank in 0..preferred.size {
+      honors(lines, preferred.key_at(rank), preferred.value_at(rank))
+        or any each in overruled { identical(each.node, preferred.key_at(rank)) }
+    }
+}
+
+spec fn true_reason<Node: Owned>(lines: [Line<Node>], node: Node, parent: Node) -> Reason? {
+  if honors(lines, node, parent) { return none }
+  if not is_expanded(lines, node) { return :no_home }
+  is_linked = any line in lines { identical(line.node, node) and is_under(lines, line, parent) }
+  if is_linked { :would_cut_off } else { :no_link }
+}

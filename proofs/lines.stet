@@ -4,18 +4,19 @@ part of outlines
 
 proof fn is_on_a_line<Node: Key + Owned>(
   explored: Explored<Node>,
-  outline: Outline<Node>,
+  lines: [Line<Node>],
+  roots: [Size],
   number: Int,
 ) {
-  require shows_numbers(explored, outline.lines, outline.roots, explored.structure.children[top])
-  require shows_structure(explored, outline.lines), 0 < number <= explored.nodes.size
+  require shows_numbers(explored, lines, roots, explored.structure.children[top])
+  require is_outline_of(explored, lines), 0 < number <= explored.nodes.size
   decreases number
-  claim is_shown(outline.lines, explored.nodes.key_at(number - 1))
+  claim is_shown(lines, explored.nodes.key_at(number - 1))
 
   parent = explored.structure.finder(number)
   if parent != top {
-    is_on_a_line(explored, outline, parent)
-    prove any line in outline.lines {
+    is_on_a_line(explored, lines, roots, parent)
+    prove any line in lines {
       line.kind is :home and explored.number_of(line.node) == parent
     }
   }
