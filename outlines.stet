@@ -8,10 +8,11 @@ part drawing, lines, preferences, rules, proofs/lines, proofs/preferences
 import ./homes
 import ./layout { Layout, lay_out }
 import ./loops { Steps, are_loop_labels, leads_to, leads_within, loop_labels }
-import ./reach { is_within }
+import ./parents { Parents, lists_true_parents, lists_each_parent, upward_routes_match }
+import ./reach { are_parents, is_child, is_reachable, is_within, leads_down_within }
 import ./structure {
-  Explored, Plan, Link, are_for_different_nodes, distance_is_enough, explore, lists,
-  nothing_near_is_missed, top,
+  Explored, Plan, Link, are_for_different_nodes, distance_is_enough, explore,
+  finds_what_is_reachable, lists, nothing_near_is_missed, top,
 }
 
 // Where a node is expanded: at its `:first_appearance` in reading order, or at its `:shallowest`.
@@ -84,9 +85,11 @@ pub fn unfold<Node: Key + Copy + Owned, E>(
     every line in result.lines { line.kind is not :cut_off }
   }
 
-  // No line is past the limit, and every node within it is shown.
+  // It shows every node within the limit, and no others, and no line is past the limit.
   claim if succeeds {
-    every line in result.lines { fits(line.depth, depth_limit) }
+    every line in result.lines {
+      fits(line.depth, depth_limit) and is_within(line.node, line.depth, roots, children)
+    }
   }
 
   claim if succeeds {
@@ -128,6 +131,11 @@ pub fn unfold<Node: Key + Copy + Owned, E>(
     nothing_near_is_missed(explored, node, links, roots, children)
   }
 
+  prove every at, line in outline.lines { is_within(line.node, line.depth, roots, children) } by {
+    line_is_no_nearer(explored, outline.lines, at)
+    distance_is_enough(explored, line.node, line.depth, roots, children)
+  }
+
   outline
 }
 
@@ -139,6 +147,7 @@ fn outline_of<Node: Key + Copy + Owned>(
   claim shows_numbers(explored, result.lines, result.roots, explored.structure.children[top])
   claim shows_structure(explored, result.lines), shows_every_node(explored, result.lines)
   claim every line in result.lines { fits(line.depth, explored.structure.depth_limit) }
+  claim shows_only_links(explored, result.lines)
   claim honors_all_it_can(result.lines, preferred_parents, explored.structure.depth_limit)
   claim reports(result.overruled, result.lines, preferred_parents)
 
@@ -178,10 +187,44 @@ pub fn upside_down<Node: Key + Copy + Owned, E>(
   depth_limit: Size? = none,
   preferred_parents: Map<Node, Node> = Map(),
 ) -> Outline<Node>? fails E {
+  claim if succeeds {
+    (result is not none) == is_reachable(target, roots, children)
+  }
+
+  // The target is the only root, and under each home are its node's parents, in order.
+  claim if succeeds and result is some(outline) {
+    shows(outline.lines, outline.roots, [target]) and shows_parents(outline.lines, roots, children)
+  }
+
+  // It shows all that leads to the target within the limit, and nothing else.
+  claim if succeeds and result is some(outline) {
+    shows_what_leads_to(outline.lines, target, depth_limit, roots, children)
+  }
+
+  claim if succeeds and result is some(outline) {
+    honors_all_it_can(outline.lines, preferred_parents, depth_limit)
+      and reports(outline.overruled, outline.lines, preferred_parents)
+  }
+
   explored = explore(roots, children, none)
+  proof finds_what_is_reachable(explored, target, roots, children)
   if explored.number(target) is none { return none }
-  parents = explored.parents()
-  unfold([target], node => parents.get(node) else [], placement, depth_limit, preferred_parents)
+  parents = Parents.new(explored)
+  upward = explore([target], node => parents.of(node), depth_limit)
+  outline = outline_of(upward, placement, preferred_parents)
+  proof {
+    prove every node: Node {
+      if is_reachable(node, roots, children) {
+        are_parents(parents.of(node), node, roots, children)
+      }
+    } by {
+      lists_true_parents(parents, node, roots, children)
+    }
+
+    is_upturned(upward, outline.lines, target, roots, children, node => parents.of(node))
+  }
+
+  outline
 }
 
 // Returns the index of the line where a node is expanded, or none if it's cut off or not shown.

@@ -200,3 +200,49 @@ spec fn true_reason<Node: Owned>(lines: [Line<Node>], node: Node, parent: Node) 
   is_linked = any line in lines { identical(line.node, node) and is_under(lines, line, parent) }
   if is_linked { :would_cut_off } else { :no_link }
 }
+
+spec fn shows_parents<Node: Owned, E>(
+  lines: [Line<Node>],
+  roots: [Node],
+  children: fn(Node) -> List<Node> fails E,
+) -> Bool {
+  opaque
+
+  every line in lines {
+    if line.kind is :home {
+      any listed: List<Node> {
+        shows(lines, line.children, listed) and are_parents(listed, line.node, roots, children)
+      }
+    }
+  }
+}
+
+// A node is only cut off if it has a parent, and is as far as the limit from the target.
+spec fn shows_what_leads_to<Node: Owned, E>(
+  lines: [Line<Node>],
+  target: Node,
+  depth_limit: Size?,
+  roots: [Node],
+  children: fn(Node) -> List<Node> fails E,
+) -> Bool {
+  opaque
+
+  (every node: Node {
+    every links: Size {
+      if leads_down_within(node, target, links, roots, children) and fits(links, depth_limit) {
+        is_shown(lines, node)
+      }
+    }
+  })
+    and every line in lines {
+      fits(line.depth, depth_limit)
+        and leads_down_within(line.node, target, line.depth, roots, children)
+        and if line.kind is :cut_off {
+          depth_limit is some(limit)
+            and not leads_down_within(line.node, target, limit - 1, roots, children)
+            and any parent: Node {
+              is_reachable(parent, roots, children) and is_child(line.node, parent, children)
+            }
+        }
+    }
+}

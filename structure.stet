@@ -1,5 +1,7 @@
 // The caller's nodes and links, with each node replaced by a number.
-import ./reach { is_among, is_child, is_within }
+import ./reach {
+  Route, has_a_route, is_route_to, route_goes_on, is_among, is_child, is_reachable, is_within,
+}
 
 // Node 0 stands above the outline, and its children are the roots. That makes listing a root just
 // one more link. The caller's nodes are numbered from 1, nearest to the roots first.
@@ -52,19 +54,6 @@ pub fn Explored.number(self, node: Node) -> Size? { (try @nodes.position(node)) 
 // Returns none if either node wasn't found. There may be no such link even if both were.
 pub fn Explored.link(self, parent: Node, node: Node) -> Link? {
   Link { parent: try @number(parent), node: try @number(node) }
-}
-
-// Each node's parents, nearest to the roots first, with one entry for each link. A root that
-// nothing leads to is left out.
-pub fn Explored.parents<Node: Key + Copy + Owned>(self) -> Map<Node, List<Node>> {
-  var parents = Map<Node, List<Node>>()
-  for parent in top + 1..@structure.children.size {
-    for child in @structure.children[parent] {
-      parents.get_or_insert(@node(child), []).push(@node(parent))
-    }
-  }
-
-  parents
 }
 
 // Searches breadth first from the roots, and calls `children` once for each node that it finds.
@@ -248,16 +237,16 @@ pub proof fn distance_is_enough<Node: Key + Owned, E>(
 ) {
   require explored.stands_for(roots, children), explored.has_within(node, links)
   decreases max(links + 1, 0)
-  claim is_within(node, links, roots, children)
+  claim is_within(node, links, roots, children), is_reachable(node, roots, children)
 
   structure = explored.structure
   number = (explored.nodes.position(node) else 0) + 1
   parent = structure.finder(number)
   if parent != top {
     distance_is_enough(explored, explored.nodes.key_at(parent - 1), links - 1, roots, children)
-    prove is_child(node, explored.nodes.key_at(parent - 1), children)
+    route_goes_on(node, explored.nodes.key_at(parent - 1), links, roots, children)
   } else {
-    prove is_among(node, roots)
+    has_a_route(Route { nodes: [node] }, node, links, roots, children)
   }
 }
 
@@ -270,16 +259,57 @@ pub proof fn nothing_near_is_missed<Node: Key + Owned, E>(
 ) {
   require explored.stands_for(roots, children), is_within(node, links, roots, children)
   require if explored.structure.depth_limit is some(limit) { links <= limit }
-  decreases max(links + 1, 0)
   claim explored.has_within(node, links)
 
-  prove every parent: Node {
-    if is_within(parent, links - 1, roots, children) and is_child(node, parent, children) {
+  prove every route: Route<Node> {
+    if is_route_to(route, node, roots, children) and route.nodes.size <= links + 1 {
       explored.has_within(node, links)
     }
   } by {
-    nothing_near_is_missed(explored, parent, links - 1, roots, children)
+    route_is_found(explored, route, node, route.nodes.size - 1, roots, children)
   }
+
+  unfold is_within(node, links, roots, children)
+}
+
+proof fn route_is_found<Node: Key + Owned, E>(
+  explored: Explored<Node>,
+  route: Route<Node>,
+  node: Node,
+  at: Int,
+  roots: [Node],
+  children: fn(Node) -> List<Node> fails E,
+) {
+  require explored.stands_for(roots, children),
+    is_route_to(route, node, roots, children),
+    0 <= at < route.nodes.size
+  require if explored.structure.depth_limit is some(limit) { at <= limit }
+  decreases at
+  claim explored.has_within(route.nodes[at], at)
+
+  if at > 0 {
+    route_is_found(explored, route, node, at - 1, roots, children)
+    child_is_found(explored, route.nodes[at], route.nodes[at - 1], roots, children)
+  }
+}
+
+proof fn child_is_found<Node: Key + Owned, E>(
+  explored: Explored<Node>,
+  node: Node,
+  parent: Node,
+  roots: [Node],
+  children: fn(Node) -> List<Node> fails E,
+) {
+  spec number = explored.number_of(parent)
+
+  require explored.stands_for(roots, children), is_child(node, parent, children)
+  require number != top, not explored.structure.is_cut_off[number]
+
+  claim lists(explored.structure.children[number], explored.number_of(node))
+
+  prove identical(explored.nodes.key_at(number - 1), parent)
+  prove children(parent) returns found
+    and are_numbers(explored.nodes, explored.structure.children[number], found)
 }
 
 // A parent that's one level nearer to the roots.
@@ -348,4 +378,26 @@ pub spec fn Plan.gives(self, parents: [Size?]) -> Bool {
 
 pub spec fn Structure.has_link(self, link: Link) -> Bool {
   link.parent < @children.size and lists(@children[link.parent], link.node)
+}
+
+pub proof fn finds_what_is_reachable<Node: Key + Owned, E>(
+  explored: Explored<Node>,
+  node: Node,
+  roots: [Node],
+  children: fn(Node) -> List<Node> fails E,
+) {
+  require explored.stands_for(roots, children), explored.structure.depth_limit is none
+  claim is_reachable(node, roots, children) == explored.nodes.has(node)
+
+  if explored.nodes.has(node) {
+    distance_is_enough(explored, node, explored.nodes.size, roots, children)
+  }
+
+  prove every route: Route<Node> {
+    if is_route_to(route, node, roots, children) { explored.nodes.has(node) }
+  } by {
+    route_is_found(explored, route, node, route.nodes.size - 1, roots, children)
+  }
+
+  unfold is_reachable(node, roots, children)
 }

@@ -37,6 +37,18 @@ proof fn roots_are_listed<Node: Key + Owned>(
   claim shows_numbers(explored, lines, roots, explored.structure.children[top])
 }
 
+proof fn line_is_no_nearer<Node: Key + Owned>(
+  explored: Explored<Node>,
+  lines: [Line<Node>],
+  at: Int,
+) {
+  require is_tree(lines), shows_only_links(explored, lines), 0 <= at < lines.size
+  decreases at
+  claim explored.has_within(lines[at].node, lines[at].depth)
+
+  if lines[at].parent is some(parent) { line_is_no_nearer(explored, lines, parent) }
+}
+
 // ## Loops
 
 spec fn is_outline_of<Node: Key + Owned>(explored: Explored<Node>, lines: [Line<Node>]) -> Bool {
@@ -253,4 +265,74 @@ spec fn is_marked_by<Node: Owned>(
       and layout.rows.get(parent) is some(above)
       and (line.kind is :loop(_)) == (labels.get(above.node) == labels.get(row.node))
   }
+}
+
+// ## Upside down
+
+proof fn is_upturned<Node: Key + Copy + Owned, E>(
+  upward: Explored<Node>,
+  lines: [Line<Node>],
+  target: Node,
+  roots: [Node],
+  children: fn(Node) -> List<Node> fails E,
+  parents_of: fn(Node) -> List<Node> fails E,
+) {
+  spec depth_limit = upward.structure.depth_limit
+
+  require is_reachable(target, roots, children), upward.stands_for([target], parents_of)
+  require every each: Node {
+    if is_reachable(each, roots, children) {
+      parents_of(each) returns listed and are_parents(listed, each, roots, children)
+    }
+  }
+
+  require is_tree(lines),
+    shows_structure(upward, lines),
+    shows_every_node(upward, lines),
+    shows_only_links(upward, lines)
+  require every line in lines { fits(line.depth, depth_limit) }
+
+  claim shows_parents(lines, roots, children),
+    shows_what_leads_to(lines, target, depth_limit, roots, children)
+
+  prove every node: Node {
+    every links: Size {
+      if leads_down_within(node, target, links, roots, children) and fits(links, depth_limit) {
+        upward.has_within(node, links) and is_shown(lines, node)
+      }
+    }
+  } by {
+    upward_routes_match(node, target, links, roots, children, parents_of)
+    nothing_near_is_missed(upward, node, links, [target], parents_of)
+  }
+
+  prove every at, line in lines {
+    leads_down_within(line.node, target, line.depth, roots, children)
+  } by {
+    line_is_no_nearer(upward, lines, at)
+    distance_is_enough(upward, line.node, line.depth, [target], parents_of)
+    upward_routes_match(line.node, target, line.depth, roots, children, parents_of)
+  }
+
+  prove every line in lines { is_reachable(line.node, roots, children) }
+  prove every line in lines {
+    if line.kind is :cut_off {
+      any parent: Node {
+        is_reachable(parent, roots, children) and is_child(line.node, parent, children)
+      }
+    }
+  } by {
+    if parents_of(line.node) returns above {
+      lists_each_parent(above, line.node, above[0], roots, children)
+    }
+  }
+
+  prove every line in lines {
+    if line.kind is :home {
+      parents_of(line.node) returns listed and shows(lines, line.children, listed)
+    }
+  }
+
+  unfold shows_parents(lines, roots, children)
+  unfold shows_what_leads_to(lines, target, depth_limit, roots, children)
 }
