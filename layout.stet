@@ -35,6 +35,8 @@ pub fn lay_out(structure: Structure, parents: [Size?]) -> Layout {
       if homes[row.node] == i and not is_complete(structure, row) { open.get(row.depth + 1) == i }
     }
 
+    decreases (homes.count(home => home is none), open.size, links_left(structure, rows, open))
+
     parent = rows[at].node
     node = structure.children[parent].get(rows[at].children.size) else {
       _ = open.pop()
@@ -126,12 +128,23 @@ spec fn are_links(structure: Structure, rows: [Row], homes: [Size?]) -> Bool {
 // Every row but the top's is among its parent's children.
 spec fn are_listed(rows: [Row]) -> Bool {
   every at in 1..rows.size {
-    rows[at].parent is some(parent) and parent < at and rows[parent].children.has(at)
+    0 <= rows[at].depth < at
+      and rows[at].parent is some(parent)
+      and parent < at
+      and rows[parent].children.has(at)
   }
 }
 
 spec fn is_complete(structure: Structure, row: Row) -> Bool {
   row.node < structure.children.size and row.children.size == structure.children[row.node].size
+}
+
+// The number of links that the innermost open home has yet to show.
+spec fn links_left(structure: Structure, rows: [Row], open: [Size]) -> Int {
+  at = open.last() else return 0
+  row = rows.get(at) else return 0
+  links = structure.children.get(row.node) else return 0
+  links.size - row.children.size
 }
 
 spec fn is_under_its_parent(parents: [Size?], rows: [Row], row: Row) -> Bool {

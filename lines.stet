@@ -22,6 +22,10 @@ fn lines_of<Node: Key + Copy + Owned>(
     invariant every i, line in lines { is_marked_by(layout, labels, line, i + 1) }
 
     row = layout.rows[at]
+    prove row.parent is some(above)
+      and layout.rows[above].children.has(at)
+      and row.node != top
+      and row.depth >= 0
     lines.push(Line {
       node: explored.node(row.node),
       kind: if explored.structure.is_cut_off[row.node] {
@@ -51,6 +55,10 @@ fn kind_of(layout: Layout, labels: [Size], at: Size) -> Kind {
   proved require layout.rows.get(at) is some(row)
     and layout.homes.get(row.node) is some(home)
     and home is not none
+  proved require labels.size == layout.homes.size and layout.homes[layout.rows[at].node] != 0
+  proved require layout.rows[at].parent is some(parent)
+    and parent < at
+    and layout.rows[parent].node < labels.size
 
   row = layout.rows[at]
   home = layout.homes[row.node] else panic("every node was given a home")

@@ -139,11 +139,14 @@ pub fn unfold<Node: Key + Copy + Owned, E>(
   outline
 }
 
+// Places the homes and writes the lines.
 fn outline_of<Node: Key + Copy + Owned>(
   explored: Explored<Node>,
   placement: Placement,
   preferred_parents: Map<Node, Node>,
 ) -> Outline<Node> {
+  claim never panics
+  claim terminates
   claim shows_numbers(explored, result.lines, result.roots, explored.structure.children[top])
   claim shows_structure(explored, result.lines), shows_every_node(explored, result.lines)
   claim every line in result.lines { fits(line.depth, explored.structure.depth_limit) }

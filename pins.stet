@@ -235,10 +235,12 @@ fn Pins.detach(edit self, unsupported: [Size]) -> List<Level> {
     invariant same_pins(old @nodes, @nodes), is_linked(@nodes), is_counted(@nodes)
     invariant are_unsupported(@nodes, waiting), are_detached(old @nodes, @nodes, detached)
     invariant if unsupported.size == 0 { waiting.size == 0 and detached.size == 0 }
+    decreases @nodes.size - unreached_count(@nodes)
 
     spec before = @nodes
     detached.push(Level { node, depth: @nodes[node].depth })
     @detach_last(edit waiting)
+    proof move_is_counted(before, @nodes, node, unreached)
     proof stays_linked(before, @nodes)
   }
 
@@ -305,12 +307,14 @@ fn Pins.reattach(edit self, detached: [Level]) {
       is_rooted(@nodes)
     invariant are_offers(@nodes, offers.items(), floor), has_every_offer(@nodes, offers.items())
     invariant is_tight_where_detached(old @nodes, @nodes), is_done_to(old @nodes, @nodes, floor)
+    decreases (unreached_count(@nodes), offers.size)
 
     spec before = @nodes
     spec rest = offers.items()
     if @nodes[offer.node].depth == unreached {
       @nodes[offer.node].depth = offer.depth
       proof stays_linked(before, @nodes)
+      proof move_is_counted(before, @nodes, offer.node, offer.depth)
       proof offer_is_rooted(before, @nodes, pending, rest, offer, floor)
       proof offer_is_tight(old @nodes, before, @nodes, pending, offer, floor)
       @offer_children(offer, edit offers)

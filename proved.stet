@@ -1,5 +1,5 @@
 // This file is only here for its proofs, and the package's users can't import it.
-import ./outlines { Outline, Placement, unfold }
+import ./outlines { Outline, Placement, unfold, upside_down }
 
 // Whatever route is taken from a root, every node on it is expanded. This also has the package's
 // claims proved for nodes that are Texts.
@@ -25,4 +25,34 @@ pub fn unfold_along(
 
 spec fn is_expanded(outline: Outline<Text>, node: Text) -> Bool {
   any line in outline.lines { line.kind is :home and line.node == node }
+}
+
+pub data Unknown { node: Text }
+
+// Neither call panics, whatever the links and the options are. This also has their claims proved
+// for a child function that can fail.
+pub fn both_ways(
+  target: Text,
+  roots: [Text],
+  links: Map<Text, List<Text>>,
+  placement: Placement,
+  depth_limit: Size?,
+  preferred_parents: Map<Text, Text>,
+) -> (Outline<Text>, Outline<Text>?) {
+  claim never panics
+
+  down = unfold(roots, node => children_in(links, node), placement, depth_limit, preferred_parents)
+  up = upside_down(
+    target,
+    roots,
+    node => children_in(links, node),
+    placement,
+    depth_limit,
+    preferred_parents,
+  )
+  (down, up)
+}
+
+fn children_in(links: Map<Text, List<Text>>, node: Text) -> List<Text> {
+  links.get(node) else fail Unknown { node }
 }

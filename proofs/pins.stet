@@ -139,6 +139,29 @@ proof fn depth_is_bounded(nodes: [Node], node: Int) {
   if node != top { depth_is_bounded(nodes, parent_at(nodes, node, depth - 1)) }
 }
 
+spec fn unreached_count(nodes: [Node]) -> Int {
+  opaque
+
+  claim 0 <= result <= nodes.size
+
+  range_list(0, nodes.size).count(at => nodes[at].depth == unreached)
+}
+
+proof fn move_is_counted(before: [Node], after: [Node], node: Int, depth: Int) {
+  require moves(before, after, node, depth), 0 <= node < before.size
+  claim unreached_count(after) - Int(depth == unreached)
+    == unreached_count(before) - Int(before[node].depth == unreached)
+
+  unfold unreached_count(before)
+  unfold unreached_count(after)
+  count_differs_at(
+    range_list(0, before.size),
+    node,
+    at => before[at].depth == unreached,
+    at => after[at].depth == unreached,
+  )
+}
+
 // ## Counts
 
 // A link from the parent to the child would be open, and would come from the level above it.
