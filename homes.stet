@@ -13,7 +13,7 @@ pub data Choice { parents: List<Size?>, missing_links: Set<Link> }
 
 // The `preferred` links come first, in their order, and the placement decides the rest. No two of
 // them may lead to the same node.
-pub fn choose(structure: Structure, placement: Placement, preferred: [Link]) -> Choice {
+internal fn choose(structure: Structure, placement: Placement, preferred: [Link]) -> Choice {
   proved require are_for_different_nodes(preferred)
   proved require every link in preferred { link.node < structure.children.size }
   claim structure.allows_parents(result.parents)
@@ -100,7 +100,7 @@ fn by_first_appearance(structure: Structure, take pins: Pins) -> List<Size?> {
 
 // Whether the link's node can have its home under that parent. If the limit matters, this also pins
 // it there.
-fn may_place(structure: Structure, edit pins: Pins, link: Link) -> Bool {
+inline fn may_place(structure: Structure, edit pins: Pins, link: Link) -> Bool {
   proved require pins.is_ready(), pins.is_for(structure), structure.has_link(link)
   claim pins.is_ready(), pins.is_for(structure), pins.has_narrowed_from(old pins)
   claim if result {
@@ -122,7 +122,7 @@ fn may_place(structure: Structure, edit pins: Pins, link: Link) -> Bool {
     and (not structure.is_limit_in_reach() or pins.try_settle(link))
 }
 
-fn push_links(edit waiting: List<Link>, structure: Structure, parent: Size) {
+inline fn push_links(edit waiting: List<Link>, structure: Structure, parent: Size) {
   proved require parent < structure.children.size
   claim adds_links(old waiting, waiting, structure, parent, 0)
 

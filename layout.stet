@@ -9,7 +9,7 @@ pub data Layout { rows: List<Row>, homes: List<Size?> }
 
 // Each node's home is its first appearance under the node that `parents` gives for it. A node
 // that's cut off has no home.
-pub fn lay_out(structure: Structure, parents: [Size?]) -> Layout {
+internal fn lay_out(structure: Structure, parents: [Size?]) -> Layout {
   proved require structure.allows_parents(parents)
   claim result.is_part_of(structure)
   claim result.has_every_link(structure)

@@ -57,7 +57,7 @@ pub fn loop_labels(structure: Structure) -> List<Size> {
 }
 
 // Follows the last link that's waiting, which is from the last group.
-fn Search.follow(edit self, structure: Structure) {
+inline fn Search.follow(edit self, structure: Structure) {
   proved require @is_valid(structure), @can_follow()
   claim @is_valid(structure), @marks[top] == (old @marks)[top]
   claim @unseen_count() < (old self).unseen_count()

@@ -62,7 +62,7 @@ pub fn Pins.new(structure: Structure) -> Pins {
   Pins { nodes }
 }
 
-fn add_link(edit nodes: List<Node>, parent: Size, child: Size) {
+inline fn add_link(edit nodes: List<Node>, parent: Size, child: Size) {
   proved require parent < nodes.size and child < nodes.size
   claim adds_link(old nodes, nodes, parent, child)
 
@@ -78,7 +78,7 @@ fn add_link(edit nodes: List<Node>, parent: Size, child: Size) {
 // Pins each link's node under its parent, unless that and the pins before it would leave some node
 // without a place. The links must be in the structure, and lead to different nodes that aren't
 // pinned.
-pub fn Pins.pin_in_order(edit self, links: [Link]) {
+internal fn Pins.pin_in_order(edit self, links: [Link]) {
   proved require @is_ready(), are_for_different_nodes(links)
   proved require every link in links { @knows(link) and @pin(link.node) is none }
   claim @is_ready(), @has_decided(old self, links)
@@ -109,7 +109,7 @@ pub fn Pins.pin_in_order(edit self, links: [Link]) {
 
 // Pins an open link's node under its parent if every node still has a place afterward, and returns
 // whether it did. The parent and its ancestors must be pinned already, so that its depth is final.
-pub fn Pins.try_settle(edit self, link: Link) -> Bool {
+internal fn Pins.try_settle(edit self, link: Link) -> Bool {
   proved require @is_ready(), @opens(link.parent, link.node)
   claim @is_ready(), same_links(old @nodes, @nodes), @has_narrowed_from(old self)
   claim every node in 0..@nodes.size {
@@ -248,7 +248,7 @@ fn Pins.detach(edit self, unsupported: [Size]) -> List<Level> {
 }
 
 // Detaches the last node that's waiting, and puts in its place those that only it supported.
-fn Pins.detach_last(edit self, edit waiting: List<Size>) {
+inline fn Pins.detach_last(edit self, edit waiting: List<Size>) {
   proved require is_linked(@nodes), is_counted(@nodes), are_in_range(@nodes)
   proved require are_unsupported(@nodes, waiting), waiting.size > 0
   claim moves(old @nodes, @nodes, (old waiting)[old waiting.size - 1], unreached)
@@ -350,7 +350,7 @@ fn Pins.first_offers(self, detached: [Level]) -> Heap<Level> {
   offers
 }
 
-fn Pins.least_depth(self, node: Size) -> Int {
+inline fn Pins.least_depth(self, node: Size) -> Int {
   proved require is_linked(@nodes), are_in_range(@nodes), node < @nodes.size
   claim result >= 0, if result < unreached { has_parent_at(@nodes, node, result - 1) }
   claim every parent in 0..@nodes.size {
@@ -367,7 +367,7 @@ fn Pins.least_depth(self, node: Size) -> Int {
   best
 }
 
-fn Pins.offer_children(self, parent: Level, edit offers: Heap<Level>) {
+inline fn Pins.offer_children(self, parent: Level, edit offers: Heap<Level>) {
   proved require is_linked(@nodes), parent.node < @nodes.size, 0 <= parent.depth < @nodes.size
   proved require @nodes[parent.node].depth == parent.depth
   proved require is_heap(offers.items(), is_shallower),
@@ -391,7 +391,7 @@ fn Pins.offer_children(self, parent: Level, edit offers: Heap<Level>) {
   }
 }
 
-fn add_offer(edit offers: Heap<Level>, offer: Level) {
+inline fn add_offer(edit offers: Heap<Level>, offer: Level) {
   proved require is_heap(offers.items(), is_shallower)
   claim is_heap(offers.items(), is_shallower),
     has_one_more(offers.items(), (old offers).items(), offer)
@@ -399,7 +399,7 @@ fn add_offer(edit offers: Heap<Level>, offer: Level) {
   offers.push(offer, is_shallower)
 }
 
-fn take_shallowest(edit offers: Heap<Level>) -> Level? {
+inline fn take_shallowest(edit offers: Heap<Level>) -> Level? {
   proved require is_heap(offers.items(), is_shallower)
   claim is_heap(offers.items(), is_shallower)
   claim if result is some(offer) {
@@ -455,7 +455,7 @@ fn Pins.restore_supports(edit self, detached: [Level]) {
   }
 }
 
-fn Pins.give_support(edit self, parent: Size) {
+inline fn Pins.give_support(edit self, parent: Size) {
   proved require is_linked(@nodes), are_in_range(@nodes), parent < @nodes.size
   proved require every node in @nodes { node.supports < unreached }
   claim same_depths(old @nodes, @nodes)
