@@ -1,4 +1,7 @@
 // Puts a structure's links in reading order, once each node's parent has been chosen.
+
+part proofs/layout
+
 import ./structure { Plan, Structure, top }
 
 // One appearance of a node. `parent` and `children` are positions in the list of rows.
@@ -167,46 +170,5 @@ spec fn miss_no_home(structure: Structure, parents: [Size?], rows: [Row], homes:
       and if is_under_its_parent(parents, rows, row) {
         homes[row.node] is not none or structure.is_cut_off[row.node]
       }
-  }
-}
-
-proof fn home_is_as_planned(
-  structure: Structure,
-  parents: [Size?],
-  layout: Layout,
-  plan: Plan,
-  node: Int,
-) {
-  require layout.is_part_of(structure), layout.has_every_link(structure), layout.follows(parents)
-  require miss_no_home(structure, parents, layout.rows, layout.homes)
-  require structure.allows(plan),
-    plan.gives(parents),
-    0 <= node < parents.size,
-    not structure.is_cut_off[node]
-  decreases plan.depths[node] + 1
-  claim layout.homes[node] is some(home) and layout.rows[home].depth <= plan.depths[node]
-
-  if node == top { return }
-  parent = plan.parents[node]
-  home_is_as_planned(structure, parents, layout, plan, parent)
-  if layout.homes[parent] is some(above)
-      and structure.children[parent].find_where(child => child == node) is some(i) {
-    prove is_under_its_parent(parents, layout.rows, layout.rows[layout.rows[above].children[i]])
-    prove layout.homes[node] is some(home) and layout.rows[home].parent == above
-  }
-}
-
-proof fn plan_is_carried_out(structure: Structure, parents: [Size?], layout: Layout, plan: Plan) {
-  require layout.is_part_of(structure), layout.has_every_link(structure), layout.follows(parents)
-  require miss_no_home(structure, parents, layout.rows, layout.homes)
-  require structure.allows(plan), plan.gives(parents)
-  claim layout.has_every_home(structure), layout.is_within_limit(structure)
-
-  prove every node in 0..parents.size {
-    if not structure.is_cut_off[node] {
-      layout.homes[node] is some(home) and layout.rows[home].depth <= plan.depths[node]
-    }
-  } by {
-    home_is_as_planned(structure, parents, layout, plan, node)
   }
 }

@@ -102,6 +102,17 @@ pub fn unfold<Node: Key + Copy + Owned, E>(
     }
   }
 
+  // So every node that's short of the limit is expanded.
+  claim if succeeds {
+    every node: Node {
+      every links: Size {
+        if is_within(node, links, roots, children) and fits(links + 1, depth_limit) {
+          is_expanded(result.lines, node)
+        }
+      }
+    }
+  }
+
   // A node is only cut off if it has children, and is as far as the limit from every root.
   claim if succeeds and depth_limit is some(limit) {
     every line in result.lines {
@@ -150,7 +161,7 @@ fn outline_of<Node: Key + Copy + Owned>(
   claim shows_numbers(explored, result.lines, result.roots, explored.structure.children[top])
   claim shows_structure(explored, result.lines), shows_every_node(explored, result.lines)
   claim every line in result.lines { fits(line.depth, explored.structure.depth_limit) }
-  claim shows_only_links(explored, result.lines)
+  claim shows_only_links(explored, result.lines), expands_all(explored, result.lines)
   claim honors_all_it_can(result.lines, preferred_parents, explored.structure.depth_limit)
   claim reports(result.overruled, result.lines, preferred_parents)
 
@@ -204,6 +215,7 @@ pub fn upside_down<Node: Key + Copy + Owned, E>(
     shows_what_leads_to(outline.lines, target, depth_limit, roots, children)
   }
 
+  // Preferences are honored and reported as they are by `unfold`.
   claim if succeeds and result is some(outline) {
     honors_all_it_can(outline.lines, preferred_parents, depth_limit)
       and reports(outline.overruled, outline.lines, preferred_parents)

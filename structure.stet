@@ -1,4 +1,7 @@
 // The caller's nodes and links, with each node replaced by a number.
+
+part proofs/structure
+
 import ./reach {
   Route, has_a_route, is_route_to, route_goes_on, is_among, is_child, is_reachable, is_within,
 }
@@ -10,8 +13,8 @@ pub const top = 0
 pub data Link { parent: Size, node: Size }
 
 // It only has the nodes within the depth limit. One that's at the limit is cut off if it has
-// children, and those aren't listed.
-// `distances` has the number of links from the nearest root to each node.
+// children, and those aren't listed. `distances` has the number of links from the nearest root to
+// each node.
 pub type Structure {
   pub readonly children: List<List<Size>>,
   pub readonly is_cut_off: List<Bool>,
@@ -173,7 +176,7 @@ pub spec fn lists(numbers: [Size], number: Int) -> Bool {
   any each in numbers { each == number }
 }
 
-pub spec fn is_found(links: [List<Size>], distances: [Int], node: Int) -> Bool {
+spec fn is_found(links: [List<Size>], distances: [Int], node: Int) -> Bool {
   require links.size <= distances.size and 0 <= node < distances.size
 
   any parent in 0..links.size {
@@ -191,14 +194,6 @@ spec fn extended(distances: [Int], size: Int, distance: Int) -> [Int] {
   }
 
   range_list(0, size).map(at => distances.get(at) else distance)
-}
-
-proof fn one_more_node(links: [List<Size>], distances: [Int], children: [Size], size: Int) {
-  require are_distances(links, distances), 0 < links.size < distances.size <= size
-  require every distance in distances { distance <= distances[links.size] + 1 }
-  require every child in children { 0 < child < size }
-  require every node in distances.size..size { lists(children, node) }
-  claim are_distances(links + [children], extended(distances, size, distances[links.size] + 1))
 }
 
 // The numbered links are the caller's own.
@@ -226,90 +221,6 @@ spec fn are_children<Node: Key + Owned, E>(
 
 pub spec fn Explored.has_within(self, node: Node, links: Int) -> Bool {
   @nodes.position(node) is some(at) and @structure.distances[at + 1] <= links
-}
-
-pub proof fn distance_is_enough<Node: Key + Owned, E>(
-  explored: Explored<Node>,
-  node: Node,
-  links: Int,
-  roots: [Node],
-  children: fn(Node) -> List<Node> fails E,
-) {
-  require explored.stands_for(roots, children), explored.has_within(node, links)
-  decreases max(links + 1, 0)
-  claim is_within(node, links, roots, children), is_reachable(node, roots, children)
-
-  structure = explored.structure
-  number = (explored.nodes.position(node) else 0) + 1
-  parent = structure.finder(number)
-  if parent != top {
-    distance_is_enough(explored, explored.nodes.key_at(parent - 1), links - 1, roots, children)
-    route_goes_on(node, explored.nodes.key_at(parent - 1), links, roots, children)
-  } else {
-    has_a_route(Route { nodes: [node] }, node, links, roots, children)
-  }
-}
-
-pub proof fn nothing_near_is_missed<Node: Key + Owned, E>(
-  explored: Explored<Node>,
-  node: Node,
-  links: Int,
-  roots: [Node],
-  children: fn(Node) -> List<Node> fails E,
-) {
-  require explored.stands_for(roots, children), is_within(node, links, roots, children)
-  require if explored.structure.depth_limit is some(limit) { links <= limit }
-  claim explored.has_within(node, links)
-
-  prove every route: Route<Node> {
-    if is_route_to(route, node, roots, children) and route.nodes.size <= links + 1 {
-      explored.has_within(node, links)
-    }
-  } by {
-    route_is_found(explored, route, node, route.nodes.size - 1, roots, children)
-  }
-
-  unfold is_within(node, links, roots, children)
-}
-
-proof fn route_is_found<Node: Key + Owned, E>(
-  explored: Explored<Node>,
-  route: Route<Node>,
-  node: Node,
-  at: Int,
-  roots: [Node],
-  children: fn(Node) -> List<Node> fails E,
-) {
-  require explored.stands_for(roots, children),
-    is_route_to(route, node, roots, children),
-    0 <= at < route.nodes.size
-  require if explored.structure.depth_limit is some(limit) { at <= limit }
-  decreases at
-  claim explored.has_within(route.nodes[at], at)
-
-  if at > 0 {
-    route_is_found(explored, route, node, at - 1, roots, children)
-    child_is_found(explored, route.nodes[at], route.nodes[at - 1], roots, children)
-  }
-}
-
-proof fn child_is_found<Node: Key + Owned, E>(
-  explored: Explored<Node>,
-  node: Node,
-  parent: Node,
-  roots: [Node],
-  children: fn(Node) -> List<Node> fails E,
-) {
-  spec number = explored.number_of(parent)
-
-  require explored.stands_for(roots, children), is_child(node, parent, children)
-  require number != top, not explored.structure.is_cut_off[number]
-
-  claim lists(explored.structure.children[number], explored.number_of(node))
-
-  prove identical(explored.nodes.key_at(number - 1), parent)
-  prove children(parent) returns found
-    and are_numbers(explored.nodes, explored.structure.children[number], found)
 }
 
 // A parent that's one level nearer to the roots.
@@ -378,26 +289,4 @@ pub spec fn Plan.gives(self, parents: [Size?]) -> Bool {
 
 pub spec fn Structure.has_link(self, link: Link) -> Bool {
   link.parent < @children.size and lists(@children[link.parent], link.node)
-}
-
-pub proof fn finds_what_is_reachable<Node: Key + Owned, E>(
-  explored: Explored<Node>,
-  node: Node,
-  roots: [Node],
-  children: fn(Node) -> List<Node> fails E,
-) {
-  require explored.stands_for(roots, children), explored.structure.depth_limit is none
-  claim is_reachable(node, roots, children) == explored.nodes.has(node)
-
-  if explored.nodes.has(node) {
-    distance_is_enough(explored, node, explored.nodes.size, roots, children)
-  }
-
-  prove every route: Route<Node> {
-    if is_route_to(route, node, roots, children) { explored.nodes.has(node) }
-  } by {
-    route_is_found(explored, route, node, route.nodes.size - 1, roots, children)
-  }
-
-  unfold is_reachable(node, roots, children)
 }
