@@ -2,7 +2,7 @@
 
 part proofs/homes
 
-import ./pins { Pins, unpinned_link_was_outranked }
+import ./pins { Pins }
 import ./structure { Link, Plan, Structure, are_for_different_nodes, lists, top }
 
 pub type Placement = first_appearance | shallowest
@@ -61,13 +61,10 @@ fn by_first_appearance(structure: Structure, take pins: Pins) -> List<Size?> {
   spec var turns = range_list(0, parents.size).map(_ => -1)
   spec given = pins
   while waiting.last() is some(link) {
-    invariant pins.is_ready(), pins.is_for(structure)
     invariant every node in 0..parents.size {
       given.pin(node) is none or pins.pin(node) == given.pin(node)
     }
 
-    invariant are_placed_in_turn(structure, parents, turns),
-      agree_with_pins(structure, parents, pins)
     invariant are_waiting(structure, parents, pins, waiting)
     decreases (parents.size - placed_count(parents), waiting.size)
 
@@ -126,11 +123,7 @@ inline fn push_links(edit waiting: List<Link>, structure: Structure, parent: Siz
   proved require parent < structure.children.size
   claim adds_links(old waiting, waiting, structure, parent, 0)
 
-  for at, node in reverse structure.children[parent] {
-    invariant adds_links(old waiting, waiting, structure, parent, at)
-
-    waiting.push(Link { parent, node })
-  }
+  for node in reverse structure.children[parent] { waiting.push(Link { parent, node }) }
 }
 
 // A level is searched in reading order, so the first of several equally shallow appearances wins.
@@ -141,7 +134,6 @@ fn by_depth(structure: Structure, pins: Pins) -> List<Size?> {
   var parents = List<Size?>.filled(structure.children.size, none), waiting = Deque<Size>()
   waiting.push_back(top)
   while waiting.pop_front() is some(parent) {
-    invariant are_supports(structure, parents, pins)
     invariant every node in waiting.items() { is_placed(parents, node) }
     invariant every node in 0..parents.size {
       lists(waiting.items(), node) or has_placed_children(structure, parents, pins, node)
@@ -151,7 +143,6 @@ fn by_depth(structure: Structure, pins: Pins) -> List<Size?> {
 
     spec (parents_before, waiting_before) = (parents, waiting.items())
     for done, node in structure.children[parent] {
-      invariant are_supports(structure, parents, pins)
       invariant every each in 0..parents.size {
         if is_placed(parents_before, each) {
           is_placed(parents, each)

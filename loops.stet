@@ -73,17 +73,11 @@ inline fn Search.follow(edit self, structure: Structure) {
     }
     :open(position) => {
       // The link closes a loop, which joins all the groups on it.
-      while @starts.last() is some(start) and start > position {
-        invariant are_joined_from(old @starts, @starts, position)
-
-        _ = @starts.pop()
-      }
+      while @starts.last() is some(start) and start > position { _ = @starts.pop() }
 
       proof joining_is_valid(structure, old self, self, position)
     }
-    :labeled(_) => {
-      proof skipping_is_valid(structure, old self, self)
-    }
+    :labeled(_) => {}
   }
 }
 
@@ -95,17 +89,7 @@ fn Search.enter(edit self, structure: Structure, node: Size) {
   @marks[node] = :open(from)
   @open.push(node)
   @starts.push(from)
-  for done, child in structure.children[node] {
-    invariant adds_leads(
-      old @waiting,
-      old @waiting.size,
-      @waiting,
-      from,
-      structure.children[node][..done],
-    )
-
-    @waiting.push(Lead { from, node: child })
-  }
+  for child in structure.children[node] { @waiting.push(Lead { from, node: child }) }
 }
 
 fn Search.label_last_group(edit self) {
@@ -113,11 +97,7 @@ fn Search.label_last_group(edit self) {
   claim labels_last_group(old self, self)
 
   start = @starts.remove(@starts.size - 1)
-  for position in start..@open.size {
-    invariant are_labeled(old @marks, @marks, start, position, @next_label)
-
-    @marks[@open[position]] = :labeled(@next_label)
-  }
+  for position in start..@open.size { @marks[@open[position]] = :labeled(@next_label) }
 
   @open.truncate(start)
   @next_label += 1

@@ -178,7 +178,6 @@ fn outline_of<Node: Key + Copy + Owned>(
     }
 
     links_are_shown(explored, lines, roots)
-    homes_are_as_chosen(explored, layout, lines, choice.parents)
     preferences_are_honored(explored, lines, choice.parents, preferred_parents, preferred)
     reasons_are_true(explored, lines, choice, preferred_parents, preferred, overruled)
   }

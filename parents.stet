@@ -40,8 +40,6 @@ fn reversed_links(structure: Structure) -> List<List<Size>> {
     invariant are_reversed(structure, parents, parent, 0)
 
     for done, child in structure.children[parent] {
-      invariant are_reversed(structure, parents, parent, done)
-
       spec before = parents
       parents[child].push(parent)
       proof one_more_link(structure, before, parents, parent, done)

@@ -88,14 +88,13 @@ internal fn Pins.pin_in_order(edit self, links: [Link]) {
   var done: Size = 0, batch_size: Int = links.size
   while done < links.size {
     invariant done <= links.size and (batch_size > 0 or links.size == 0)
-    invariant @is_ready(), same_room(old @nodes, @nodes)
-    invariant has_pinned_only(old @nodes, @nodes, links, done)
+
+    // Each link so far is pinned, or can't be because of those before it.
     invariant every at in 0..done { is_decided(old @nodes, @nodes, links, at) }
     decreases (links.size - done, batch_size)
 
     batch = links[done..].first_items(batch_size)
     spec before = @nodes
-    proof batch_is_unpinned(old @nodes, before, links, done, batch)
     if @try_pin(batch) {
       proof batch_is_decided(old @nodes, before, @nodes, links, done, batch)
       done += batch.size
@@ -186,16 +185,11 @@ fn Pins.pin_all(edit self, links: [Link]) -> List<Size> {
 
   var unsupported = List<Size>()
   for done, link in links {
-    invariant has_pinned_to(old @nodes, @nodes, links, done)
-    invariant lists_unsupported(old @nodes, links, done, unsupported)
-
-    spec before = @nodes
     spec listed = unsupported
     @nodes[link.node].pinned_to = link.parent
     is_supported = @is_support(link.parent, link.node)
     @nodes[link.node].supports = if is_supported { 1 } else { 0 }
     if not is_supported { unsupported.push(link.node) }
-    proof one_more_pin(old @nodes, before, @nodes, links, done)
     proof one_more_listed(old @nodes, links, done, listed, unsupported)
   }
 
@@ -215,11 +209,7 @@ fn Pins.unpin_all(edit self, links: [Link], detached: [Level]) {
     @nodes[link.node].pinned_to = none
   }
 
-  for done, each in detached {
-    invariant unpins(old @nodes, @nodes, links, links.size, detached, done)
-
-    @nodes[each.node].depth = each.depth
-  }
+  for each in detached { @nodes[each.node].depth = each.depth }
 }
 
 // Marks as unreached the given nodes, which have no support left, and all that then lose theirs.
@@ -232,8 +222,6 @@ fn Pins.detach(edit self, unsupported: [Size]) -> List<Level> {
 
   var detached = List<Level>(), waiting = copy unsupported
   while waiting.last() is some(node) {
-    invariant same_pins(old @nodes, @nodes), is_linked(@nodes), is_counted(@nodes)
-    invariant are_unsupported(@nodes, waiting), are_detached(old @nodes, @nodes, detached)
     invariant if unsupported.size == 0 { waiting.size == 0 and detached.size == 0 }
     decreases @nodes.size - unreached_count(@nodes)
 
@@ -241,7 +229,6 @@ fn Pins.detach(edit self, unsupported: [Size]) -> List<Level> {
     detached.push(Level { node, depth: @nodes[node].depth })
     @detach_last(edit waiting)
     proof move_is_counted(before, @nodes, node, unreached)
-    proof stays_linked(before, @nodes)
   }
 
   detached
@@ -258,27 +245,17 @@ inline fn Pins.detach_last(edit self, edit waiting: List<Size>) {
   spec before = @nodes
   prove every child in 0..before.size {
     if supports(before, node, child) { before[child].supports > 0 }
-  } by {
-    count_is_positive(before, child)
   }
 
   for at in 0..@nodes[node].children.size {
-    invariant same_depths(before, @nodes)
     invariant every child, each in @nodes {
       each.supports
         == before[child].supports
           - Int(lists_before(before[node].children, at, child) and is_above(before, node, child))
     }
 
-    invariant are_distinct(waiting)
-    invariant every each in waiting { each != node and is_unsupported(@nodes, each) }
-    invariant every each in 0..@nodes.size {
-      if each != node and is_unsupported(@nodes, each) { lists(waiting, each) }
-    }
-
     child = @nodes[node].children[at]
     if not @is_support(node, child) { continue }
-    prove supports(before, node, child) and not lists_before(before[node].children, at, child)
     @nodes[child].supports -= 1
     if @nodes[child].supports == 0 { waiting.push(child) }
   }
@@ -301,11 +278,9 @@ fn Pins.reattach(edit self, detached: [Level]) {
   spec var pending = offers.items()
   while take_shallowest(edit offers) is some(offer) {
     invariant pending == offers.items(), is_heap(offers.items(), is_shallower)
-    invariant only_reattaches(old @nodes, @nodes),
-      is_linked(@nodes),
-      are_in_range(@nodes),
-      is_rooted(@nodes)
     invariant are_offers(@nodes, offers.items(), floor), has_every_offer(@nodes, offers.items())
+
+    // Offers are taken shallowest first, so a node that's reattached can't do better later.
     invariant is_tight_where_detached(old @nodes, @nodes), is_done_to(old @nodes, @nodes, floor)
     decreases (unreached_count(@nodes), offers.size)
 
@@ -313,7 +288,6 @@ fn Pins.reattach(edit self, detached: [Level]) {
     spec rest = offers.items()
     if @nodes[offer.node].depth == unreached {
       @nodes[offer.node].depth = offer.depth
-      proof stays_linked(before, @nodes)
       proof move_is_counted(before, @nodes, offer.node, offer.depth)
       proof offer_is_rooted(before, @nodes, pending, rest, offer, floor)
       proof offer_is_tight(old @nodes, before, @nodes, pending, offer, floor)
@@ -334,7 +308,6 @@ fn Pins.first_offers(self, detached: [Level]) -> Heap<Level> {
 
   var offers = Heap<Level>()
   for done, each in detached {
-    invariant is_heap(offers.items(), is_shallower), are_offers(@nodes, offers.items(), 0)
     invariant every i in 0..done {
       every parent in 0..@nodes.size {
         is_offered(@nodes, offers.items(), parent, detached[i].node)
@@ -359,8 +332,6 @@ inline fn Pins.least_depth(self, node: Size) -> Int {
 
   var best = unreached
   for parent in @nodes[node].parents {
-    invariant 0 <= best, if best < unreached { has_parent_at(@nodes, node, best - 1) }
-
     if @is_open(parent, node) { best = min(best, @nodes[parent].depth + 1) }
   }
 
@@ -377,15 +348,11 @@ inline fn Pins.offer_children(self, parent: Level, edit offers: Heap<Level>) {
   claim every child in 0..@nodes.size { is_offered(@nodes, offers.items(), parent.node, child) }
 
   for done, child in @nodes[parent.node].children {
-    invariant is_heap(offers.items(), is_shallower),
-      are_offers(@nodes, offers.items(), parent.depth)
-    invariant every offer in (old offers).items() { holds(offers.items(), offer) }
     invariant every i in 0..done {
       is_offered(@nodes, offers.items(), parent.node, @nodes[parent.node].children[i])
     }
 
     if @nodes[child].depth == unreached and @is_open(parent.node, child) {
-      prove leads(@nodes, parent.node, child) and has_parent_at(@nodes, child, parent.depth)
       add_offer(edit offers, Level { node: child, depth: parent.depth + 1 })
     }
   }
@@ -422,7 +389,6 @@ fn Pins.restore_supports(edit self, detached: [Level]) {
 
   spec before = @nodes
   for done, each in detached {
-    invariant same_depths(before, @nodes)
     invariant every at, node in @nodes {
       node.supports == before[at].supports + count_from(before, at, detached, done)
     }
@@ -449,8 +415,6 @@ fn Pins.restore_supports(edit self, detached: [Level]) {
         }
     }
 
-    proof stays_linked(before, @nodes)
-    proof same_count(before, @nodes, each.node)
     @recount_supports(each.node)
   }
 }
@@ -465,7 +429,6 @@ inline fn Pins.give_support(edit self, parent: Size) {
 
   spec before = @nodes
   for at in 0..@nodes[parent].children.size {
-    invariant same_depths(before, @nodes)
     invariant every child, each in @nodes {
       each.supports
         == before[child].supports + Int(
@@ -474,7 +437,6 @@ inline fn Pins.give_support(edit self, parent: Size) {
     }
 
     child = @nodes[parent].children[at]
-    prove not lists_before(before[parent].children, at, child)
     if @is_support(parent, child) { @nodes[child].supports += 1 }
   }
 }
@@ -487,7 +449,6 @@ fn Pins.recount_supports(edit self, node: Size) {
       == if at == node { support_count(old @nodes, at) } else { (old @nodes)[at].supports }
   }
 
-  proof unfold support_count(@nodes, node)
   @nodes[node].supports = @nodes[node].parents.count(parent => @is_support(parent, node))
 }
 

@@ -15,7 +15,6 @@ fn preferred_links<Node: Key + Copy + Owned>(
 
     if explored.link(preferred_parents.value_at(rank), preferred_parents.key_at(rank))
         is some(link) {
-      prove rank_of(explored, preferred_parents, link) == rank
       links.push(link)
     }
   }
@@ -33,8 +32,6 @@ fn overruled_of<Node: Key + Copy + Owned>(
 
   var overruled = List<Overruled<Node>>()
   for rank in 0..preferred_parents.size {
-    invariant lists_reasons(explored, choice, preferred_parents, rank, overruled)
-
     node = preferred_parents.key_at(rank)
     parent = preferred_parents.value_at(rank)
     reason = reason_against(explored, choice, node, parent) else continue

@@ -19,6 +19,12 @@ pub fn unfold_along(
 
   outline = unfold(roots, node => links.get(node) else [], placement, none, preferred_parents)
   prove every line in outline.lines { is_expanded(outline, line.node) }
+
+  // A home has a line for each child, so each node on the route brings in the next.
+  prove every i in 1..route.size {
+    if is_expanded(outline, route[i - 1]) { is_expanded(outline, route[i]) }
+  }
+
   prove every i in 0..route.size { is_expanded(outline, route[i]) }
   outline
 }

@@ -76,14 +76,14 @@ pub fn explore<Node: Key + Copy + Owned, E>(
   spec var distances = extended([-1], nodes.size + 1, 0)
   while links.size <= nodes.size {
     invariant 1 <= links.size <= nodes.size + 1 and is_cut_off.size == links.size
-    invariant are_numbers(nodes, links[top], roots)
+
+    // Each node that has been read has the caller's own links.
     invariant every at in 1..links.size {
       are_children(nodes, at, links[at], is_cut_off[at], children)
     }
 
     invariant distances.size == nodes.size + 1 and distances[top] == -1 and not is_cut_off[top]
     invariant 0 <= depth < links.size <= level_end + 1 and level_end <= nodes.size
-    invariant are_distances(links, distances)
     invariant every at, distance in distances {
       (if depth_limit is some(limit) { distance <= limit })
         and if at > level_end {
@@ -93,10 +93,6 @@ pub fn explore<Node: Key + Copy + Owned, E>(
         } else {
           -1 <= distance <= depth
         }
-    }
-
-    invariant every at in 0..links.size {
-      if depth_limit == distances[at] { links[at].size == 0 } else { not is_cut_off[at] }
     }
 
     if links.size > level_end {

@@ -48,7 +48,6 @@ proof fn is_reached(structure: Structure, parents: [Size?], pins: Pins, node: In
   if node != top {
     parent = pins.supporter(structure, node)
     is_reached(structure, parents, pins, parent)
-    prove has_placed_children(structure, parents, pins, parent)
   }
 }
 
@@ -190,8 +189,6 @@ proof fn goes_down(
   require adds_links(waiting[..waiting.size - 1], next, structure, link.node, 0)
 
   claim are_waiting(structure, parents.with_item_at(link.node, link.parent), after, next)
-
-  prove every i in 0..waiting.size - 1 { next[i] == waiting[i] }
 }
 
 proof fn takes_its_turn(structure: Structure, parents: [Size?], turns: [Int], link: Link) {
@@ -217,8 +214,6 @@ proof fn pins_give_a_plan(structure: Structure, parents: [Size?], pins: Pins) {
   require parents.size == structure.children.size, agree_with_pins(structure, parents, pins)
   require every node in 0..parents.size { is_placed(parents, node) }
   claim structure.allows_parents(parents)
-
-  prove every node in 1..parents.size { parents[node] == pins.supporter(structure, node) }
 
   supports_give_a_plan(structure, parents, pins)
 }
@@ -280,12 +275,6 @@ proof fn preference_is_decided(
           uses_link(parents, possible[i]) and not plan.has(possible[i])
         }
       }
-    } by {
-      unpinned_link_was_outranked(structure, before, after, possible, position, plan)
-    }
-
-    prove every i in 0..position {
-      any earlier in 0..at { preferred[earlier] == possible[i] }
     }
   }
 }

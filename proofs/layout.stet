@@ -20,11 +20,6 @@ proof fn home_is_as_planned(
   if node == top { return }
   parent = plan.parents[node]
   home_is_as_planned(structure, parents, layout, plan, parent)
-  if layout.homes[parent] is some(above)
-      and structure.children[parent].find_where(child => child == node) is some(i) {
-    prove is_under_its_parent(parents, layout.rows, layout.rows[layout.rows[above].children[i]])
-    prove layout.homes[node] is some(home) and layout.rows[home].parent == above
-  }
 }
 
 proof fn plan_is_carried_out(structure: Structure, parents: [Size?], layout: Layout, plan: Plan) {

@@ -206,16 +206,13 @@ proof fn label_tells_a_loop<Node: Key + Owned>(
       route_can_be_walked(explored, lines, home, to, steps.count)
     }
 
-    prove walks_to_home(explored, lines, home, to) by {
-      unfold leads_to(explored.structure, from, to)
-    }
+    prove walks_to_home(explored, lines, home, to)
 
     walks_on(lines, home, parent, at)
   } else {
     prove every steps: Steps { not walks_within(lines, home, at, steps.count) } by {
       if lines[at].parent is some(parent) {
         walk_never_rises(explored, lines, labels, home, parent, steps.count - 1)
-        line_shows_a_link(explored, lines, parent, at)
       }
     }
   }
@@ -235,11 +232,8 @@ proof fn loops_are_marked<Node: Key + Owned>(
 
   claim marks_loops(lines)
 
-  prove every node in 1..labels.size { labels[node] != labels[top] } by {
-    unfold leads_to(explored.structure, node, top)
-  }
+  prove every node in 1..labels.size { labels[node] != labels[top] }
 
-  prove every i, line in lines { explored.number_of(line.node) == layout.rows[i + 1].node }
   prove every at, line in lines {
     if line.kind is :repeat(home) | :loop(home) {
       can_walk(lines, home, at) == (line.kind is :loop(_))
@@ -249,8 +243,6 @@ proof fn loops_are_marked<Node: Key + Owned>(
       label_tells_a_loop(explored, lines, labels, at, target)
     }
   }
-
-  unfold marks_loops(lines)
 }
 
 spec fn is_marked_by<Node: Owned>(
@@ -311,10 +303,8 @@ proof fn is_upturned<Node: Key + Copy + Owned, E>(
   } by {
     line_is_no_nearer(upward, lines, at)
     distance_is_enough(upward, line.node, line.depth, [target], parents_of)
-    upward_routes_match(line.node, target, line.depth, roots, children, parents_of)
   }
 
-  prove every line in lines { is_reachable(line.node, roots, children) }
   prove every line in lines {
     if line.kind is :cut_off {
       any parent: Node {
@@ -332,7 +322,4 @@ proof fn is_upturned<Node: Key + Copy + Owned, E>(
       parents_of(line.node) returns listed and shows(lines, line.children, listed)
     }
   }
-
-  unfold shows_parents(lines, roots, children)
-  unfold shows_what_leads_to(lines, target, depth_limit, roots, children)
 }

@@ -144,13 +144,7 @@ spec fn labels_last_group(before: Search, after: Search) -> Bool {
 
 // ## Routes
 
-proof fn leads_to_itself(structure: Structure, node: Int) {
-  claim leads_to(structure, node, node)
-
-  prove leads_within(structure, node, node, Steps { count: 0 }.count)
-
-  has_a_route(structure, node, node, Steps { count: 0 })
-}
+proof fn leads_to_itself(structure: Structure, node: Int) { claim leads_to(structure, node, node) }
 
 proof fn has_a_route(structure: Structure, from: Int, to: Int, steps: Steps) {
   require leads_within(structure, from, to, steps.count)
@@ -210,11 +204,7 @@ proof fn begins_well(structure: Structure, search: Search) {
   require adds_leads([], 0, search.waiting, 0, structure.children[top])
   claim search.is_valid(structure)
 
-  leads_to_itself(structure, top)
   prove search.marks[top] is not :unseen
-  prove every i, child in structure.children[top] {
-    search.waiting[i].node == child and is_waiting(search.waiting, 0, child)
-  }
 }
 
 proof fn others_still_wait(before: [Lead], after: [Lead]) {
@@ -265,37 +255,22 @@ proof fn joining_is_valid(structure: Structure, before: Search, after: Search, p
   claim after.is_valid(structure)
 
   prove after.is_in_order()
-  prove every start in after.starts { start <= position }
-  others_still_wait(before.waiting, after.waiting)
-  prove after.covers_links(structure)
   prove every from, a in after.open {
     every to, b in after.open {
       if is_ahead(after.starts, from, to) { leads_to(structure, a, b) }
     }
   } by {
-    prove is_ahead(before.starts, from, lead.from)
     leads_on(structure, a, before.open[lead.from], lead.node)
-    prove not is_ahead(before.starts, from, to)
     prove is_ahead(before.starts, position, to)
     leads_through(structure, a, before.open[position], b)
   }
-}
-
-proof fn skipping_is_valid(structure: Structure, before: Search, after: Search) {
-  require before.is_valid(structure), drops_lead(before, after), after.starts == before.starts
-  require before.marks[before.waiting[before.waiting.size - 1].node] is :labeled(_)
-  claim after.is_valid(structure)
-
-  others_still_wait(before.waiting, after.waiting)
 }
 
 proof fn labeling_is_valid(structure: Structure, before: Search, after: Search) {
   require before.is_valid(structure), labels_last_group(before, after), not before.can_follow()
   claim after.is_valid(structure), after.unseen_count() == before.unseen_count()
 
-  prove after.unseen_count() == before.unseen_count()
   prove after.is_in_order()
-  prove after.covers_links(structure)
   prove every from in after.open.size..before.open.size {
     every to in after.open.size..before.open.size {
       is_ahead(before.starts, from, to) and leads_to(structure, before.open[from], before.open[to])

@@ -43,18 +43,6 @@ proof fn one_more_link(
     }
 
   claim are_reversed(structure, after, parent, at + 1)
-
-  prove every node in 0..after.size {
-    number_count(children[..at + 1], node)
-      == number_count(children[..at], node) + Int(node == children[at])
-  }
-
-  prove every node in 0..after.size {
-    every other in 0..after.size {
-      number_count(after[node], other)
-        == number_count(before[node], other) + Int(node == children[at] and other == parent)
-    }
-  }
 }
 
 proof fn counts_agree<Node: Key + Owned>(
@@ -90,8 +78,6 @@ pub proof fn lists_true_parents<Node: Key + Copy + Owned, E>(
   finds_what_is_reachable(explored, node, roots, children)
   listed = parents.of(node)
   numbers = parents.numbers[explored.number_of(node)]
-  prove listed.size == numbers.size
-    and every i, each in listed { top < numbers[i] and explored.number_of(each) == numbers[i] }
   prove every parent: Node {
     if is_reachable(parent, roots, children) {
       children(parent) returns found and times_in(parent, listed) == times_in(node, found)

@@ -123,11 +123,6 @@ spec fn parent_at(nodes: [Node], node: Int, depth: Int) -> Int {
 
 spec fn count_above(nodes: [Node], depth: Int) -> Int { nodes.count(node => node.depth < depth) }
 
-proof fn level_adds_a_node(nodes: [Node], depth: Int) {
-  claim count_above(nodes, depth + 1)
-    == count_above(nodes, depth) + nodes.count(node => node.depth == depth)
-}
-
 // Each level takes a node, so there can't be more levels than nodes.
 proof fn depth_is_bounded(nodes: [Node], node: Int) {
   require is_rooted(nodes), 0 <= node < nodes.size, nodes[node].depth < unreached
@@ -135,7 +130,6 @@ proof fn depth_is_bounded(nodes: [Node], node: Int) {
   claim nodes[node].depth + 2 <= count_above(nodes, nodes[node].depth + 1) <= nodes.size
 
   depth = nodes[node].depth
-  level_adds_a_node(nodes, depth)
   if node != top { depth_is_bounded(nodes, parent_at(nodes, node, depth - 1)) }
 }
 
@@ -152,8 +146,6 @@ proof fn move_is_counted(before: [Node], after: [Node], node: Int, depth: Int) {
   claim unreached_count(after) - Int(depth == unreached)
     == unreached_count(before) - Int(before[node].depth == unreached)
 
-  unfold unreached_count(before)
-  unfold unreached_count(after)
   count_differs_at(
     range_list(0, before.size),
     node,
@@ -193,34 +185,17 @@ proof fn count_differs_on(numbers: [Size], number: Size, f: fn(Size) -> Bool, g:
   require are_distinct(numbers), every each in numbers { each == number or f(each) == g(each) }
   claim numbers.count(f) - numbers.count(g)
     == if lists(numbers, number) { Int(f(number)) - Int(g(number)) } else { 0 }
-
-  if numbers.find_where(each => each == number) is some(at) {
-    count_differs_at(numbers, at, f, g)
-  } else {
-    count_same(numbers, f, g)
-  }
 }
 
 proof fn same_count(a: [Node], b: [Node], node: Int) {
   require same_links(a, b), 0 <= node < a.size
   require every parent in a[node].parents { is_above(a, parent, node) == is_above(b, parent, node) }
   claim support_count(a, node) == support_count(b, node)
-
-  unfold support_count(a, node)
-  unfold support_count(b, node)
-  count_same(
-    a[node].parents,
-    parent => is_above(a, parent, node),
-    parent => is_above(b, parent, node),
-  )
 }
 
 proof fn count_is_positive(nodes: [Node], node: Int) {
   require 0 <= node < nodes.size
   claim (support_count(nodes, node) > 0) == has_parent_at(nodes, node, nodes[node].depth - 1)
-
-  unfold support_count(nodes, node)
-  count_range(nodes[node].parents, parent => is_above(nodes, parent, node))
 }
 
 // The node is among the first `end` of the levels.
@@ -251,15 +226,6 @@ proof fn count_from_one_more(nodes: [Node], node: Int, levels: [Level], end: Int
     0 <= end < levels.size
   claim count_from(nodes, node, levels, end + 1)
     == count_from(nodes, node, levels, end) + Int(supports(nodes, levels[end].node, node))
-
-  unfold count_from(nodes, node, levels, end + 1)
-  unfold count_from(nodes, node, levels, end)
-  count_differs_on(
-    nodes[node].parents,
-    levels[end].node,
-    parent => names(levels, end + 1, parent) and is_above(nodes, parent, node),
-    parent => names(levels, end, parent) and is_above(nodes, parent, node),
-  )
 }
 
 spec fn restores(before: [Node], after: [Node], detached: [Level]) -> Bool {
@@ -312,13 +278,9 @@ proof fn stays_counted_without(before: [Node], after: [Node], node: Size) {
 
   claim is_counted(after)
 
-  count_is_positive(before, node)
-  count_is_positive(after, node)
   prove every at, each in after {
     if at != node { each.supports == support_count(after, at) }
   } by {
-    unfold support_count(before, at)
-    unfold support_count(after, at)
     count_differs_on(
       before[at].parents,
       node,
@@ -404,8 +366,6 @@ proof fn offer_is_rooted(
   require every other in offers { offer.depth <= other.depth }
   require before[offer.node].depth == unreached, moves(before, after, offer.node, offer.depth)
   claim is_rooted(after), are_in_range(after), are_offers(after, rest, offer.depth)
-
-  prove is_rooted(after)
 
   depth_is_bounded(after, offer.node)
 }
@@ -511,13 +471,6 @@ proof fn one_more_link(before: [Node], after: [Node], structure: Structure, pare
   claim has_links_before(after, structure, parent, at + 1)
 
   child = structure.children[parent][at]
-  prove (before[child].parents.last() == parent) == lists(before[child].parents, parent)
-  prove lists(before[child].parents, parent) == lists(before[parent].children, child)
-  prove every a in 0..after.size {
-    every b in 0..after.size {
-      lists(after[b].parents, a) == (lists(before[b].parents, a) or (a == parent and b == child))
-    }
-  }
 
   prove every a in 0..after.size {
     every b in 0..after.size {
@@ -545,9 +498,7 @@ proof fn stays_measured(
     prove lists(before[parent].parents, structure.finder(parent))
   }
 
-  prove before[parent].depth == structure.distances[parent]
   prove structure.finder(child) >= parent or lists(before[child].parents, structure.finder(child))
-  prove after[child].depth == structure.distances[child]
 }
 
 proof fn next_parent(nodes: [Node], structure: Structure, parent: Size) {
@@ -565,19 +516,7 @@ proof fn starts_settled(nodes: [Node], structure: Structure) {
   require are_links_of(nodes, structure), is_measured(nodes, structure)
   claim is_settled(nodes)
 
-  prove every at in 1..nodes.size { leads(nodes, structure.finder(at), at) }
-  prove every at, node in nodes { node.depth == structure.distances[at] } by {
-    if at != top { prove leads(nodes, structure.finder(at), at) }
-  }
-
-  prove every at, node in nodes { node.supports == support_count(nodes, at) } by {
-    unfold support_count(nodes, at)
-    count_same(
-      node.parents,
-      parent => structure.distances.get(parent) == structure.distances[at] - 1,
-      parent => is_above(nodes, parent, at),
-    )
-  }
+  prove every at, node in nodes { node.depth == structure.distances[at] }
 }
 
 // ## Trying some pins
@@ -729,28 +668,9 @@ proof fn stays_ready(a: [Node], b: [Node]) {
 
   claim is_linked(b), is_settled(b)
 
-  stays_linked(a, b)
-  keeps_least_depths(a, b)
   prove every at in 0..a.size { support_count(a, at) == support_count(b, at) } by {
     same_count(a, b, at)
   }
-}
-
-proof fn keeps_least_depths(a: [Node], b: [Node]) {
-  require is_rooted(a), is_tight(a), same_links(a, b), same_levels(a, b)
-  require every at, node in b { node.pinned_to == a[at].pinned_to }
-  claim is_rooted(b), is_tight(b)
-}
-
-proof fn one_more_pin(start: [Node], before: [Node], after: [Node], links: [Link], at: Int) {
-  require are_open(start, links), has_pinned_to(start, before, links, at), 0 <= at < links.size
-  require after == before.with_item_at(links[at].node, Node {
-    ..before[links[at].node],
-    pinned_to: links[at].parent,
-    supports: Int(is_above(start, links[at].parent, links[at].node)),
-  })
-
-  claim has_pinned_to(start, after, links, at + 1)
 }
 
 proof fn one_more_listed(start: [Node], links: [Link], at: Int, before: [Size], after: [Size]) {
@@ -775,14 +695,9 @@ proof fn pins_are_counted(start: [Node], now: [Node], links: [Link], listed: [Si
 
   stays_linked(start, now)
   prove every at, node in now { node.supports == support_count(now, at) } by {
-    if links.first_where(link => link.node == at) is some(link) {
-      pinned_count(now, link)
-    } else {
-      same_count(start, now, at)
-    }
+    if links.first_where(link => link.node == at) is some(link) { pinned_count(now, link) }
   }
 
-  prove every at in 1..start.size { start[at].supports > 0 } by { count_is_positive(start, at) }
   prove every link in links {
     lists(start[link.parent].children, link.node) and link.node > 0
   }
@@ -793,14 +708,6 @@ proof fn pinned_count(nodes: [Node], link: Link) {
     leads(nodes, link.parent, link.node),
     nodes[link.node].pinned_to == link.parent
   claim support_count(nodes, link.node) == Int(is_above(nodes, link.parent, link.node))
-
-  unfold support_count(nodes, link.node)
-  count_differs_on(
-    nodes[link.node].parents,
-    link.parent,
-    parent => is_above(nodes, parent, link.node),
-    _ => false,
-  )
 }
 
 proof fn rest_is_rooted(start: [Node], pinned: [Node], parted: [Node], detached: [Level]) {
@@ -811,12 +718,10 @@ proof fn rest_is_rooted(start: [Node], pinned: [Node], parted: [Node], detached:
   require is_counted(parted), are_unsupported(parted, []), are_detached(pinned, parted, detached)
   claim is_linked(parted), are_in_range(parted), is_rooted(parted)
 
-  stays_linked(pinned, parted)
   prove every at in 1..parted.size {
     parted[at].depth == unreached or has_parent_at(parted, at, parted[at].depth - 1)
   } by {
     count_is_positive(parted, at)
-    prove not is_unsupported(parted, at)
   }
 }
 
@@ -834,7 +739,6 @@ proof fn only_sinks(start: [Node], moved: [Node], links: [Link], node: Int) {
   if node != top and moved[node].depth != unreached {
     parent = parent_at(moved, node, moved[node].depth - 1)
     only_sinks(start, moved, links, parent)
-    prove leads(start, parent, node)
   }
 }
 
@@ -853,30 +757,10 @@ proof fn depths_are_least(
   require is_tight_where_detached(parted, moved), has_every_offer(moved, [])
   claim is_trial(start, parted, moved, links, detached)
 
-  stays_linked(start, moved)
   prove adds_pins(start, moved, links)
   prove every at in 0..start.size { start[at].depth <= moved[at].depth } by {
     only_sinks(start, moved, links, at)
   }
-
-  prove every parent in 0..moved.size {
-    every child in 0..moved.size {
-      if leads(moved, parent, child) { moved[child].depth <= moved[parent].depth + 1 }
-    }
-  } by {
-    prove leads(start, parent, child)
-    prove is_offered(moved, [], parent, child)
-  }
-}
-
-proof fn counts_add_up(
-  numbers: [Size],
-  f: fn(Size) -> Bool,
-  g: fn(Size) -> Bool,
-  both: fn(Size) -> Bool,
-) {
-  require every each in numbers { Int(both(each)) == Int(f(each)) + Int(g(each)) }
-  claim numbers.count(both) == numbers.count(f) + numbers.count(g)
 }
 
 // A node that stayed gets its support from others that stayed, and from those that were detached.
@@ -891,16 +775,6 @@ proof fn supports_add_up(parted: [Node], now: [Node], detached: [Level], node: I
     parted[node].pinned_to == now[node].pinned_to
   claim support_count(now, node)
     == support_count(parted, node) + count_from(now, node, detached, detached.size)
-
-  unfold support_count(now, node)
-  unfold support_count(parted, node)
-  unfold count_from(now, node, detached, detached.size)
-  counts_add_up(
-    now[node].parents,
-    parent => is_above(parted, parent, node),
-    parent => names(detached, detached.size, parent) and is_above(now, parent, node),
-    parent => is_above(now, parent, node),
-  )
 }
 
 proof fn success_is_settled(
@@ -916,14 +790,9 @@ proof fn success_is_settled(
   claim is_linked(end), is_settled(end), adds_pins(start, end, links), is_no_shallower(start, end)
 
   stays_linked(moved, end)
-  keeps_least_depths(moved, end)
   prove every at, node in end { node.supports == support_count(end, at) } by {
     same_count(moved, end, at)
     if not names(detached, detached.size, at) { supports_add_up(parted, moved, detached, at) }
-  }
-
-  prove every at, node in moved { node.depth <= node.deepest } by {
-    cases parted[at].depth == unreached
   }
 }
 
@@ -973,11 +842,6 @@ proof fn unpinning_undoes(
   require is_trial(start, parted, moved, links, detached), are_unpinned(start, links)
   require unpins(moved, unpinned, links, links.size, detached, detached.size)
   claim same_depths(start, unpinned), is_linked(unpinned), are_in_range(unpinned)
-
-  stays_linked(start, unpinned)
-  prove every at in 0..start.size { start[at].depth == unpinned[at].depth } by {
-    cases parted[at].depth == unreached
-  }
 }
 
 proof fn refusal_keeps_counts(
@@ -1035,12 +899,6 @@ spec fn is_batch(links: [Link], done: Int, batch: [Link]) -> Bool {
   0 <= done and done + batch.size <= links.size and batch == links[done..done + batch.size]
 }
 
-proof fn batch_is_unpinned(start: [Node], now: [Node], links: [Link], done: Int, batch: [Link]) {
-  require are_open(start, links), are_unpinned(start, links), is_batch(links, done, batch)
-  require same_links(start, now), has_pinned_only(start, now, links, done)
-  claim are_open(now, batch), are_unpinned(now, batch)
-}
-
 proof fn batch_is_decided(
   start: [Node],
   before: [Node],
@@ -1056,11 +914,6 @@ proof fn batch_is_decided(
     every at in 0..done { is_decided(start, before, links, at) }
   claim has_pinned_only(start, after, links, done + batch.size)
   claim every at in 0..done + batch.size { is_decided(start, after, links, at) }
-
-  prove every at in 0..done { is_pinned(before, links[at]) == is_pinned(after, links[at]) }
-  prove every at in done..done + batch.size { is_pinned(after, links[at]) } by {
-    prove links[at] == batch[at - done]
-  }
 }
 
 proof fn refusal_is_decided(
@@ -1082,38 +935,4 @@ proof fn refusal_is_decided(
   claim if batch.size == 1 {
     is_decided(start, after, links, done) and has_pinned_only(start, after, links, done + 1)
   }
-
-  prove every plan: Plan {
-    if follows(plan, start)
-        and every i in 0..done { not is_pinned(after, links[i]) or plan.has(links[i]) } {
-      follows(plan, before)
-    }
-  }
-
-  prove every plan: Plan {
-    if has_room(plan, start) { has_room(plan, before) }
-  }
-}
-
-// Puts what `pin_in_order` claims in terms of the structure.
-pub proof fn unpinned_link_was_outranked(
-  structure: Structure,
-  before: Pins,
-  after: Pins,
-  links: [Link],
-  at: Int,
-  plan: Plan,
-) {
-  require before.is_for(structure),
-    before.has_all_its_room(structure),
-    after.has_decided(before, links)
-  require every node in 0..structure.children.size { before.pin(node) is none }
-  require 0 <= at < links.size, after.pin(links[at].node) != links[at].parent
-  require structure.allows(plan), plan.has(links[at])
-  claim any i in 0..at {
-    after.pin(links[i].node) == links[i].parent and not plan.has(links[i])
-  }
-
-  prove is_decided(before.nodes, after.nodes, links, at)
-  prove follows(plan, before.nodes), has_room(plan, before.nodes)
 }

@@ -94,20 +94,6 @@ proof fn links_are_shown<Node: Key + Owned>(
   }
 }
 
-proof fn homes_are_as_chosen<Node: Key + Owned>(
-  explored: Explored<Node>,
-  layout: Layout,
-  lines: [Line<Node>],
-  parents: [Size?],
-) {
-  require layout.follows(parents), parents.size == explored.structure.children.size
-  require layout.rows.size == lines.size + 1, layout.rows[0].node == top
-  require every i, line in lines { shows_row(explored, layout, line, i + 1) }
-  claim has_homes_under(explored, lines, parents)
-
-  prove every i, line in lines { explored.number_of(line.node) == layout.rows[i + 1].node }
-}
-
 // The index of a node's home, or of any of its lines if it has none.
 spec fn place_of<Node: Owned>(lines: [Line<Node>], node: Node) -> Int {
   opaque
@@ -135,16 +121,6 @@ proof fn same_links_are_shown<Node: Key + Owned>(
     has_links_of(other, lines),
     has_links_of(lines, other)
   claim shows_only_links(explored, other), shows_every_link(explored, other)
-
-  prove shows_only_links(explored, other) by { unfold has_links_of(lines, other) }
-  prove every line in lines {
-    shows_link(explored, other, number_above(explored, lines, line), explored.number_of(line.node))
-  } by {
-    unfold has_links_of(other, lines)
-  }
-
-  unfold shows_every_link(explored, lines)
-  unfold shows_every_link(explored, other)
 }
 
 proof fn link_is_shown<Node: Key + Owned>(
@@ -157,8 +133,6 @@ proof fn link_is_shown<Node: Key + Owned>(
     0 <= parent < explored.structure.children.size,
     lists(explored.structure.children[parent], child)
   claim shows_link(explored, lines, parent, child)
-
-  unfold shows_every_link(explored, lines)
 }
 
 spec fn is_arrangement<Node: Key + Owned>(explored: Explored<Node>, lines: [Line<Node>]) -> Bool {
@@ -267,15 +241,8 @@ proof fn node_is_planned_well<Node: Key + Owned>(
   claim is_planned_well(explored, lines, parents, node)
 
   planned_node_has_room(explored, lines, node)
-  if explored.structure.is_cut_off[node] {
-    planned_node_has_room(explored, lines, parents[node] else top)
-  } else {
+  if not explored.structure.is_cut_off[node] {
     link_is_shown(explored, lines, explored.structure.finder(node), node)
-    prove is_shown(lines, explored.nodes.key_at(node - 1))
-    if lines[line_of(explored, lines, node)].parent is some(above) {
-      prove is_expanded(lines, lines[above].node)
-      prove line_of(explored, lines, explored.number_of(lines[above].node)) == above
-    }
   }
 }
 
@@ -307,10 +274,6 @@ proof fn plan_has_what_is_honored<Node: Key + Owned>(
   claim if honors(lines, node, parent) and not explored.structure.is_cut_off[link.node] {
     plan_of(explored, lines, parents).has(link)
   }
-
-  if honors(lines, node, parent) {
-    prove is_expanded(lines, node) and is_under(lines, lines[place_of(lines, node)], parent)
-  }
 }
 
 proof fn chosen_link_is_honored<Node: Key + Owned>(
@@ -330,8 +293,6 @@ proof fn chosen_link_is_honored<Node: Key + Owned>(
     == (is_expanded(lines, node)
       and explored.number_of(parent) != top
       and parents[number] == explored.number_of(parent))
-
-  if number != top { prove identical(explored.nodes.key_at(number - 1), node) }
 }
 
 proof fn preference_was_outranked<Node: Key + Owned>(
@@ -426,8 +387,6 @@ proof fn preferences_are_honored<Node: Key + Owned>(
     arrangement_is_a_plan(explored, other, parents)
     preference_was_outranked(explored, lines, other, parents, preferred, links, rank)
   }
-
-  unfold honors_all_it_can(lines, preferred, explored.structure.depth_limit)
 }
 
 proof fn reason_is_true<Node: Key + Owned>(
@@ -446,11 +405,6 @@ proof fn reason_is_true<Node: Key + Owned>(
   }
 
   claim reason_against(explored, choice, node, parent) == true_reason(lines, node, parent)
-
-  chosen_link_is_honored(explored, lines, choice.parents, node, parent)
-  if explored.link(parent, node) is some(link) and explored.structure.has_link(link) {
-    link_is_shown(explored, lines, link.parent, link.node)
-  }
 }
 
 proof fn reasons_are_true<Node: Key + Owned>(
