@@ -37,26 +37,21 @@ pub data Unknown { node: Text }
 
 // Neither call panics, whatever the links and the options are. This also has their claims proved
 // for a child function that can fail.
-pub fn both_ways(
-  target: Text,
+pub fn either_way(
+  target: Text?,
   roots: [Text],
   links: Map<Text, List<Text>>,
   placement: Placement,
   depth_limit: Size?,
-  preferred_parents: Map<Text, Text>,
-) -> (Outline<Text>, Outline<Text>?) {
+  preferred: Map<Text, Text>,
+) -> Outline<Text>? {
   claim never panics
 
-  down = unfold(roots, node => children_in(links, node), placement, depth_limit, preferred_parents)
-  up = upside_down(
-    target,
-    roots,
-    node => children_in(links, node),
-    placement,
-    depth_limit,
-    preferred_parents,
-  )
-  (down, up)
+  if target is some(chosen) {
+    upside_down(chosen, roots, node => children_in(links, node), placement, depth_limit, preferred)
+  } else {
+    unfold(roots, node => children_in(links, node), placement, depth_limit, preferred)
+  }
 }
 
 fn children_in(links: Map<Text, List<Text>>, node: Text) -> List<Text> {
