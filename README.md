@@ -68,17 +68,43 @@ nodes and a random preference for each, an outline that's 15 levels deep took 2 
 2,000 deep took 20.
 
 ## What's proved
-Whenever `unfold` returns an outline:
-- No node is expanded twice. With no depth limit, every node that the roots lead to is expanded.
+For `unfold`, with any placement, depth limit and preferences:
+- Every node that the roots lead to, short of the limit, is expanded exactly once.
+- Every node within the limit is shown, no other is, and no line is deeper than the limit. A node is
+  cut off only if it has children and is as far as the limit from every root.
 - Each root has its line, and under each home is one line for each of that node's links, in order.
   There are no other lines.
-- Every pointer leads to its own node's home, with all of that node's links under it. That holds with
-  a depth limit too.
+- Every pointer leads to its own node's home, with all of that node's links under it.
+- A pointer is a loop exactly when you can get back to it, by going down and following pointers. So
+  following repeats never takes you in a circle.
+- If a node is expanded, but not under its preferred parent, then no outline of the same roots and
+  links could put it there, without passing the limit or giving up an earlier preference that this
+  one honors.
+- `overruled` has the preferences that weren't honored and no others, each with the right reason.
 
-The proofs are checked for nodes that are Ints and Texts, with child functions that look a node up in
-a Map. That a home was found for every node that needs one is checked on every call, which would panic
-otherwise.
+`upside_down` returns none exactly when the roots don't reach the target. Otherwise all of the above
+holds, with the target as the only root, and the links that the roots reach turned around. A node's
+parents are listed once for each link, and none comes before one that's nearer to the roots.
 
-The rest is only tested, mostly against a slow model on generated structures: which appearance becomes
-the home, preferences and their report, what a depth limit shows, repeat or loop marks, reading order,
-what `upside_down` finds, and drawing.
+Neither call panics, and once the structure has been explored, placing the homes and writing the lines
+always ends. No rule rests on a check at run time. `stet add` mentions two calls of `panic`, which are
+proved never to be reached.
+
+### Where the proofs stop
+- They're checked for nodes that are Ints and Texts, with the child functions in proved.stet, demo/
+  and test/. One of those looks a node up in any Map, so it covers every finite structure. They don't
+  cover a child function that uses ports or changes something.
+- That a whole call never panics is proved for that Map. Your own child function can still panic, and
+  memory can run out, as it will if the structure is endless and has no limit.
+
+The claims are in outlines.stet and proved.stet, and their words are defined in rules.stet and
+reach.stet. You don't have to read or trust proofs/.
+
+### What's only tested
+- Which appearance becomes the home when no preference decides it.
+- The order of `lines`, of `overruled`, and of parents that are equally near to the roots.
+- That the child function is called once for each node, and that a call fails just when it does.
+- `home_of`, drawing and speed.
+
+The tests compare it with a slow model, on generated structures of up to 80 nodes with limits of up
+to 30. test/large.stet runs a few shapes at 200,000 nodes.
