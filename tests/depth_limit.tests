@@ -40,3 +40,15 @@ test "an endless structure is only explored as far as the limit" {
 
   expect asked == [1, 2, 3, 4, 5, 6, 7] and outline.lines.size == 7
 }
+
+// A history in which every other commit merges a branch of one commit, which is listed first.
+fn merges(commit: Int, size: Int) -> List<Int> {
+  parents: List<Int> = if commit % 2 == 0 { [commit + 1, commit + 2] } else { [commit + 1] }
+  parents.filter(parent => parent < size)
+}
+
+test "a long history isn't slowed by a limit that it fits in" {
+  size = 100_000
+  outline = unfold([0], commit => merges(commit, size), depth_limit: size - 1)
+  expect outline.lines == unfold([0], commit => merges(commit, size)).lines
+}
