@@ -51,33 +51,64 @@ fn by_first_appearance(structure: Structure, take pins: Pins) -> List<Size?> {
   proved require pins.is_ready(), pins.is_for(structure)
   claim structure.allows_parents(result), keeps_pins(result, pins)
 
+  // Heeding the limit can move all that's below a node, for each node that's placed. So that's only
+  // done if the outline doesn't fit without it.
+  places = first_places(structure, edit pins, heeds_limit: false)
+  if places.fit(structure) {
+    proof depths_give_a_plan(structure, places.parents, places.depths)
+    return places.parents
+  }
+
+  first_places(structure, edit pins, heeds_limit: true).parents
+}
+
+// Each node's parent, and the depth of its home there.
+data Places { parents: List<Size?>, depths: List<Int> }
+
+fn Places.fit(self, structure: Structure) -> Bool {
+  proved require @depths.size == structure.children.size
+  claim if result {
+    every node, depth in @depths { structure.has_room(node, depth) }
+  }
+
+  for node, depth in @depths {
+    if depth > structure.deepest(node) { return false }
+  }
+
+  true
+}
+
+// Reads the links in order, and places each node by the first that it may use.
+fn first_places(structure: Structure, edit pins: Pins, heeds_limit: Bool) -> Places {
+  proved require pins.is_ready(), pins.is_for(structure)
+  claim pins.is_ready(), pins.is_for(structure)
+  claim only_adds_pins(structure, old pins, pins), keeps_pins(result.parents, old pins)
+  claim are_nested(structure, result.parents, result.depths)
+  claim every node in 0..result.parents.size { is_placed(result.parents, node) }
+  claim if heeds_limit { structure.allows_parents(result.parents) }
+
   var parents = List<Size?>.filled(structure.children.size, none)
+  var depths = List.filled(structure.children.size, -1)
 
   // The links that are still to be read, with the next one last.
   var waiting = List<Link>()
   push_links(edit waiting, structure, top)
-
-  // When each node was placed. That's always after its parent was.
-  spec var turns = range_list(0, parents.size).map(_ => -1)
-  spec given = pins
   while waiting.last() is some(link) {
-    invariant every node in 0..parents.size {
-      given.pin(node) is none or pins.pin(node) == given.pin(node)
-    }
-
+    invariant only_adds_pins(structure, old pins, pins)
+    invariant are_nested(structure, parents, depths), agree_with_pins(parents, pins, heeds_limit)
     invariant are_waiting(structure, parents, pins, waiting)
     decreases (parents.size - placed_count(parents), waiting.size)
 
     spec (pins_before, parents_before, waiting_before) = (pins, parents, waiting)
     _ = waiting.pop()
-    if parents[link.node] is not none or not may_place(structure, edit pins, link) {
+    if parents[link.node] is not none or not may_place(structure, edit pins, link, heeds_limit) {
       proof passes_over(structure, parents, pins_before, pins, waiting_before)
       continue
     }
 
-    proof takes_its_turn(structure, parents, turns, link)
-    spec turns = turns.with_item_at(link.node, placed_count(parents))
+    proof stays_nested(structure, parents, depths, link)
     parents[link.node] = link.parent
+    depths[link.node] = depths[link.parent] + 1
     push_links(edit waiting, structure, link.node)
     proof goes_down(structure, parents_before, pins_before, pins, waiting_before, waiting)
   }
@@ -86,18 +117,14 @@ fn by_first_appearance(structure: Structure, take pins: Pins) -> List<Size?> {
     is_reached(structure, parents, pins, node)
   }
 
-  proof if structure.is_limit_in_reach() {
-    pins_give_a_plan(structure, parents, pins)
-  } else {
-    turns_give_a_plan(structure, parents, turns)
-  }
+  proof if heeds_limit { pins_give_a_plan(structure, parents, pins) }
 
-  parents
+  Places { parents, depths }
 }
 
-// Whether the link's node can have its home under that parent. If the limit matters, this also pins
-// it there.
-inline fn may_place(structure: Structure, edit pins: Pins, link: Link) -> Bool {
+// Whether the link's node can have its home under that parent. If the limit is heeded, this also
+// pins it there.
+inline fn may_place(structure: Structure, edit pins: Pins, link: Link, heeds_limit: Bool) -> Bool {
   proved require pins.is_ready(), pins.is_for(structure), structure.has_link(link)
   claim pins.is_ready(), pins.is_for(structure), pins.has_narrowed_from(old pins)
   claim if result {
@@ -108,15 +135,14 @@ inline fn may_place(structure: Structure, edit pins: Pins, link: Link) -> Bool {
 
   claim every node in 0..structure.children.size {
     pins.pin(node)
-      == if result and structure.is_limit_in_reach() and node == link.node {
+      == if result and heeds_limit and node == link.node {
         link.parent
       } else {
         (old pins).pin(node)
       }
   }
 
-  pins.is_open(link.parent, link.node)
-    and (not structure.is_limit_in_reach() or pins.try_settle(link))
+  pins.is_open(link.parent, link.node) and (not heeds_limit or pins.try_settle(link))
 }
 
 inline fn push_links(edit waiting: List<Link>, structure: Structure, parent: Size) {

@@ -33,11 +33,6 @@ pub type Structure {
       }
   }
 
-// Whether some choice of homes might go past the depth limit.
-pub fn Structure.is_limit_in_reach(self) -> Bool {
-  @depth_limit is some(limit) and limit < @children.size
-}
-
 // The greatest depth at which a node and its children can be shown.
 pub fn Structure.deepest(self, node: Size) -> Int {
   limit = @depth_limit else @children.size

@@ -88,25 +88,30 @@ proof fn supports_give_a_plan(structure: Structure, parents: [Size?], pins: Pins
 
 // ## By first appearance
 
-spec fn are_placed_in_turn(structure: Structure, parents: [Size?], turns: [Int]) -> Bool {
+// Each node that's placed is deeper than its parent, and each level above it has taken a node.
+spec fn are_nested(structure: Structure, parents: [Size?], depths: [Int]) -> Bool {
   parents.size == structure.children.size
-    and turns.size == parents.size
-    and turns[top] == -1
+    and depths.size == parents.size
+    and depths[top] == -1
     and every node in 1..parents.size {
       if parents[node] is some(parent) {
         is_placed(parents, parent)
           and lists(structure.children[parent], node)
-          and turns[parent] < turns[node]
-          and 0 <= turns[node] < placed_count(parents)
+          and depths[parent] < depths[node]
+          and 0 <= depths[node] < placed_count(parents)
       }
     }
 }
 
-spec fn agree_with_pins(structure: Structure, parents: [Size?], pins: Pins) -> Bool {
+spec fn only_adds_pins(structure: Structure, before: Pins, after: Pins) -> Bool {
+  every node in 0..structure.children.size {
+    before.pin(node) is none or after.pin(node) == before.pin(node)
+  }
+}
+
+spec fn agree_with_pins(parents: [Size?], pins: Pins, are_all_pinned: Bool) -> Bool {
   every node, parent in parents {
-    parent is none
-      or pins.pin(node) == parent
-      or (pins.pin(node) is none and not structure.is_limit_in_reach())
+    parent is none or pins.pin(node) == parent or (pins.pin(node) is none and not are_all_pinned)
   }
 }
 
@@ -191,27 +196,18 @@ proof fn goes_down(
   claim are_waiting(structure, parents.with_item_at(link.node, link.parent), after, next)
 }
 
-proof fn takes_its_turn(structure: Structure, parents: [Size?], turns: [Int], link: Link) {
-  require are_placed_in_turn(structure, parents, turns), structure.has_link(link)
+proof fn stays_nested(structure: Structure, parents: [Size?], depths: [Int], link: Link) {
+  require are_nested(structure, parents, depths), structure.has_link(link)
   require is_placed(parents, link.parent), not is_placed(parents, link.node)
 
   spec next = parents.with_item_at(link.node, link.parent)
   claim placed_count(next) == placed_count(parents) + 1
-  claim are_placed_in_turn(structure, next, turns.with_item_at(link.node, placed_count(parents)))
-}
-
-// No node is deeper than its turn, so a limit that's out of reach can't be passed.
-proof fn turns_give_a_plan(structure: Structure, parents: [Size?], turns: [Int]) {
-  require are_placed_in_turn(structure, parents, turns), not structure.is_limit_in_reach()
-  require every node in 0..parents.size { is_placed(parents, node) }
-  claim structure.allows_parents(parents)
-
-  depths_give_a_plan(structure, parents, turns)
+  claim are_nested(structure, next, depths.with_item_at(link.node, depths[link.parent] + 1))
 }
 
 proof fn pins_give_a_plan(structure: Structure, parents: [Size?], pins: Pins) {
-  require pins.is_ready(), pins.is_for(structure), structure.is_limit_in_reach()
-  require parents.size == structure.children.size, agree_with_pins(structure, parents, pins)
+  require pins.is_ready(), pins.is_for(structure)
+  require parents.size == structure.children.size, agree_with_pins(parents, pins, true)
   require every node in 0..parents.size { is_placed(parents, node) }
   claim structure.allows_parents(parents)
 

@@ -99,6 +99,14 @@ test "the limit hides just what's too far from the roots, and a line says so" (s
   }
 }
 
+test "a limit that the outline fits in changes nothing" (seed: u64) {
+  for world in worlds(seed) {
+    unlimited = World { ..world, depth_limit: none }.outline()
+    depth_limit = unlimited.lines.map(line => line.depth).max()
+    expect World { ..world, depth_limit }.outline() == unlimited
+  }
+}
+
 test "a preferred parent is honored unless that would cut a node off" (seed: u64) {
   for world in worlds(seed) {
     outline = world.outline()
