@@ -244,5 +244,11 @@ pub fn upside_down<Node: Key + Copy + Owned, E>(
 // Returns the index of the line where a node is expanded, or none if it's cut off or not shown.
 // This searches the lines, so to follow a pointer, use the index in its kind.
 pub fn Outline.home_of<Node: Equal + Owned>(self, node: Node) -> Size? {
+  claim if result is some(at) {
+    at < @lines.size and @lines[at].kind is :home and identical(@lines[at].node, node)
+  } else {
+    not is_expanded(@lines, node)
+  }
+
   @lines.find_where(line => line.kind is :home and line.node == node)
 }

@@ -57,3 +57,16 @@ pub fn either_way(
 fn children_in(links: Map<Text, List<Text>>, node: Text) -> List<Text> {
   links.get(node) else fail Unknown { node }
 }
+
+// Looking up a line's node gives the same home as following the line. This also has the claim of
+// `home_of` proved for Texts.
+pub fn home_of_line(outline: Outline<Text>, at: Size) -> Size? {
+  require at < outline.lines.size
+  claim match outline.lines[at].kind {
+    :home => result == at
+    :repeat(home) | :loop(home) => result == home
+    :cut_off => true
+  }
+
+  outline.home_of(outline.lines[at].node)
+}

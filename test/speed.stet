@@ -30,7 +30,7 @@ fn draw_shape(seed: u64) -> Shape {
   Shape { children, preferred }
 }
 
-fn outline_of(shape: Shape, case: Case, depth_limit: Size?) -> Outline<Int> {
+fn unfolded(shape: Shape, case: Case, depth_limit: Size?) -> Outline<Int> {
   if not case.is_upturned {
     return unfold([0], node => shape.children[node], case.placement, depth_limit, shape.preferred)
   }
@@ -46,11 +46,24 @@ fn in_time<R: Copy + Owned>(case: Case, work: concurrent fn() -> R fails Problem
   }
 }
 
-// No home has to move for a limit that's just as deep as the outline.
+fn finds_every_home(outline: Outline<Int>) -> Bool {
+  for at, line in outline.lines {
+    home = if line.kind is :repeat(to) | :loop(to) { to } else { at }
+    if outline.home_of(line.node) != home or outline.home_of(line.node + size) is not none {
+      return false
+    }
+  }
+
+  true
+}
+
 fn verify(shape: Shape, case: Case) {
-  unlimited = in_time(case, () => outline_of(shape, case, none))
+  unlimited = in_time(case, () => unfolded(shape, case, none))
+  if not in_time(case, () => finds_every_home(unlimited)) { fail Problem.wrong_answer(case) }
+
+  // No home has to move for a limit that's just as deep as the outline.
   depth = unlimited.lines.map(line => line.depth).max()
-  limited = in_time(case, () => outline_of(shape, case, depth))
+  limited = in_time(case, () => unfolded(shape, case, depth))
   if limited != unlimited { fail Problem.wrong_answer(case) }
 }
 
