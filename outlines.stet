@@ -46,16 +46,20 @@ pub type Reason =
 // `lines` is in reading order, so each line comes just before those that are nested in it.
 // `roots` has the index of each root's line. `overruled` is in the order that the preferences were
 // given.
-pub type Outline<Node: Owned> {
+pub type Outline<Node: Key + Owned> {
   pub readonly lines: List<Line<Node>>,
   pub readonly roots: List<Size>,
   pub readonly overruled: List<Overruled<Node>>,
+  home_indexes: Map<Node, Size>,
 }
   claim has_one_home_each(@lines)
   claim pointers_lead_home(@lines)
   claim marks_loops(@lines)
   claim is_tree(@lines)
   claim lists_roots(@lines, @roots)
+  claim indexes_homes(@home_indexes, @lines, @lines.size)
+
+pub Outline is Equal
 
 // Returns the outline of all that the roots lead to. It calls `children` once for each node, and
 // fails only if that does.
@@ -182,7 +186,8 @@ fn outline_of<Node: Key + Copy + Owned>(
     reasons_are_true(explored, lines, choice, preferred_parents, preferred, overruled)
   }
 
-  Outline { lines, roots, overruled }
+  home_indexes = index_homes(lines)
+  Outline { lines, roots, overruled, home_indexes }
 }
 
 // Returns the outline of all that leads from the roots to `target`, or none if they don't reach it.
@@ -242,13 +247,12 @@ pub fn upside_down<Node: Key + Copy + Owned, E>(
 }
 
 // Returns the index of the line where a node is expanded, or none if it's cut off or not shown.
-// This searches the lines, so to follow a pointer, use the index in its kind.
-pub fn Outline.home_of<Node: Equal + Owned>(self, node: Node) -> Size? {
+pub fn Outline.home_of(self, node: Node) -> Size? {
   claim if result is some(at) {
     at < @lines.size and @lines[at].kind is :home and identical(@lines[at].node, node)
   } else {
     not is_expanded(@lines, node)
   }
 
-  @lines.find_where(line => line.kind is :home and line.node == node)
+  try @home_indexes.get(node)
 }
