@@ -50,6 +50,9 @@ A line's `kind` is `:home`, `:repeat(home)`, `:loop(home)` or `:cut_off`. A poin
 following it can lead back to the same line. A line is cut off if its node's children are past the
 depth limit.
 
+A preference's reason is `:no_home` if its node isn't expanded, `:no_link` if the outline doesn't show
+that link, or `:would_cut_off`. So with a depth limit, `:no_link` may only mean that the link is hidden.
+
 ## Options
 Both calls take these. For `upside_down` they apply to the upturned outline, so depth counts from the
 target, and a preferred parent is one of the node's children.
@@ -57,15 +60,20 @@ target, and a preferred parent is one of the node's children.
 | Option | What it does |
 |-|-|
 | `placement` | Puts each home at the node's `:first_appearance` (the default), or at the first of its `:shallowest`. |
-| `depth_limit` | Shows just the nodes within that many links of a root, and moves homes up where that's needed to fit them all. `unfold` explores no farther, so its structure may be endless. |
+| `depth_limit` | Shows just the nodes within that many links of a root, and moves homes up where that's needed to fit them all. `unfold` explores no farther, so its structure may be endless. `upside_down` explores it all, whatever the limit. |
 | `preferred_parents` | A Map from a node to the parent that it should be expanded under. That's honored unless it would cut a node off from the roots, or push one past the limit. The earlier of two that conflict wins, and `placement` decides the rest. |
 
 ## Speed
-Nothing is recursive, so any depth is safe. Time is linear in the number of links, at about a second
-for each million, unless homes have to move. That can happen with conflicting preferences, or with a
-depth limit and `:first_appearance`, and then time grows with the outline's depth too. With 100,000
-nodes and a random preference for each, an outline that's 15 levels deep took 2 seconds, and one that's
-2,000 deep took 20.
+Nothing is recursive, so no depth runs out of stack. Time is linear in the number of links, at about a
+second for each million, and `home_of` is one lookup. Three things also grow with the outline's depth:
+- **Conflicting preferences.** With 100,000 nodes and a random preference for each, an outline that's
+  15 levels deep took 2 seconds, and one that's 2,000 deep took 20.
+- **A depth limit that moves homes up,** with `:first_appearance`. A history of 100,000 commits took
+  0.1 seconds with a limit of 1,000, 13 with 10,000, and 107 with 50,000. A limit that the outline
+  already fits in doesn't have this cost, and nor does `:shallowest`.
+- **Drawing,** since each line is indented by its depth. First appearances can nest very deeply where
+  there are many loops: 10,000 nodes with four random links each drew 760 MB, and 3 MB with
+  `:shallowest`.
 
 ## What's proved
 For `unfold`, with any placement, depth limit and preferences:
@@ -81,6 +89,7 @@ For `unfold`, with any placement, depth limit and preferences:
   links could put it there, without passing the limit or giving up an earlier preference that this
   one honors.
 - `overruled` has the preferences that weren't honored and no others, each with the right reason.
+- `home_of` finds a node's home, and returns none only if it has none.
 
 `upside_down` returns none exactly when the roots don't reach the target. Otherwise all of the above
 holds, with the target as the only root, and the links that the roots reach turned around. A node's
@@ -103,8 +112,10 @@ reach.stet. You don't have to read or trust proofs/.
 ### What's only tested
 - Which appearance becomes the home when no preference decides it.
 - The order of `lines`, of `overruled`, and of parents that are equally near to the roots.
+- That `overruled` lists a preference only once.
 - That the child function is called once for each node, and that a call fails just when it does.
-- `home_of`, drawing and speed.
+- Drawing and speed.
 
 The tests compare it with a slow model, on generated structures of up to 80 nodes with limits of up
-to 30. test/large.stet runs a few shapes at 200,000 nodes.
+to 30. test/large.stet runs a few shapes at 200,000 nodes, and test/speed.stet times deep ones that it
+generates.
