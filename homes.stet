@@ -177,7 +177,6 @@ fn by_depth(structure: Structure, pins: Pins) -> List<Size?> {
         }
       }
 
-      invariant every each in waiting.items() { is_placed(parents, each) }
       invariant every each in waiting_before { lists(waiting.items(), each) }
       invariant every i in 0..done {
         is_placed(parents, structure.children[parent][i])

@@ -69,12 +69,10 @@ fn kind_of(layout: Layout, labels: [Size], at: Size) -> Kind {
 }
 
 fn index_homes<Node: Key + Copy + Owned>(lines: [Line<Node>]) -> Map<Node, Size> {
-  claim indexes_homes(result, lines, lines.size)
+  claim indexes_homes(result, lines)
 
   var indexes = Map<Node, Size>()
   for at, line in lines {
-    invariant indexes_homes(indexes, lines, at)
-
     if line.kind is :home { indexes[line.node] = at }
   }
 
@@ -83,17 +81,13 @@ fn index_homes<Node: Key + Copy + Owned>(lines: [Line<Node>]) -> Map<Node, Size>
 
 // The claims above are written in terms of these definitions, which are never compiled.
 
-// Each entry is a node's home, and every home among the first `end` lines has an entry.
-spec fn indexes_homes<Node: Key + Owned>(
-  indexes: Map<Node, Size>,
-  lines: [Line<Node>],
-  end: Int,
-) -> Bool {
+// Each entry is a node's home, and every home has an entry.
+spec fn indexes_homes<Node: Key + Owned>(indexes: Map<Node, Size>, lines: [Line<Node>]) -> Bool {
   (every node, at in indexes {
     at < lines.size and lines[at].kind is :home and identical(lines[at].node, node)
   })
-    and every at, line in lines {
-      if at < end and line.kind is :home { indexes.has(line.node) }
+    and every line in lines {
+      if line.kind is :home { indexes.has(line.node) }
     }
 }
 

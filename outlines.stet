@@ -57,7 +57,7 @@ pub type Outline<Node: Key + Owned> {
   claim marks_loops(@lines)
   claim is_tree(@lines)
   claim lists_roots(@lines, @roots)
-  claim indexes_homes(@home_indexes, @lines, @lines.size)
+  claim indexes_homes(@home_indexes, @lines)
 
 pub Outline is Equal
 

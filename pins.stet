@@ -204,6 +204,7 @@ fn Pins.unpin_all(edit self, links: [Link], detached: [Level]) {
   claim unpins(old @nodes, @nodes, links, links.size, detached, detached.size)
 
   for done, link in links {
+    // The links so far are unpinned, and no depth has been put back yet.
     invariant unpins(old @nodes, @nodes, links, done, detached, 0)
 
     @nodes[link.node].pinned_to = none
@@ -393,7 +394,6 @@ fn Pins.restore_supports(edit self, detached: [Level]) {
       node.supports == before[at].supports + count_from(before, at, detached, done)
     }
 
-    proof stays_linked(before, @nodes)
     prove every at in 0..before.size {
       count_from(before, at, detached, done + 1)
         == count_from(before, at, detached, done) + Int(supports(before, each.node, at))
@@ -405,7 +405,6 @@ fn Pins.restore_supports(edit self, detached: [Level]) {
   }
 
   for done, each in detached {
-    invariant same_depths(before, @nodes)
     invariant every at, node in @nodes {
       node.supports
         == if names(detached, done, at) {

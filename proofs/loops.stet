@@ -270,7 +270,6 @@ proof fn labeling_is_valid(structure: Structure, before: Search, after: Search) 
   require before.is_valid(structure), labels_last_group(before, after), not before.can_follow()
   claim after.is_valid(structure), after.unseen_count() == before.unseen_count()
 
-  prove after.is_in_order()
   prove every from in after.open.size..before.open.size {
     every to in after.open.size..before.open.size {
       is_ahead(before.starts, from, to) and leads_to(structure, before.open[from], before.open[to])

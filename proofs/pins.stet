@@ -469,14 +469,6 @@ proof fn one_more_link(before: [Node], after: [Node], structure: Structure, pare
     0 <= at < structure.children[parent].size
   require adds_link(before, after, parent, structure.children[parent][at])
   claim has_links_before(after, structure, parent, at + 1)
-
-  child = structure.children[parent][at]
-
-  prove every a in 0..after.size {
-    every b in 0..after.size {
-      lists(after[a].children, b) == (lists(before[a].children, b) or (a == parent and b == child))
-    }
-  }
 }
 
 proof fn stays_measured(
