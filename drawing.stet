@@ -22,18 +22,18 @@ pub fn Outline.draw(self, label: fn(Node) -> Text) -> Text {
       has_more.push(not is_last)
     }
 
-    output.add("{escaped(label(line.node))}{remark(line.kind)}\n")
+    output.add("{escaped(label(line.node))}{remark(line.kind, line.hidden)}\n")
   }
 
   output
 }
 
-fn remark(kind: Kind) -> Text {
+fn remark(kind: Kind, hidden: Size) -> Text {
   match kind {
     :home => ""
     :repeat(home) => " (repeat, see line {home + 1})"
     :loop(home) => " (loop, see line {home + 1})"
-    :cut_off => " (cut off)"
+    :cut_off => " (cut off, {hidden} hidden)"
   }
 }
 

@@ -36,6 +36,7 @@ fn lines_of<Node: Key + Copy + Owned>(
       depth: row.depth,
       parent: if row.parent is some(parent) and parent > 0 { parent - 1 } else { none },
       children: line_indexes(row.children),
+      hidden: explored.structure.hidden[row.node],
     })
   }
 

@@ -26,13 +26,15 @@ pub type Kind =
   | cut_off       // The node has children, but they're past the depth limit. It has no home.
 
 // One appearance of a node. A root's line has depth 0 and no parent. `parent` and `children` are
-// indexes in the outline's `lines`.
+// indexes in the outline's `lines`. On a line that's cut off, `hidden` is the number of links that
+// its node has. On any other it's 0.
 pub data Line<Node: Owned> {
   node: Node,
   kind: Kind,
   depth: Size,
   parent: Size?,
   children: List<Size>,
+  hidden: Size = 0,
 }
 
 // A preference that wasn't honored.

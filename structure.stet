@@ -13,15 +13,16 @@ pub const top = 0
 pub data Link { parent: Size, node: Size }
 
 // It only has the nodes within the depth limit. One that's at the limit is cut off if it has
-// children, and those aren't listed. `distances` has the number of links from the nearest root to
-// each node.
+// children, which are counted in `hidden` and aren't listed. `distances` has the number of links
+// from the nearest root to each node.
 pub type Structure {
   pub readonly children: List<List<Size>>,
   pub readonly is_cut_off: List<Bool>,
+  pub readonly hidden: List<Size>,
   pub readonly depth_limit: Size?,
   pub readonly distances: ProofOnly<List<Int>>,
 }
-  claim 0 < @children.size and @is_cut_off.size == @children.size
+  claim 0 < @children.size and @is_cut_off.size == @children.size and @hidden.size == @children.size
   claim @distances.size == @children.size and @distances[top] == -1 and not @is_cut_off[top]
   claim are_distances(@children, @distances)
   claim every node in 0..@children.size {
@@ -64,6 +65,7 @@ pub fn explore<Node: Key + Copy + Owned, E>(
   claim if succeeds { result.stands_for(roots, children) }
 
   var nodes = Set<Node>(), links = List<List<Size>>(), is_cut_off: List<Bool> = [false]
+  var hidden: List<Size> = [0]
   links.push(number_all(edit nodes, roots))
 
   // The depth that's being read, and the number of its last node.
@@ -71,6 +73,7 @@ pub fn explore<Node: Key + Copy + Owned, E>(
   spec var distances = extended([-1], nodes.size + 1, 0)
   while links.size <= nodes.size {
     invariant 1 <= links.size <= nodes.size + 1 and is_cut_off.size == links.size
+    invariant hidden.size == links.size
 
     // Each node that has been read has the caller's own links.
     invariant every at in 1..links.size {
@@ -98,6 +101,7 @@ pub fn explore<Node: Key + Copy + Owned, E>(
     found = children(nodes.key_at(links.size - 1))
     is_at_limit = depth_limit == depth
     is_cut_off.push(is_at_limit and not found.is_empty())
+    hidden.push(if is_at_limit { found.size } else { 0 })
     numbers: List<Size> = if is_at_limit { [] } else { number_all(edit nodes, found) }
     proof one_more_node(links, distances, numbers, nodes.size + 1)
     spec distances = extended(distances, nodes.size + 1, depth + 1)
@@ -108,6 +112,7 @@ pub fn explore<Node: Key + Copy + Owned, E>(
     structure: Structure {
       children: links,
       is_cut_off,
+      hidden,
       depth_limit,
       distances: proof_only(distances),
     },

@@ -14,6 +14,11 @@ test "a node whose children are hidden is never pointed to, but a leaf can be" {
   expect limited("a>bc b>de c>de d>f", 2, each(Placement.all)) == "a(b(d+ e) c(d+ =e))"
 }
 
+test "a line that's cut off counts its node's own links, and a child listed twice counts twice" {
+  outline = unfold(['a'], node => children_in("a>bcb b>dda d>ef", node), depth_limit: 1)
+  expect outline.lines.map(line => line.hidden) == [0, 3, 0, 3]
+}
+
 test "a home moves up if its children wouldn't fit" {
   expect limited("a>bc b>c c>d", 3) == "a(b(c(d)) =c)"
   expect limited("a>bc b>c c>d", 2) == "a(b(=c) c(d))"

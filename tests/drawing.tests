@@ -20,7 +20,7 @@ test "a drawing has branches, and numbers that its pointers refer to" {
 
 test "a drawing says what's cut off" {
   outline = unfold([1], node => [node + 1], depth_limit: 1)
-  expect outline.draw(node => "n{node}") == "1  n1\n2  └─ n2 (cut off)\n"
+  expect outline.draw(node => "n{node}") == "1  n1\n2  └─ n2 (cut off, 1 hidden)\n"
 }
 
 test "an empty outline draws nothing" {
