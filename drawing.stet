@@ -33,6 +33,7 @@ fn remark(kind: Kind, hidden: Size) -> Text {
     :home => ""
     :repeat(home) => " (repeat, see line {home + 1})"
     :loop(home) => " (loop, see line {home + 1})"
+    :collapsed => " (collapsed, {hidden} hidden)"
     :cut_off => " (cut off, {hidden} hidden)"
   }
 }

@@ -11,7 +11,7 @@ pub data Row { node: Size, depth: Int, parent: Size?, children: List<Size> = [] 
 pub data Layout { rows: List<Row>, homes: List<Size?> }
 
 // Each node's home is its first appearance under the node that `parents` gives for it. A node
-// that's cut off has no home.
+// that's closed has no home.
 internal fn lay_out(structure: Structure, parents: [Size?]) -> Layout {
   proved require structure.allows_parents(parents)
   claim result.is_part_of(structure)
@@ -49,7 +49,7 @@ internal fn lay_out(structure: Structure, parents: [Size?]) -> Layout {
     next = rows.size
     rows[at].children.push(next)
     rows.push(Row { node, depth: rows[at].depth + 1, parent: at })
-    if homes[node] is none and parents[node] == parent and not structure.is_cut_off[node] {
+    if homes[node] is none and parents[node] == parent and not structure.is_closed(node) {
       homes[node] = next
       open.push(next)
     }
@@ -76,7 +76,9 @@ pub spec fn Layout.has_every_link(self, structure: Structure) -> Bool {
 }
 
 pub spec fn Layout.has_every_home(self, structure: Structure) -> Bool {
-  every node, home in @homes { home is not none or structure.is_cut_off.get(node) == true }
+  every node, home in @homes {
+    home is not none or (node < structure.states.size and structure.is_closed(node))
+  }
 }
 
 pub spec fn Layout.is_within_limit(self, structure: Structure) -> Bool {
@@ -97,7 +99,7 @@ pub spec fn Layout.is_part_of(self, structure: Structure) -> Bool {
     and are_listed(@rows)
 }
 
-// Each home is a row of its own node, which isn't cut off.
+// Each home is a row of its own node, which isn't closed.
 spec fn are_homes(structure: Structure, rows: [Row], homes: [Size?]) -> Bool {
   homes.size == structure.children.size
     and homes.size > 0
@@ -106,7 +108,7 @@ spec fn are_homes(structure: Structure, rows: [Row], homes: [Size?]) -> Bool {
       if home is some(at) {
         at < rows.size
           and rows[at].node == node
-          and (node == top or structure.is_cut_off.get(node) == false)
+          and (node == top or structure.states.get(node) == :expanded)
       }
     }
 }
@@ -168,7 +170,7 @@ spec fn miss_no_home(structure: Structure, parents: [Size?], rows: [Row], homes:
   homes.size == structure.children.size and every row in rows {
     row.node < homes.size
       and if is_under_its_parent(parents, rows, row) {
-        homes[row.node] is not none or structure.is_cut_off[row.node]
+        homes[row.node] is not none or structure.is_closed(row.node)
       }
   }
 }

@@ -28,10 +28,10 @@ fn lines_of<Node: Key + Copy + Owned>(
       and row.depth >= 0
     lines.push(Line {
       node: explored.node(row.node),
-      kind: if explored.structure.is_cut_off[row.node] {
-        :cut_off
-      } else {
-        kind_of(layout, labels, at)
+      kind: match explored.structure.states[row.node] {
+        :expanded => kind_of(layout, labels, at)
+        :collapsed => :collapsed
+        :cut_off => :cut_off
       },
       depth: row.depth,
       parent: if row.parent is some(parent) and parent > 0 { parent - 1 } else { none },
@@ -92,6 +92,14 @@ spec fn indexes_homes<Node: Key + Owned>(indexes: Map<Node, Size>, lines: [Line<
     }
 }
 
+spec fn state_of(kind: Kind) -> State {
+  match kind {
+    :home | :repeat(_) | :loop(_) => :expanded
+    :collapsed => :collapsed
+    :cut_off => :cut_off
+  }
+}
+
 spec fn shows_row<Node: Key + Owned>(
   explored: Explored<Node>,
   layout: Layout,
@@ -106,12 +114,12 @@ spec fn shows_row<Node: Key + Owned>(
       and (if line.parent is some(parent) { row.parent == parent + 1 } else { row.parent == 0 })
       and line.children.size == row.children.size
       and (every i, child in line.children { child + 1 == row.children[i] })
+      and state_of(line.kind) == explored.structure.states[row.node]
       and row.node < layout.homes.size
       and match line.kind {
         :home => layout.homes[row.node] == at
         :repeat(home) | :loop(home) => layout.homes[row.node] == home + 1 and home + 1 != at
-        :cut_off =>
-          layout.homes[row.node] is none and explored.structure.is_cut_off.get(row.node) == true
+        :collapsed | :cut_off => layout.homes[row.node] is none
       }
   }
 }
@@ -134,7 +142,7 @@ spec fn shows_structure<Node: Key + Owned>(explored: Explored<Node>, lines: [Lin
   every line in lines {
     number = explored.number_of(line.node)
     0 < number < explored.structure.children.size
-      and (line.kind is :cut_off) == explored.structure.is_cut_off[number]
+      and state_of(line.kind) == explored.structure.states[number]
       and if line.kind is :home {
         shows_numbers(explored, lines, line.children, explored.structure.children[number])
       }

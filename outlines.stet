@@ -11,23 +11,25 @@ import ./loops { Steps, are_loop_labels, leads_to, leads_within, loop_labels }
 import ./parents { Parents, lists_true_parents, lists_each_parent, upward_routes_match }
 import ./reach { are_parents, is_child, is_reachable, is_within, leads_down_within }
 import ./structure {
-  Explored, Plan, Link, are_for_different_nodes, distance_is_enough, explore,
+  Explored, Plan, Link, State, are_for_different_nodes, distance_is_enough, explore,
   finds_what_is_reachable, lists, nothing_near_is_missed, top,
 }
 
 // Where a node is expanded: at its `:first_appearance` in reading order, or at its `:shallowest`.
 pub type Placement = homes.Placement
 
-// What a line does with its node. A pointer holds the index of the node's home in `lines`.
+// What a line does with its node. A pointer holds the index of the node's home in `lines`. The
+// kinds after those are closed: the node has children but no home, and all its lines are alike.
 pub type Kind =
   | home          // The node is expanded here.
   | repeat(Size)  // A pointer that can't lead back to this line.
   | loop(Size)    // A pointer that can.
-  | cut_off       // The node has children, but they're past the depth limit. It has no home.
+  | collapsed     // The caller collapsed the node.
+  | cut_off       // The node is as far from the roots as the depth limit.
 
 // One appearance of a node. A root's line has depth 0 and no parent. `parent` and `children` are
-// indexes in the outline's `lines`. On a line that's cut off, `hidden` is the number of links that
-// its node has. On any other it's 0.
+// indexes in the outline's `lines`. On a closed line, `hidden` is the number of links that its node
+// has. On any other it's 0.
 pub data Line<Node: Owned> {
   node: Node,
   kind: Kind,
@@ -41,7 +43,7 @@ pub data Line<Node: Owned> {
 pub data Overruled<Node: Owned> { node: Node, parent: Node, reason: Reason }
 
 pub type Reason =
-  | no_home        // The node isn't in the outline, or is cut off by the depth limit.
+  | no_home        // The node isn't in the outline, or is closed.
   | no_link        // The outline has no link from that parent to the node.
   | would_cut_off  // Some node would have been out of reach of the roots, or past the depth limit.
 
@@ -63,8 +65,8 @@ pub type Outline<Node: Key + Owned> {
 
 pub Outline is Equal
 
-// Returns the outline of all that the roots lead to. It calls `children` once for each node, and
-// fails only if that does.
+// Returns the outline of all that the roots lead to. It calls `children` once for each node that's
+// shown, and for no other, and fails only if that does.
 //
 // With a `depth_limit`, it shows just the nodes within that many links of a root, and every home is
 // high enough for them all to fit. Nothing farther is explored, so the structure may be endless.
@@ -72,12 +74,16 @@ pub Outline is Equal
 // `preferred_parents` maps a node to the parent that it should be expanded under. That's honored
 // unless it would cut a node off from the roots, or push one past the limit. Where preferences
 // conflict, the one that's earlier in the map wins.
+//
+// A node in `collapsed` is closed if it has children. What only closed nodes lead to isn't shown,
+// and a route through one doesn't count toward a node's distance from the roots.
 pub fn unfold<Node: Key + Copy + Owned, E>(
   roots: [Node],
   children: fn(Node) -> List<Node> fails E,
   placement: Placement = :first_appearance,
   depth_limit: Size? = none,
   preferred_parents: Map<Node, Node> = Map(),
+  collapsed: Set<Node> = Set(),
 ) -> Outline<Node> fails E {
   // Every root has a line, and under each home is a line for each of its node's children.
   claim if succeeds { shows(result.lines, result.roots, roots) }
@@ -91,14 +97,15 @@ pub fn unfold<Node: Key + Copy + Owned, E>(
     every line in result.lines { line.kind is not :cut_off }
   }
 
-  // It shows every node within the limit, and no others, and no line is past the limit.
+  // It only shows nodes within the depth limit, and no line is past it.
   claim if succeeds {
     every line in result.lines {
       fits(line.depth, depth_limit) and is_within(line.node, line.depth, roots, children)
     }
   }
 
-  claim if succeeds {
+  // If nothing else can close a node, it shows all of those.
+  claim if succeeds and collapsed.is_empty() {
     every node: Node {
       every links: Size {
         if is_within(node, links, roots, children) and fits(links, depth_limit) {
@@ -108,8 +115,8 @@ pub fn unfold<Node: Key + Copy + Owned, E>(
     }
   }
 
-  // So every node that's short of the limit is expanded.
-  claim if succeeds {
+  // Then every node that's short of the limit is expanded.
+  claim if succeeds and collapsed.is_empty() {
     every node: Node {
       every links: Size {
         if is_within(node, links, roots, children) and fits(links + 1, depth_limit) {
@@ -119,8 +126,8 @@ pub fn unfold<Node: Key + Copy + Owned, E>(
     }
   }
 
-  // A node is only cut off if it has children, and is as far as the limit from every root.
-  claim if succeeds and depth_limit is some(limit) {
+  // And a node is only cut off if it has children, and is as far as the limit from every root.
+  claim if succeeds and collapsed.is_empty() and depth_limit is some(limit) {
     every line in result.lines {
       if line.kind is :cut_off {
         children(line.node).size > 0 and not is_within(line.node, limit - 1, roots, children)
@@ -136,7 +143,7 @@ pub fn unfold<Node: Key + Copy + Owned, E>(
 
   claim if succeeds { reports(result.overruled, result.lines, preferred_parents) }
 
-  explored = explore(roots, children, depth_limit)
+  explored = explore(roots, children, depth_limit, collapsed)
   outline = outline_of(explored, placement, preferred_parents)
   prove every node: Node {
     every links: Size {
@@ -197,8 +204,9 @@ fn outline_of<Node: Key + Copy + Owned>(
 // first.
 //
 // The options are as for `unfold`, and apply to the outline that's returned. So depth counts from
-// the target, and a preferred parent is one of the node's children. The whole structure has to be
-// explored whatever the limit is, so it can't be endless.
+// the target, a preferred parent is one of the node's children, and a closed line counts its node's
+// links from parents. The whole structure is explored whatever the options are, so it can't be
+// endless.
 pub fn upside_down<Node: Key + Copy + Owned, E>(
   target: Node,
   roots: [Node],
@@ -206,6 +214,7 @@ pub fn upside_down<Node: Key + Copy + Owned, E>(
   placement: Placement = :first_appearance,
   depth_limit: Size? = none,
   preferred_parents: Map<Node, Node> = Map(),
+  collapsed: Set<Node> = Set(),
 ) -> Outline<Node>? fails E {
   claim if succeeds {
     (result is not none) == is_reachable(target, roots, children)
@@ -216,8 +225,16 @@ pub fn upside_down<Node: Key + Copy + Owned, E>(
     shows(outline.lines, outline.roots, [target]) and shows_parents(outline.lines, roots, children)
   }
 
-  // It shows all that leads to the target within the limit, and nothing else.
+  // It only shows what leads to the target within the depth limit.
   claim if succeeds and result is some(outline) {
+    every line in outline.lines {
+      fits(line.depth, depth_limit)
+        and leads_down_within(line.node, target, line.depth, roots, children)
+    }
+  }
+
+  // If nothing else can close a node, it shows all of that.
+  claim if succeeds and collapsed.is_empty() and result is some(outline) {
     shows_what_leads_to(outline.lines, target, depth_limit, roots, children)
   }
 
@@ -227,11 +244,11 @@ pub fn upside_down<Node: Key + Copy + Owned, E>(
       and reports(outline.overruled, outline.lines, preferred_parents)
   }
 
-  explored = explore(roots, children, none)
+  explored = explore(roots, children)
   proof finds_what_is_reachable(explored, target, roots, children)
   if explored.number(target) is none { return none }
   parents = Parents.new(explored)
-  upward = explore([target], node => parents.of(node), depth_limit)
+  upward = explore([target], node => parents.of(node), depth_limit, collapsed)
   outline = outline_of(upward, placement, preferred_parents)
   proof {
     prove every node: Node {
@@ -248,7 +265,7 @@ pub fn upside_down<Node: Key + Copy + Owned, E>(
   outline
 }
 
-// Returns the index of the line where a node is expanded, or none if it's cut off or not shown.
+// Returns the index of the line where a node is expanded, or none if it's closed or not shown.
 pub fn Outline.home_of(self, node: Node) -> Size? {
   claim if result is some(at) {
     at < @lines.size and @lines[at].kind is :home and identical(@lines[at].node, node)

@@ -49,7 +49,7 @@ fn reason_against<Node: Key + Owned>(
   parent: Node,
 ) -> Reason? {
   number = explored.number(node) else return :no_home
-  if explored.structure.is_cut_off[number] { return :no_home }
+  if explored.structure.is_closed(number) { return :no_home }
   link = explored.link(parent, node) else return :no_link
   if choice.parents[number] == link.parent { return none }
   if choice.missing_links.has(link) { :no_link } else { :would_cut_off }

@@ -44,13 +44,22 @@ pub fn either_way(
   placement: Placement,
   depth_limit: Size?,
   preferred: Map<Text, Text>,
+  collapsed: Set<Text>,
 ) -> Outline<Text>? {
   claim never panics
 
   if target is some(chosen) {
-    upside_down(chosen, roots, node => children_in(links, node), placement, depth_limit, preferred)
+    upside_down(
+      chosen,
+      roots,
+      node => children_in(links, node),
+      placement,
+      depth_limit,
+      preferred,
+      collapsed,
+    )
   } else {
-    unfold(roots, node => children_in(links, node), placement, depth_limit, preferred)
+    unfold(roots, node => children_in(links, node), placement, depth_limit, preferred, collapsed)
   }
 }
 
@@ -65,7 +74,7 @@ pub fn home_of_line(outline: Outline<Text>, at: Size) -> Size? {
   claim match outline.lines[at].kind {
     :home => result == at
     :repeat(home) | :loop(home) => result == home
-    :cut_off => true
+    :collapsed | :cut_off => true
   }
 
   outline.home_of(outline.lines[at].node)

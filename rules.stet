@@ -14,7 +14,7 @@ spec fn pointers_lead_home<Node: Owned>(lines: [Line<Node>]) -> Bool {
     match line.kind {
       :repeat(home) | :loop(home) =>
         home < lines.size and lines[home].kind is :home and identical(lines[home].node, line.node)
-      :home | :cut_off => true
+      :home | :collapsed | :cut_off => true
     }
   }
 }
@@ -27,7 +27,7 @@ spec fn marks_loops<Node: Owned>(lines: [Line<Node>]) -> Bool {
     match line.kind {
       :repeat(home) => not can_walk(lines, home, at)
       :loop(home) => can_walk(lines, home, at)
-      :home | :cut_off => true
+      :home | :collapsed | :cut_off => true
     }
   }
 }
@@ -235,14 +235,12 @@ spec fn shows_what_leads_to<Node: Owned, E>(
     }
   })
     and every line in lines {
-      fits(line.depth, depth_limit)
-        and leads_down_within(line.node, target, line.depth, roots, children)
-        and if line.kind is :cut_off {
-          depth_limit is some(limit)
-            and not leads_down_within(line.node, target, limit - 1, roots, children)
-            and any parent: Node {
-              is_reachable(parent, roots, children) and is_child(line.node, parent, children)
-            }
-        }
+      if line.kind is :cut_off {
+        depth_limit is some(limit)
+          and not leads_down_within(line.node, target, limit - 1, roots, children)
+          and any parent: Node {
+            is_reachable(parent, roots, children) and is_child(line.node, parent, children)
+          }
+      }
     }
 }

@@ -12,27 +12,29 @@ pub const top = 0
 
 pub data Link { parent: Size, node: Size }
 
-// It only has the nodes within the depth limit. One that's at the limit is cut off if it has
-// children, which are counted in `hidden` and aren't listed. `distances` has the number of links
-// from the nearest root to each node.
+// A node that isn't expanded is closed. One that has no children counts as expanded.
+pub type State = expanded | collapsed | cut_off
+
+// It only has the nodes that are shown. A closed node's children are counted in `hidden`, and
+// aren't listed. `distances` has the least number of listed links from a root to each node.
 pub type Structure {
   pub readonly children: List<List<Size>>,
-  pub readonly is_cut_off: List<Bool>,
+  pub readonly states: List<State>,
   pub readonly hidden: List<Size>,
   pub readonly depth_limit: Size?,
   pub readonly distances: ProofOnly<List<Int>>,
 }
-  claim 0 < @children.size and @is_cut_off.size == @children.size and @hidden.size == @children.size
-  claim @distances.size == @children.size and @distances[top] == -1 and not @is_cut_off[top]
+  claim 0 < @children.size and @states.size == @children.size and @hidden.size == @children.size
+  claim @distances.size == @children.size and @distances[top] == -1 and @states[top] is :expanded
   claim are_distances(@children, @distances)
   claim every node in 0..@children.size {
     (if @depth_limit is some(limit) { @distances[node] <= limit })
-      and if @depth_limit == @distances[node] {
+      and if @depth_limit == @distances[node] or @states[node] is not :expanded {
         @children[node].size == 0
-      } else {
-        not @is_cut_off[node]
       }
   }
+
+pub fn Structure.is_closed(self, node: Int) -> Bool { @states[node] is not :expanded }
 
 // The greatest depth at which a node and its children can be shown.
 pub fn Structure.deepest(self, node: Size) -> Int {
@@ -55,32 +57,32 @@ pub fn Explored.link(self, parent: Node, node: Node) -> Link? {
   Link { parent: try @number(parent), node: try @number(node) }
 }
 
-// Searches breadth first from the roots, and calls `children` once for each node that it finds.
+// Decides what's shown. It searches breadth first from the roots, through the nodes that it
+// expands, and calls `children` once for each node that it finds.
 pub fn explore<Node: Key + Copy + Owned, E>(
   roots: [Node],
   children: fn(Node) -> List<Node> fails E,
-  depth_limit: Size?,
+  depth_limit: Size? = none,
+  collapsed: Set<Node> = Set(),
 ) -> Explored<Node> fails E {
   claim if succeeds { result.structure.depth_limit == depth_limit }
   claim if succeeds { result.stands_for(roots, children) }
 
-  var nodes = Set<Node>(), links = List<List<Size>>(), is_cut_off: List<Bool> = [false]
-  var hidden: List<Size> = [0]
+  var nodes = Set<Node>(), links = List<List<Size>>()
+  var states: List<State> = [:expanded], hidden: List<Size> = [0]
   links.push(number_all(edit nodes, roots))
 
   // The depth that's being read, and the number of its last node.
   var depth = 0, level_end = nodes.size
   spec var distances = extended([-1], nodes.size + 1, 0)
   while links.size <= nodes.size {
-    invariant 1 <= links.size <= nodes.size + 1 and is_cut_off.size == links.size
-    invariant hidden.size == links.size
+    invariant 1 <= links.size <= nodes.size + 1
+    invariant states.size == links.size and hidden.size == links.size
 
     // Each node that has been read has the caller's own links.
-    invariant every at in 1..links.size {
-      are_children(nodes, at, links[at], is_cut_off[at], children)
-    }
+    invariant every at in 1..links.size { are_children(nodes, at, links[at], states[at], children) }
 
-    invariant distances.size == nodes.size + 1 and distances[top] == -1 and not is_cut_off[top]
+    invariant distances.size == nodes.size + 1 and distances[top] == -1 and states[top] is :expanded
     invariant 0 <= depth < links.size <= level_end + 1 and level_end <= nodes.size
     invariant every at, distance in distances {
       (if depth_limit is some(limit) { distance <= limit })
@@ -98,11 +100,12 @@ pub fn explore<Node: Key + Copy + Owned, E>(
       level_end = nodes.size
     }
 
-    found = children(nodes.key_at(links.size - 1))
-    is_at_limit = depth_limit == depth
-    is_cut_off.push(is_at_limit and not found.is_empty())
-    hidden.push(if is_at_limit { found.size } else { 0 })
-    numbers: List<Size> = if is_at_limit { [] } else { number_all(edit nodes, found) }
+    node = nodes.key_at(links.size - 1)
+    found = children(node)
+    state = state_for(found.size, collapsed.has(node), depth_limit == depth)
+    states.push(state)
+    hidden.push(if state is :expanded { 0 } else { found.size })
+    numbers: List<Size> = if state is :expanded { number_all(edit nodes, found) } else { [] }
     proof one_more_node(links, distances, numbers, nodes.size + 1)
     spec distances = extended(distances, nodes.size + 1, depth + 1)
     links.push(numbers)
@@ -111,13 +114,20 @@ pub fn explore<Node: Key + Copy + Owned, E>(
   Explored {
     structure: Structure {
       children: links,
-      is_cut_off,
+      states,
       hidden,
       depth_limit,
       distances: proof_only(distances),
     },
     nodes,
   }
+}
+
+table state_for(links: Size, is_collapsed: Bool, is_at_depth_limit: Bool) -> State {
+  0 | _    | _    => :expanded
+  _ | true | _    => :collapsed
+  _ | _    | true => :cut_off
+  _ | _    | _    => :expanded
 }
 
 // Returns the numbers of the nodes in `found`, giving the next free number to each that's new.
@@ -199,7 +209,7 @@ pub spec fn Explored.stands_for<Node: Key + Owned, E>(
   children: fn(Node) -> List<Node> fails E,
 ) -> Bool {
   are_numbers(@nodes, @structure.children[top], roots) and every at in 1..@structure.children.size {
-    are_children(@nodes, at, @structure.children[at], @structure.is_cut_off[at], children)
+    are_children(@nodes, at, @structure.children[at], @structure.states[at], children)
   }
 }
 
@@ -207,12 +217,12 @@ spec fn are_children<Node: Key + Owned, E>(
   nodes: Set<Node>,
   parent: Int,
   numbers: [Size],
-  is_cut_off: Bool,
+  state: State,
   children: fn(Node) -> List<Node> fails E,
 ) -> Bool {
   0 < parent <= nodes.size
     and children(nodes.key_at(parent - 1)) returns found
-    and if is_cut_off { found.size > 0 } else { are_numbers(nodes, numbers, found) }
+    and if state is :expanded { are_numbers(nodes, numbers, found) } else { found.size > 0 }
 }
 
 pub spec fn Explored.has_within(self, node: Node, links: Int) -> Bool {

@@ -13,7 +13,7 @@ proof fn home_is_as_planned(
   require structure.allows(plan),
     plan.gives(parents),
     0 <= node < parents.size,
-    not structure.is_cut_off[node]
+    not structure.is_closed(node)
   decreases plan.depths[node] + 1
   claim layout.homes[node] is some(home) and layout.rows[home].depth <= plan.depths[node]
 
@@ -29,7 +29,7 @@ proof fn plan_is_carried_out(structure: Structure, parents: [Size?], layout: Lay
   claim layout.has_every_home(structure), layout.is_within_limit(structure)
 
   prove every node in 0..parents.size {
-    if not structure.is_cut_off[node] {
+    if not structure.is_closed(node) {
       layout.homes[node] is some(home) and layout.rows[home].depth <= plan.depths[node]
     }
   } by {

@@ -141,7 +141,7 @@ proof fn route_can_be_walked<Node: Key + Owned>(
   spec start = explored.number_of(lines[from].node)
 
   require leads_within(explored.structure, start, node, links),
-    explored.structure.is_cut_off.get(node) == false
+    explored.structure.states.get(node) == :expanded
   decreases max(links + 1, 0)
 
   claim walks_to_home(explored, lines, from, node)

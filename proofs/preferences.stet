@@ -53,7 +53,7 @@ spec fn has_homes_under<Node: Key + Owned>(
 
 spec fn expands_all<Node: Key + Owned>(explored: Explored<Node>, lines: [Line<Node>]) -> Bool {
   every at in 0..explored.nodes.size {
-    is_expanded(lines, explored.nodes.key_at(at)) != explored.structure.is_cut_off[at + 1]
+    is_expanded(lines, explored.nodes.key_at(at)) != explored.structure.is_closed(at + 1)
   }
 }
 
@@ -155,7 +155,7 @@ spec fn line_of<Node: Key + Owned>(
   }
 }
 
-// Where these lines put each node. One that's cut off has no home, so it stays under its parent in
+// Where these lines put each node. One that's closed has no home, so it stays under its parent in
 // `parents`.
 spec fn plan_of<Node: Key + Owned>(
   explored: Explored<Node>,
@@ -177,7 +177,9 @@ spec fn planned_parent<Node: Key + Owned>(
   parents: [Size?],
   node: Int,
 ) -> Int {
-  if explored.structure.is_cut_off.get(node) == true and 0 <= node < parents.size {
+  if 0 <= node < explored.structure.states.size
+      and explored.structure.is_closed(node)
+      and 0 <= node < parents.size {
     return parents[node] else top
   }
 
@@ -193,7 +195,7 @@ spec fn planned_depth<Node: Key + Owned>(
   lines: [Line<Node>],
   node: Int,
 ) -> Int {
-  if explored.structure.is_cut_off.get(node) == true {
+  if 0 <= node < explored.structure.states.size and explored.structure.is_closed(node) {
     return explored.structure.depth_limit else 0
   }
 
@@ -241,7 +243,7 @@ proof fn node_is_planned_well<Node: Key + Owned>(
   claim is_planned_well(explored, lines, parents, node)
 
   planned_node_has_room(explored, lines, node)
-  if not explored.structure.is_cut_off[node] {
+  if not explored.structure.is_closed(node) {
     link_is_shown(explored, lines, explored.structure.finder(node), node)
   }
 }
@@ -271,7 +273,7 @@ proof fn plan_has_what_is_honored<Node: Key + Owned>(
   require 0 < link.node,
     link.node == explored.number_of(node),
     link.parent == explored.number_of(parent)
-  claim if honors(lines, node, parent) and not explored.structure.is_cut_off[link.node] {
+  claim if honors(lines, node, parent) and not explored.structure.is_closed(link.node) {
     plan_of(explored, lines, parents).has(link)
   }
 }
@@ -288,7 +290,7 @@ proof fn chosen_link_is_honored<Node: Key + Owned>(
     has_homes_under(explored, lines, parents)
 
   spec number = explored.number_of(node)
-  claim is_expanded(lines, node) == (number != top and not explored.structure.is_cut_off[number])
+  claim is_expanded(lines, node) == (number != top and not explored.structure.is_closed(number))
   claim honors(lines, node, parent)
     == (is_expanded(lines, node)
       and explored.number_of(parent) != top

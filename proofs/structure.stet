@@ -84,7 +84,7 @@ proof fn child_is_found<Node: Key + Owned, E>(
   spec number = explored.number_of(parent)
 
   require explored.stands_for(roots, children), is_child(node, parent, children)
-  require number != top, not explored.structure.is_cut_off[number]
+  require number != top, not explored.structure.is_closed(number)
 
   claim lists(explored.structure.children[number], explored.number_of(node))
 

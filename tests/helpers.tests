@@ -9,7 +9,19 @@ pub fn children_in(links: Str, node: Char) -> List<Char> {
   []
 }
 
-// Writes an outline as in "a(b(c) =c)", where = marks a repeat, ^ a loop and + what's cut off.
+// What each part of a small shop needs.
+pub fn needs(name: Str) -> List<Text> {
+  match name {
+    "shop" => ["web", "db"]
+    "web" => ["log", "auth", "shop"]
+    "db" => ["log"]
+    "log" => ["clock"]
+    else => []
+  }
+}
+
+// Writes an outline as in "a(b(c) =c)", where = marks a repeat and ^ a loop. After a node, * means
+// that it's collapsed, and + that it's cut off.
 pub fn sketch(outline: Outline<Char>) -> Text { sketch_lines(outline, outline.roots) }
 
 fn sketch_lines(outline: Outline<Char>, indexes: [Size]) -> Text {
@@ -23,6 +35,7 @@ fn sketch_line(outline: Outline<Char>, at: Size) -> Text {
     :home => "{line.node}({sketch_lines(outline, line.children)})"
     :repeat(_) => "={line.node}"
     :loop(_) => "^{line.node}"
+    :collapsed => "{line.node}*"
     :cut_off => "{line.node}+"
   }
 }

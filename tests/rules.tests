@@ -1,5 +1,5 @@
 // The rules in NOTES.md, checked on generated structures.
-import outlines { Outline, Overruled, Reason }
+import outlines { Outline, Overruled, Reason, unfold }
 import ./worlds { World, worlds }
 
 fn home_lines(outline: Outline<Int>, node: Int) -> List<Size> {
@@ -8,7 +8,7 @@ fn home_lines(outline: Outline<Int>, node: Int) -> List<Size> {
     .filter(at => outline.lines[at].node == node and outline.lines[at].kind is :home)
 }
 
-test "every reachable node within the limit is expanded once, and no other is" (seed: u64) {
+test "every shown node that isn't closed is expanded once, and no other is" (seed: u64) {
   for world in worlds(seed) {
     outline = world.outline()
     expanded = world.expanded()
@@ -90,12 +90,45 @@ test "the limit hides just what's too far from the roots, and a line says so" (s
   for world in worlds(seed) {
     lines = world.outline().lines
     limit = world.depth_limit else world.children.size
-    near = world.distances(world.roots, (_, _) => true).filter((_, distance) => distance <= limit)
+    near = world.shown_distances(world.roots).filter((_, distance) => distance <= limit)
     expect Set.of(lines.map(line => line.node)) == Set.of(near.keys())
     for line in lines {
       expect line.depth <= limit
-      expect (line.kind is :cut_off) == not world.has_room(line.node, near[line.node])
+      is_too_far = not world.has_room(line.node, near[line.node])
+      expect (line.kind is :cut_off) == (is_too_far and not world.collapsed.has(line.node))
     }
+  }
+}
+
+test "all the lines of a closed node say why it's closed, and count its links" (seed: u64) {
+  for world in worlds(seed) {
+    shown = world.shown()
+    for line in world.outline().lines {
+      if shown[line.node] is :home {
+        expect line.kind is :home | :repeat(_) | :loop(_) and line.hidden == 0
+      } else {
+        expect line.kind == shown[line.node] and line.hidden == world.children[line.node].size
+      }
+    }
+  }
+}
+
+test "children are asked for once for each shown node, and for no other" (seed: u64) {
+  for world in worlds(seed) {
+    var asked = List<Int>()
+    _ = unfold(
+      world.roots,
+      node => {
+        asked.push(node)
+        world.children[node]
+      },
+      world.placement,
+      world.depth_limit,
+      world.preferred,
+      world.collapsed,
+    )
+
+    expect asked == world.shown().keys()
   }
 }
 
@@ -162,7 +195,7 @@ test "any other home is the first, or first shallowest, appearance that hides no
     var parents = world.honored(), placed = Set<Int>()
     least_depths = world.depths_under(parents)
     for line in lines {
-      if line.kind is :cut_off { continue }
+      if line.kind is :collapsed | :cut_off { continue }
       var proposed = copy parents
       proposed[line.node] = line.parent.map(at => lines[at].node)
       is_open = not parents.has(line.node) or parents[line.node] == proposed[line.node]

@@ -74,6 +74,7 @@ test "all that leads to the target is expanded once, with each of its links" (se
   for drawn in worlds(seed) {
     var world = copy drawn
     world.depth_limit = none
+    world.collapsed = Set()
     target = world.children.size / 2
     leaders = world.expanded().filter(node => world.leads(node, target))
     outline = upside_down(target, world.roots, node => world.children[node], world.placement) else {
@@ -112,6 +113,7 @@ test "with any options, it's the outline of the reversed links" (seed: u64) {
       world.placement,
       world.depth_limit,
       preferred,
+      world.collapsed,
     )
 
     expect asked == world.nearest_first()

@@ -1,5 +1,5 @@
 // Small structures for generated tests, and slow, plain answers to questions about them.
-import outlines { Outline, Placement, unfold }
+import outlines { Kind, Outline, Placement, unfold }
 import random
 
 // A node is an index in `children`.
@@ -9,6 +9,7 @@ pub data World {
   placement: Placement,
   depth_limit: Size?,
   preferred: Map<Int, Int>,
+  collapsed: Set<Int> = Set(),
 }
 
 // One node in `leaf_odds` has no children, and one link in `far_odds` may go anywhere.
@@ -18,12 +19,20 @@ table Scale | min_size: Int | max_size: Int | max_limit: Int | leaf_odds: Int | 
 }
 
 // Returns the same worlds for the same seed: 100 small ones, and one that's large enough for long
-// chains of preferences to conflict, and for a high limit to matter.
+// chains of preferences to conflict, and for a high limit to matter. Then each comes again with
+// some of its nodes closed.
 pub fn worlds(seed: u64) -> List<World> {
   var rng = random.new(seed), all = List<World>()
   for _ in 0..100 { all.push(draw_world(edit rng, :small)) }
   all.push(draw_world(edit rng, :large))
-  all
+  all + all.map(world => with_closed_nodes(edit rng, world))
+}
+
+fn with_closed_nodes(edit rng: random.Rng, world: World) -> World {
+  size = world.children.size
+  var collapsed = Set<Int>()
+  for _ in 0..rng.below(3 + size / 10) { collapsed.add(rng.below(size)) }
+  World { ..world, collapsed }
 }
 
 // Most links go to one of the next few nodes, which makes for deep outlines with many routes to
@@ -60,7 +69,7 @@ pub fn preferences(edit rng: random.Rng, children: [List<Int>]) -> Map<Int, Int>
 }
 
 pub fn World.outline(self) -> Outline<Int> {
-  unfold(@roots, node => @children[node], @placement, @depth_limit, @preferred)
+  unfold(@roots, node => @children[node], @placement, @depth_limit, @preferred, @collapsed)
 }
 
 // Returns each node's least depth below `starts`, along the links that pass `may_follow`. A start's
@@ -87,21 +96,53 @@ pub fn World.has_room(self, node: Int, depth: Int) -> Bool {
   depth < limit or (depth == limit and @children[node].is_empty())
 }
 
-// The nodes that ought to have homes.
-pub fn World.expanded(self) -> List<Int> {
-  @distances(@roots, (_, _) => true).filter((node, depth) => @has_room(node, depth)).keys()
+// The nodes that ought to be shown, in the order that they're decided. Each is closed, or has a
+// home.
+pub fn World.shown(self) -> Map<Int, Kind> {
+  var kinds = Map<Int, Kind>(), level = copy @roots
+  for depth in 0..@children.size {
+    var next = List<Int>()
+    for node in level {
+      if kinds.has(node) { continue }
+      links = @children[node]
+      kinds[node] = if links.is_empty() {
+        :home
+      } else if @collapsed.has(node) {
+        :collapsed
+      } else if @depth_limit == depth {
+        :cut_off
+      } else {
+        next.extend(links)
+        :home
+      }
+    }
+
+    level = next
+  }
+
+  kinds
 }
 
-// Whether the links that ought to be shown lead from one node to another.
-pub fn World.leads(self, from: Int, to: Int) -> Bool {
+// The nodes that ought to have homes.
+pub fn World.expanded(self) -> List<Int> { @shown().filter((_, kind) => kind is :home).keys() }
+
+// Each node's least depth below `starts`, along the links that ought to be shown.
+pub fn World.shown_distances(self, starts: [Int]) -> Map<Int, Int> {
   expanded = @expanded()
-  @distances([from], (parent, _) => parent is none or (parent is some(it) and expanded.has(it)))
-    .has(to)
+  @distances(starts, (parent, _) => shows_links_of(parent, expanded))
 }
+
+fn shows_links_of(parent: Int?, expanded: [Int]) -> Bool { expanded.has(parent else return true) }
+
+// Whether the links that ought to be shown lead from one node to another.
+pub fn World.leads(self, from: Int, to: Int) -> Bool { @shown_distances([from]).has(to) }
 
 // Each node's depth if those in `parents` can only be reached from the parent given there.
 pub fn World.depths_under(self, parents: Map<Int, Int?>) -> Map<Int, Int> {
-  @distances(@roots, (parent, node) => not parents.has(node) or parents[node] == parent)
+  expanded = @expanded()
+  @distances(@roots, (parent, node) => {
+    shows_links_of(parent, expanded) and (not parents.has(node) or parents[node] == parent)
+  })
 }
 
 // Whether every node can still have a home, if those in `parents` have theirs as given there.
@@ -123,7 +164,7 @@ pub fn World.honored(self) -> Map<Int, Int?> {
   parents
 }
 
-// The nodes that the roots lead to, whatever the limit is. Nearer ones come first, and ties are in
+// The nodes that the roots lead to, whatever is closed. Nearer ones come first, and ties are in
 // the order of the links that lead to them.
 pub fn World.nearest_first(self) -> List<Int> {
   var found = List<Int>()
