@@ -35,6 +35,7 @@ fn remark(kind: Kind, hidden: Size) -> Text {
     :loop(home) => " (loop, see line {home + 1})"
     :collapsed => " (collapsed, {hidden} hidden)"
     :cut_off => " (cut off, {hidden} hidden)"
+    :no_room => " (no room, {hidden} hidden)"
   }
 }
 

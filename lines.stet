@@ -32,6 +32,7 @@ fn lines_of<Node: Key + Copy + Owned>(
         :expanded => kind_of(layout, labels, at)
         :collapsed => :collapsed
         :cut_off => :cut_off
+        :no_room => :no_room
       },
       depth: row.depth,
       parent: if row.parent is some(parent) and parent > 0 { parent - 1 } else { none },
@@ -97,6 +98,7 @@ spec fn state_of(kind: Kind) -> State {
     :home | :repeat(_) | :loop(_) => :expanded
     :collapsed => :collapsed
     :cut_off => :cut_off
+    :no_room => :no_room
   }
 }
 
@@ -119,7 +121,7 @@ spec fn shows_row<Node: Key + Owned>(
       and match line.kind {
         :home => layout.homes[row.node] == at
         :repeat(home) | :loop(home) => layout.homes[row.node] == home + 1 and home + 1 != at
-        :collapsed | :cut_off => layout.homes[row.node] is none
+        :collapsed | :cut_off | :no_room => layout.homes[row.node] is none
       }
   }
 }

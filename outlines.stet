@@ -26,6 +26,7 @@ pub type Kind =
   | loop(Size)    // A pointer that can.
   | collapsed     // The caller collapsed the node.
   | cut_off       // The node is as far from the roots as the depth limit.
+  | no_room       // A line for each of the node's links would have passed the line limit.
 
 // One appearance of a node. A root's line has depth 0 and no parent. `parent` and `children` are
 // indexes in the outline's `lines`. On a closed line, `hidden` is the number of links that its node
@@ -77,6 +78,10 @@ pub Outline is Equal
 //
 // A node in `collapsed` is closed if it has children. What only closed nodes lead to isn't shown,
 // and a route through one doesn't count toward a node's distance from the roots.
+//
+// With a `line_limit`, nodes are taken nearest to the roots first, and each is expanded if a line
+// for each of its links still fits. Only the roots' own lines can pass it. The structure may be
+// endless.
 pub fn unfold<Node: Key + Copy + Owned, E>(
   roots: [Node],
   children: fn(Node) -> List<Node> fails E,
@@ -84,6 +89,7 @@ pub fn unfold<Node: Key + Copy + Owned, E>(
   depth_limit: Size? = none,
   preferred_parents: Map<Node, Node> = Map(),
   collapsed: Set<Node> = Set(),
+  line_limit: Size? = none,
 ) -> Outline<Node> fails E {
   // Every root has a line, and under each home is a line for each of its node's children.
   claim if succeeds { shows(result.lines, result.roots, roots) }
@@ -105,7 +111,7 @@ pub fn unfold<Node: Key + Copy + Owned, E>(
   }
 
   // If nothing else can close a node, it shows all of those.
-  claim if succeeds and collapsed.is_empty() {
+  claim if succeeds and collapsed.is_empty() and line_limit is none {
     every node: Node {
       every links: Size {
         if is_within(node, links, roots, children) and fits(links, depth_limit) {
@@ -116,7 +122,7 @@ pub fn unfold<Node: Key + Copy + Owned, E>(
   }
 
   // Then every node that's short of the limit is expanded.
-  claim if succeeds and collapsed.is_empty() {
+  claim if succeeds and collapsed.is_empty() and line_limit is none {
     every node: Node {
       every links: Size {
         if is_within(node, links, roots, children) and fits(links + 1, depth_limit) {
@@ -127,7 +133,7 @@ pub fn unfold<Node: Key + Copy + Owned, E>(
   }
 
   // And a node is only cut off if it has children, and is as far as the limit from every root.
-  claim if succeeds and collapsed.is_empty() and depth_limit is some(limit) {
+  claim if succeeds and collapsed.is_empty() and line_limit is none and depth_limit is some(limit) {
     every line in result.lines {
       if line.kind is :cut_off {
         children(line.node).size > 0 and not is_within(line.node, limit - 1, roots, children)
@@ -143,7 +149,7 @@ pub fn unfold<Node: Key + Copy + Owned, E>(
 
   claim if succeeds { reports(result.overruled, result.lines, preferred_parents) }
 
-  explored = explore(roots, children, depth_limit, collapsed)
+  explored = explore(roots, children, depth_limit, collapsed, line_limit)
   outline = outline_of(explored, placement, preferred_parents)
   prove every node: Node {
     every links: Size {
@@ -215,6 +221,7 @@ pub fn upside_down<Node: Key + Copy + Owned, E>(
   depth_limit: Size? = none,
   preferred_parents: Map<Node, Node> = Map(),
   collapsed: Set<Node> = Set(),
+  line_limit: Size? = none,
 ) -> Outline<Node>? fails E {
   claim if succeeds {
     (result is not none) == is_reachable(target, roots, children)
@@ -234,7 +241,7 @@ pub fn upside_down<Node: Key + Copy + Owned, E>(
   }
 
   // If nothing else can close a node, it shows all of that.
-  claim if succeeds and collapsed.is_empty() and result is some(outline) {
+  claim if succeeds and collapsed.is_empty() and line_limit is none and result is some(outline) {
     shows_what_leads_to(outline.lines, target, depth_limit, roots, children)
   }
 
@@ -248,7 +255,7 @@ pub fn upside_down<Node: Key + Copy + Owned, E>(
   proof finds_what_is_reachable(explored, target, roots, children)
   if explored.number(target) is none { return none }
   parents = Parents.new(explored)
-  upward = explore([target], node => parents.of(node), depth_limit, collapsed)
+  upward = explore([target], node => parents.of(node), depth_limit, collapsed, line_limit)
   outline = outline_of(upward, placement, preferred_parents)
   proof {
     prove every node: Node {

@@ -45,6 +45,7 @@ pub fn either_way(
   depth_limit: Size?,
   preferred: Map<Text, Text>,
   collapsed: Set<Text>,
+  line_limit: Size?,
 ) -> Outline<Text>? {
   claim never panics
 
@@ -57,9 +58,18 @@ pub fn either_way(
       depth_limit,
       preferred,
       collapsed,
+      line_limit,
     )
   } else {
-    unfold(roots, node => children_in(links, node), placement, depth_limit, preferred, collapsed)
+    unfold(
+      roots,
+      node => children_in(links, node),
+      placement,
+      depth_limit,
+      preferred,
+      collapsed,
+      line_limit,
+    )
   }
 }
 
@@ -74,7 +84,7 @@ pub fn home_of_line(outline: Outline<Text>, at: Size) -> Size? {
   claim match outline.lines[at].kind {
     :home => result == at
     :repeat(home) | :loop(home) => result == home
-    :collapsed | :cut_off => true
+    :collapsed | :cut_off | :no_room => true
   }
 
   outline.home_of(outline.lines[at].node)

@@ -14,7 +14,7 @@ spec fn pointers_lead_home<Node: Owned>(lines: [Line<Node>]) -> Bool {
     match line.kind {
       :repeat(home) | :loop(home) =>
         home < lines.size and lines[home].kind is :home and identical(lines[home].node, line.node)
-      :home | :collapsed | :cut_off => true
+      :home | :collapsed | :cut_off | :no_room => true
     }
   }
 }
@@ -27,7 +27,7 @@ spec fn marks_loops<Node: Owned>(lines: [Line<Node>]) -> Bool {
     match line.kind {
       :repeat(home) => not can_walk(lines, home, at)
       :loop(home) => can_walk(lines, home, at)
-      :home | :collapsed | :cut_off => true
+      :home | :collapsed | :cut_off | :no_room => true
     }
   }
 }

@@ -13,7 +13,7 @@ pub const top = 0
 pub data Link { parent: Size, node: Size }
 
 // A node that isn't expanded is closed. One that has no children counts as expanded.
-pub type State = expanded | collapsed | cut_off
+pub type State = expanded | collapsed | cut_off | no_room
 
 // It only has the nodes that are shown. A closed node's children are counted in `hidden`, and
 // aren't listed. `distances` has the least number of listed links from a root to each node.
@@ -64,6 +64,7 @@ pub fn explore<Node: Key + Copy + Owned, E>(
   children: fn(Node) -> List<Node> fails E,
   depth_limit: Size? = none,
   collapsed: Set<Node> = Set(),
+  line_limit: Size? = none,
 ) -> Explored<Node> fails E {
   claim if succeeds { result.structure.depth_limit == depth_limit }
   claim if succeeds { result.stands_for(roots, children) }
@@ -71,6 +72,9 @@ pub fn explore<Node: Key + Copy + Owned, E>(
   var nodes = Set<Node>(), links = List<List<Size>>()
   var states: List<State> = [:expanded], hidden: List<Size> = [0]
   links.push(number_all(edit nodes, roots))
+
+  // The number of lines that may still be added. It's negative if the roots alone pass the limit.
+  var room: Int? = line_limit.map(limit => limit - roots.size)
 
   // The depth that's being read, and the number of its last node.
   var depth = 0, level_end = nodes.size
@@ -102,12 +106,14 @@ pub fn explore<Node: Key + Copy + Owned, E>(
 
     node = nodes.key_at(links.size - 1)
     found = children(node)
-    state = state_for(found.size, collapsed.has(node), depth_limit == depth)
+    links_fit = if room is some(left) { found.size <= left } else { true }
+    state = state_for(found.size, collapsed.has(node), depth_limit == depth, links_fit)
     states.push(state)
     hidden.push(if state is :expanded { 0 } else { found.size })
     numbers: List<Size> = if state is :expanded { number_all(edit nodes, found) } else { [] }
     proof one_more_node(links, distances, numbers, nodes.size + 1)
     spec distances = extended(distances, nodes.size + 1, depth + 1)
+    if room is some(left) { room = left - numbers.size }
     links.push(numbers)
   }
 
@@ -123,11 +129,17 @@ pub fn explore<Node: Key + Copy + Owned, E>(
   }
 }
 
-table state_for(links: Size, is_collapsed: Bool, is_at_depth_limit: Bool) -> State {
-  0 | _    | _    => :expanded
-  _ | true | _    => :collapsed
-  _ | _    | true => :cut_off
-  _ | _    | _    => :expanded
+table state_for(
+  links: Size,
+  is_collapsed: Bool,
+  is_at_depth_limit: Bool,
+  links_fit: Bool,
+) -> State {
+  0 | _    | _    | _     => :expanded
+  _ | true | _    | _     => :collapsed
+  _ | _    | true | _     => :cut_off
+  _ | _    | _    | false => :no_room
+  _ | _    | _    | _     => :expanded
 }
 
 // Returns the numbers of the nodes in `found`, giving the next free number to each that's new.

@@ -21,7 +21,7 @@ pub fn needs(name: Str) -> List<Text> {
 }
 
 // Writes an outline as in "a(b(c) =c)", where = marks a repeat and ^ a loop. After a node, * means
-// that it's collapsed, and + that it's cut off.
+// that it's collapsed, + that it's cut off, and ~ that it has no room.
 pub fn sketch(outline: Outline<Char>) -> Text { sketch_lines(outline, outline.roots) }
 
 fn sketch_lines(outline: Outline<Char>, indexes: [Size]) -> Text {
@@ -37,5 +37,6 @@ fn sketch_line(outline: Outline<Char>, at: Size) -> Text {
     :loop(_) => "^{line.node}"
     :collapsed => "{line.node}*"
     :cut_off => "{line.node}+"
+    :no_room => "{line.node}~"
   }
 }

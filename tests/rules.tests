@@ -126,6 +126,7 @@ test "children are asked for once for each shown node, and for no other" (seed: 
       world.depth_limit,
       world.preferred,
       world.collapsed,
+      world.line_limit,
     )
 
     expect asked == world.shown().keys()
@@ -136,7 +137,35 @@ test "a limit that the outline fits in changes nothing" (seed: u64) {
   for world in worlds(seed) {
     unlimited = World { ..world, depth_limit: none }.outline()
     depth_limit = unlimited.lines.map(line => line.depth).max()
-    expect World { ..world, depth_limit }.outline() == unlimited
+    limited = World { ..world, depth_limit }.outline()
+
+    // Being cut off comes before having no room, so a node at the limit gets that reason instead.
+    distances = World { ..world, depth_limit: none }.shown_distances(world.roots)
+    var expected = copy unlimited.lines
+    for edit line in expected {
+      if line.kind is :no_room and depth_limit == distances[line.node] { line.kind = :cut_off }
+    }
+
+    expect limited.lines == expected and limited.overruled == unlimited.overruled
+    expect (limited == unlimited) == (expected == unlimited.lines)
+  }
+}
+
+test "only roots pass the line limit, and a node with no room really wouldn't fit" (seed: u64) {
+  for world in worlds(seed) {
+    limit = world.line_limit else continue
+    lines = world.outline().lines
+    expect lines.size <= limit or lines.all(line => line.parent is none)
+    for line in lines {
+      if line.kind is :no_room { expect lines.size + world.children[line.node].size > limit }
+    }
+  }
+}
+
+test "a line limit that the outline just fits in changes nothing" (seed: u64) {
+  for world in worlds(seed) {
+    unlimited = World { ..world, line_limit: none }.outline()
+    expect World { ..world, line_limit: unlimited.lines.size }.outline() == unlimited
   }
 }
 
@@ -195,7 +224,7 @@ test "any other home is the first, or first shallowest, appearance that hides no
     var parents = world.honored(), placed = Set<Int>()
     least_depths = world.depths_under(parents)
     for line in lines {
-      if line.kind is :collapsed | :cut_off { continue }
+      if line.kind is :collapsed | :cut_off | :no_room { continue }
       var proposed = copy parents
       proposed[line.node] = line.parent.map(at => lines[at].node)
       is_open = not parents.has(line.node) or parents[line.node] == proposed[line.node]

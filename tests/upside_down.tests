@@ -75,6 +75,7 @@ test "all that leads to the target is expanded once, with each of its links" (se
     var world = copy drawn
     world.depth_limit = none
     world.collapsed = Set()
+    world.line_limit = none
     target = world.children.size / 2
     leaders = world.expanded().filter(node => world.leads(node, target))
     outline = upside_down(target, world.roots, node => world.children[node], world.placement) else {
@@ -114,6 +115,7 @@ test "with any options, it's the outline of the reversed links" (seed: u64) {
       world.depth_limit,
       preferred,
       world.collapsed,
+      world.line_limit,
     )
 
     expect asked == world.nearest_first()

@@ -10,6 +10,7 @@ pub data World {
   depth_limit: Size?,
   preferred: Map<Int, Int>,
   collapsed: Set<Int> = Set(),
+  line_limit: Size? = none,
 }
 
 // One node in `leaf_odds` has no children, and one link in `far_odds` may go anywhere.
@@ -32,7 +33,8 @@ fn with_closed_nodes(edit rng: random.Rng, world: World) -> World {
   size = world.children.size
   var collapsed = Set<Int>()
   for _ in 0..rng.below(3 + size / 10) { collapsed.add(rng.below(size)) }
-  World { ..world, collapsed }
+  line_limit: Size? = if rng.below(3) == 0 { none } else { rng.below(size * 2 + 2) }
+  World { ..world, collapsed, line_limit }
 }
 
 // Most links go to one of the next few nodes, which makes for deep outlines with many routes to
@@ -69,7 +71,15 @@ pub fn preferences(edit rng: random.Rng, children: [List<Int>]) -> Map<Int, Int>
 }
 
 pub fn World.outline(self) -> Outline<Int> {
-  unfold(@roots, node => @children[node], @placement, @depth_limit, @preferred, @collapsed)
+  unfold(
+    @roots,
+    node => @children[node],
+    @placement,
+    @depth_limit,
+    @preferred,
+    @collapsed,
+    @line_limit,
+  )
 }
 
 // Returns each node's least depth below `starts`, along the links that pass `may_follow`. A start's
@@ -99,7 +109,7 @@ pub fn World.has_room(self, node: Int, depth: Int) -> Bool {
 // The nodes that ought to be shown, in the order that they're decided. Each is closed, or has a
 // home.
 pub fn World.shown(self) -> Map<Int, Kind> {
-  var kinds = Map<Int, Kind>(), level = copy @roots
+  var kinds = Map<Int, Kind>(), level = copy @roots, total = @roots.size
   for depth in 0..@children.size {
     var next = List<Int>()
     for node in level {
@@ -111,7 +121,10 @@ pub fn World.shown(self) -> Map<Int, Kind> {
         :collapsed
       } else if @depth_limit == depth {
         :cut_off
+      } else if @line_limit is some(limit) and total + links.size > limit {
+        :no_room
       } else {
+        total += links.size
         next.extend(links)
         :home
       }
