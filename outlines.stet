@@ -153,7 +153,9 @@ pub fn unfold<Node: Key + Copy + Owned, E>(
   outline = outline_of(explored, placement, preferred_parents)
   prove every node: Node {
     every links: Size {
-      if is_within(node, links, roots, children) and fits(links, depth_limit) {
+      if explored.structure.is_only_cut_off()
+          and is_within(node, links, roots, children)
+          and fits(links, depth_limit) {
         explored.has_within(node, links)
       }
     }

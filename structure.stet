@@ -33,6 +33,9 @@ pub type Structure {
         @children[node].size == 0
       }
   }
+  claim every node, state in @states {
+    if state is :cut_off { @depth_limit == @distances[node] }
+  }
 
 pub fn Structure.is_closed(self, node: Int) -> Bool { @states[node] is not :expanded }
 
@@ -68,6 +71,9 @@ pub fn explore<Node: Key + Copy + Owned, E>(
 ) -> Explored<Node> fails E {
   claim if succeeds { result.structure.depth_limit == depth_limit }
   claim if succeeds { result.stands_for(roots, children) }
+  claim if succeeds and collapsed.is_empty() and line_limit is none {
+    result.structure.is_only_cut_off()
+  }
 
   var nodes = Set<Node>(), links = List<List<Size>>()
   var states: List<State> = [:expanded], hidden: List<Size> = [0]
@@ -97,6 +103,19 @@ pub fn explore<Node: Key + Copy + Owned, E>(
         } else {
           -1 <= distance <= depth
         }
+    }
+
+    invariant every at, state in states {
+      if state is :cut_off { depth_limit == distances[at] }
+    }
+
+    invariant every at, state in states {
+      if depth_limit == distances[at] or state is not :expanded { links[at].size == 0 }
+    }
+
+    invariant (room is none) == (line_limit is none)
+    invariant if collapsed.is_empty() and line_limit is none {
+      every state in states { state is :expanded | :cut_off }
     }
 
     if links.size > level_end {
@@ -235,6 +254,11 @@ spec fn are_children<Node: Key + Owned, E>(
   0 < parent <= nodes.size
     and children(nodes.key_at(parent - 1)) returns found
     and if state is :expanded { are_numbers(nodes, numbers, found) } else { found.size > 0 }
+}
+
+// Nothing but the depth limit has closed a node.
+pub spec fn Structure.is_only_cut_off(self) -> Bool {
+  every state in @states { state is :expanded | :cut_off }
 }
 
 pub spec fn Explored.has_within(self, node: Node, links: Int) -> Bool {

@@ -284,12 +284,20 @@ proof fn is_upturned<Node: Key + Copy + Owned, E>(
     shows_only_links(upward, lines)
   require every line in lines { fits(line.depth, depth_limit) }
 
-  claim shows_parents(lines, roots, children),
+  claim shows_parents(lines, roots, children)
+  claim every line in lines {
+    leads_down_within(line.node, target, line.depth, roots, children)
+  }
+
+  claim if upward.structure.is_only_cut_off() {
     shows_what_leads_to(lines, target, depth_limit, roots, children)
+  }
 
   prove every node: Node {
     every links: Size {
-      if leads_down_within(node, target, links, roots, children) and fits(links, depth_limit) {
+      if upward.structure.is_only_cut_off()
+          and leads_down_within(node, target, links, roots, children)
+          and fits(links, depth_limit) {
         upward.has_within(node, links) and is_shown(lines, node)
       }
     }
@@ -303,6 +311,7 @@ proof fn is_upturned<Node: Key + Copy + Owned, E>(
   } by {
     line_is_no_nearer(upward, lines, at)
     distance_is_enough(upward, line.node, line.depth, [target], parents_of)
+    upward_routes_match(line.node, target, line.depth, roots, children, parents_of)
   }
 
   prove every line in lines {

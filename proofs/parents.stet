@@ -71,6 +71,7 @@ pub proof fn lists_true_parents<Node: Key + Copy + Owned, E>(
 
   require explored.stands_for(roots, children),
     explored.structure.depth_limit is none,
+    explored.structure.is_only_cut_off(),
     is_reachable(node, roots, children)
 
   claim are_parents(parents.of(node), node, roots, children)

@@ -196,7 +196,7 @@ spec fn planned_depth<Node: Key + Owned>(
   node: Int,
 ) -> Int {
   if 0 <= node < explored.structure.states.size and explored.structure.is_closed(node) {
-    return explored.structure.depth_limit else 0
+    return explored.structure.depth_limit else lines.size
   }
 
   if lines.get(line_of(explored, lines, node)) is some(line) { line.depth } else { -1 }
@@ -231,6 +231,14 @@ spec fn is_planned_well<Node: Key + Owned>(
     and explored.structure.has_room(node, depth)
 }
 
+proof fn is_no_deeper_than_its_index<Node: Owned>(lines: [Line<Node>], at: Int) {
+  require is_tree(lines), 0 <= at < lines.size
+  decreases at
+  claim lines[at].depth <= at
+
+  if lines[at].parent is some(parent) { is_no_deeper_than_its_index(lines, parent) }
+}
+
 proof fn node_is_planned_well<Node: Key + Owned>(
   explored: Explored<Node>,
   lines: [Line<Node>],
@@ -243,6 +251,8 @@ proof fn node_is_planned_well<Node: Key + Owned>(
   claim is_planned_well(explored, lines, parents, node)
 
   planned_node_has_room(explored, lines, node)
+  planned_node_has_room(explored, lines, planned_parent(explored, lines, parents, node))
+  prove every at, line in lines { line.depth <= at } by { is_no_deeper_than_its_index(lines, at) }
   if not explored.structure.is_closed(node) {
     link_is_shown(explored, lines, explored.structure.finder(node), node)
   }

@@ -39,6 +39,7 @@ pub proof fn nothing_near_is_missed<Node: Key + Owned, E>(
   children: fn(Node) -> List<Node> fails E,
 ) {
   require explored.stands_for(roots, children), is_within(node, links, roots, children)
+  require explored.structure.is_only_cut_off()
   require if explored.structure.depth_limit is some(limit) { links <= limit }
   claim explored.has_within(node, links)
 
@@ -64,6 +65,7 @@ proof fn route_is_found<Node: Key + Owned, E>(
   require explored.stands_for(roots, children),
     is_route_to(route, node, roots, children),
     0 <= at < route.nodes.size
+  require explored.structure.is_only_cut_off()
   require if explored.structure.depth_limit is some(limit) { at <= limit }
   decreases at
   claim explored.has_within(route.nodes[at], at)
@@ -100,6 +102,7 @@ pub proof fn finds_what_is_reachable<Node: Key + Owned, E>(
   children: fn(Node) -> List<Node> fails E,
 ) {
   require explored.stands_for(roots, children), explored.structure.depth_limit is none
+  require explored.structure.is_only_cut_off()
   claim is_reachable(node, roots, children) == explored.nodes.has(node)
 
   if explored.nodes.has(node) {
