@@ -46,6 +46,7 @@ fn lines_of<Node: Key + Copy + Owned>(
     explored.nodes.position(line.node) == layout.rows[i + 1].node - 1
   }
 
+  proof lines_form_a_tree(explored, layout, lines)
   proof loops_are_marked(explored, layout, lines, labels)
   lines
 }
@@ -113,6 +114,7 @@ spec fn shows_row<Node: Key + Owned>(
     0 < row.node <= explored.nodes.size
       and identical(line.node, explored.nodes.key_at(row.node - 1))
       and line.depth == row.depth
+      and line.hidden == explored.structure.hidden[row.node]
       and (if line.parent is some(parent) { row.parent == parent + 1 } else { row.parent == 0 })
       and line.children.size == row.children.size
       and (every i, child in line.children { child + 1 == row.children[i] })
@@ -145,6 +147,7 @@ spec fn shows_structure<Node: Key + Owned>(explored: Explored<Node>, lines: [Lin
     number = explored.number_of(line.node)
     0 < number < explored.structure.children.size
       and state_of(line.kind) == explored.structure.states[number]
+      and line.hidden == explored.structure.hidden[number]
       and if line.kind is :home {
         shows_numbers(explored, lines, line.children, explored.structure.children[number])
       }

@@ -59,6 +59,7 @@ pub type Outline<Node: Key + Owned> {
 }
   claim has_one_home_each(@lines)
   claim pointers_lead_home(@lines)
+  claim closed_lines_agree(@lines)
   claim marks_loops(@lines)
   claim is_tree(@lines)
   claim lists_roots(@lines, @roots)
@@ -97,6 +98,12 @@ pub fn unfold<Node: Key + Copy + Owned, E>(
     every line in result.lines {
       if line.kind is :home { shows(result.lines, line.children, children(line.node)) }
     }
+  }
+
+  // A node is closed just when the options call for it, and its lines then count its children.
+  claim if succeeds { closes_by_the_rules(result.lines, collapsed, depth_limit) }
+  claim if succeeds {
+    every line in result.lines { counts_hidden(line, children(line.node).size) }
   }
 
   claim if succeeds and depth_limit is none {
@@ -151,6 +158,7 @@ pub fn unfold<Node: Key + Copy + Owned, E>(
 
   explored = explore(roots, children, depth_limit, collapsed, line_limit)
   outline = outline_of(explored, placement, preferred_parents)
+  proof kinds_are_right(explored, outline.lines, collapsed)
   prove every node: Node {
     every links: Size {
       if explored.structure.is_only_cut_off()
@@ -182,7 +190,8 @@ fn outline_of<Node: Key + Copy + Owned>(
   claim shows_numbers(explored, result.lines, result.roots, explored.structure.children[top])
   claim shows_structure(explored, result.lines), shows_every_node(explored, result.lines)
   claim every line in result.lines { fits(line.depth, explored.structure.depth_limit) }
-  claim shows_only_links(explored, result.lines), expands_all(explored, result.lines)
+  claim shows_only_links(explored, result.lines), shows_every_link(explored, result.lines)
+  claim expands_all(explored, result.lines)
   claim honors_all_it_can(result.lines, preferred_parents, explored.structure.depth_limit)
   claim reports(result.overruled, result.lines, preferred_parents)
 
@@ -229,9 +238,14 @@ pub fn upside_down<Node: Key + Copy + Owned, E>(
     (result is not none) == is_reachable(target, roots, children)
   }
 
-  // The target is the only root, and under each home are its node's parents, in order.
+  // The target is the only root, and under each home are its node's parents, in order. A closed
+  // line counts them.
   claim if succeeds and result is some(outline) {
     shows(outline.lines, outline.roots, [target]) and shows_parents(outline.lines, roots, children)
+  }
+
+  claim if succeeds and result is some(outline) {
+    closes_by_the_rules(outline.lines, collapsed, depth_limit)
   }
 
   // It only shows what leads to the target within the depth limit.
@@ -268,6 +282,7 @@ pub fn upside_down<Node: Key + Copy + Owned, E>(
       lists_true_parents(parents, node, roots, children)
     }
 
+    kinds_are_right(upward, outline.lines, collapsed)
     is_upturned(upward, outline.lines, target, roots, children, node => parents.of(node))
   }
 

@@ -98,6 +98,57 @@ spec fn is_expanded<Node: Owned>(lines: [Line<Node>], node: Node) -> Bool {
   any line in lines { line.kind is :home and identical(line.node, node) }
 }
 
+spec fn is_closed(kind: Kind) -> Bool { kind is :collapsed | :cut_off | :no_room }
+
+// All the lines of a closed node are of the same kind, so it has no home and nothing points to it.
+spec fn closed_lines_agree<Node: Owned>(lines: [Line<Node>]) -> Bool {
+  opaque
+
+  every line in lines {
+    every other in lines {
+      if is_closed(line.kind) and identical(line.node, other.node) { other.kind == line.kind }
+    }
+  }
+}
+
+// A closed line hides all of its node's links, of which there must be some. No other hides any.
+spec fn counts_hidden<Node: Owned>(line: Line<Node>, links: Int) -> Bool {
+  if is_closed(line.kind) { links > 0 and line.hidden == links } else { line.hidden == 0 }
+}
+
+// A node with children is collapsed if it's in the set, or else cut off if it's at the depth limit.
+spec fn closes_by_the_rules<Node: Key + Owned>(
+  lines: [Line<Node>],
+  collapsed: Set<Node>,
+  depth_limit: Size?,
+) -> Bool {
+  opaque
+
+  every line in lines {
+    is_collapsed = collapsed.has(line.node)
+    is_at_limit = depth_limit is some(limit) and not is_shown_within(lines, line.node, limit - 1)
+    match line.kind {
+      :home => line.children.size == 0 or not (is_collapsed or is_at_limit)
+      :repeat(_) | :loop(_) => true
+      :collapsed => is_collapsed
+      :cut_off => is_at_limit and not is_collapsed
+      :no_room => not (is_collapsed or is_at_limit)
+    }
+  }
+}
+
+// Whether at most this many shown links lead from a root to the node. Only expanded nodes show any.
+spec fn is_shown_within<Node: Owned>(lines: [Line<Node>], node: Node, links: Int) -> Bool {
+  decreases max(links + 1, 0)
+
+  links >= 0 and any line in lines {
+    identical(line.node, node)
+      and if line.parent is some(at) {
+        at < lines.size and is_shown_within(lines, lines[at].node, links - 1)
+      }
+  }
+}
+
 spec fn is_under<Node: Owned>(lines: [Line<Node>], line: Line<Node>, parent: Node) -> Bool {
   line.parent is some(at) and at < lines.size and identical(lines[at].node, parent)
 }
@@ -209,10 +260,10 @@ spec fn shows_parents<Node: Owned, E>(
   opaque
 
   every line in lines {
-    if line.kind is :home {
-      any listed: List<Node> {
-        shows(lines, line.children, listed) and are_parents(listed, line.node, roots, children)
-      }
+    any listed: List<Node> {
+      are_parents(listed, line.node, roots, children)
+        and counts_hidden(line, listed.size)
+        and if line.kind is :home { shows(lines, line.children, listed) }
     }
   }
 }

@@ -70,7 +70,10 @@ pub fn explore<Node: Key + Copy + Owned, E>(
   line_limit: Size? = none,
 ) -> Explored<Node> fails E {
   claim if succeeds { result.structure.depth_limit == depth_limit }
-  claim if succeeds { result.stands_for(roots, children) }
+  claim if succeeds {
+    result.stands_for(roots, children) and result.has_right_states(collapsed)
+  }
+
   claim if succeeds and collapsed.is_empty() and line_limit is none {
     result.structure.is_only_cut_off()
   }
@@ -90,7 +93,9 @@ pub fn explore<Node: Key + Copy + Owned, E>(
     invariant states.size == links.size and hidden.size == links.size
 
     // Each node that has been read has the caller's own links.
-    invariant every at in 1..links.size { are_children(nodes, at, links[at], states[at], children) }
+    invariant every at in 1..links.size {
+      are_children(nodes, at, links[at], states[at], hidden[at], children)
+    }
 
     invariant distances.size == nodes.size + 1 and distances[top] == -1 and states[top] is :expanded
     invariant 0 <= depth < links.size <= level_end + 1 and level_end <= nodes.size
@@ -111,6 +116,15 @@ pub fn explore<Node: Key + Copy + Owned, E>(
 
     invariant every at, state in states {
       if depth_limit == distances[at] or state is not :expanded { links[at].size == 0 }
+    }
+
+    invariant every at in 1..links.size {
+      is_right_state(
+        states[at],
+        links[at],
+        collapsed.has(nodes.key_at(at - 1)),
+        depth_limit == distances[at],
+      )
     }
 
     invariant (room is none) == (line_limit is none)
@@ -240,7 +254,14 @@ pub spec fn Explored.stands_for<Node: Key + Owned, E>(
   children: fn(Node) -> List<Node> fails E,
 ) -> Bool {
   are_numbers(@nodes, @structure.children[top], roots) and every at in 1..@structure.children.size {
-    are_children(@nodes, at, @structure.children[at], @structure.states[at], children)
+    are_children(
+      @nodes,
+      at,
+      @structure.children[at],
+      @structure.states[at],
+      @structure.hidden[at],
+      children,
+    )
   }
 }
 
@@ -249,11 +270,41 @@ spec fn are_children<Node: Key + Owned, E>(
   parent: Int,
   numbers: [Size],
   state: State,
+  hidden: Size,
   children: fn(Node) -> List<Node> fails E,
 ) -> Bool {
   0 < parent <= nodes.size
     and children(nodes.key_at(parent - 1)) returns found
-    and if state is :expanded { are_numbers(nodes, numbers, found) } else { found.size > 0 }
+    and if state is :expanded {
+      are_numbers(nodes, numbers, found) and hidden == 0
+    } else {
+      found.size > 0 and hidden == found.size
+    }
+}
+
+pub spec fn Explored.has_right_states(self, collapsed: Set<Node>) -> Bool {
+  every at in 1..@structure.children.size {
+    is_right_state(
+      @structure.states[at],
+      @structure.children[at],
+      collapsed.has(@nodes.key_at(at - 1)),
+      @structure.depth_limit == @structure.distances[at],
+    )
+  }
+}
+
+spec fn is_right_state(
+  state: State,
+  listed: [Size],
+  is_collapsed: Bool,
+  is_at_limit: Bool,
+) -> Bool {
+  match state {
+    :expanded => listed.size == 0 or not (is_collapsed or is_at_limit)
+    :collapsed => is_collapsed
+    :cut_off => is_at_limit and not is_collapsed
+    :no_room => not (is_collapsed or is_at_limit)
+  }
 }
 
 // Nothing but the depth limit has closed a node.

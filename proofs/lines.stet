@@ -37,6 +37,24 @@ proof fn roots_are_listed<Node: Key + Owned>(
   claim shows_numbers(explored, lines, roots, explored.structure.children[top])
 }
 
+proof fn lines_form_a_tree<Node: Key + Owned>(
+  explored: Explored<Node>,
+  layout: Layout,
+  lines: [Line<Node>],
+) {
+  require layout.is_part_of(explored.structure), lines.size == layout.rows.size - 1
+  require every i, line in lines { shows_row(explored, layout, line, i + 1) }
+  claim is_tree(lines)
+
+  prove every at, line in lines {
+    if line.parent is some(parent) { parent < at and lines[parent].children.has(at) }
+  } by {
+    if line.parent is some(above) and layout.rows[above + 1].children.find(at + 1) is some(i) {
+      prove lines[above].children[i] == at
+    }
+  }
+}
+
 proof fn line_is_no_nearer<Node: Key + Owned>(
   explored: Explored<Node>,
   lines: [Line<Node>],
@@ -47,6 +65,49 @@ proof fn line_is_no_nearer<Node: Key + Owned>(
   claim explored.has_within(lines[at].node, lines[at].depth)
 
   if lines[at].parent is some(parent) { line_is_no_nearer(explored, lines, parent) }
+}
+
+// ## Closed nodes
+
+proof fn shown_distance_is_right<Node: Key + Owned>(
+  explored: Explored<Node>,
+  lines: [Line<Node>],
+  node: Node,
+  links: Int,
+) {
+  require is_tree(lines), shows_only_links(explored, lines), shows_every_link(explored, lines)
+  decreases max(links + 1, 0)
+  claim is_shown_within(lines, node, links) == explored.has_within(node, links)
+
+  if links < 0 { return }
+  prove every line in lines {
+    is_shown_within(lines, line.node, links - 1) == explored.has_within(line.node, links - 1)
+  } by {
+    shown_distance_is_right(explored, lines, line.node, links - 1)
+  }
+
+  number = explored.number_of(node)
+  if number != top {
+    link_is_shown(explored, lines, explored.structure.finder(number), number)
+  }
+}
+
+proof fn kinds_are_right<Node: Key + Owned>(
+  explored: Explored<Node>,
+  lines: [Line<Node>],
+  collapsed: Set<Node>,
+) {
+  require is_tree(lines), shows_only_links(explored, lines), shows_every_link(explored, lines)
+  require shows_structure(explored, lines), explored.has_right_states(collapsed)
+  claim closes_by_the_rules(lines, collapsed, explored.structure.depth_limit)
+
+  if explored.structure.depth_limit is some(limit) {
+    prove every line in lines {
+      is_shown_within(lines, line.node, limit - 1) == explored.has_within(line.node, limit - 1)
+    } by {
+      shown_distance_is_right(explored, lines, line.node, limit - 1)
+    }
+  }
 }
 
 // ## Loops
@@ -327,8 +388,8 @@ proof fn is_upturned<Node: Key + Copy + Owned, E>(
   }
 
   prove every line in lines {
-    if line.kind is :home {
-      parents_of(line.node) returns listed and shows(lines, line.children, listed)
-    }
+    parents_of(line.node) returns listed
+      and counts_hidden(line, listed.size)
+      and if line.kind is :home { shows(lines, line.children, listed) }
   }
 }
