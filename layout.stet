@@ -2,7 +2,7 @@
 
 part proofs/layout
 
-import ./structure { Plan, Structure, top }
+import ./structure { Plan, Structure, link_count, top }
 
 // One appearance of a node. `parent` and `children` are positions in the list of rows.
 pub data Row { node: Size, depth: Int, parent: Size?, children: List<Size> = [] }
@@ -18,10 +18,14 @@ internal fn lay_out(structure: Structure, parents: [Size?]) -> Layout {
   claim result.has_every_link(structure)
   claim result.has_every_home(structure), result.is_within_limit(structure)
   claim result.follows(parents)
+  claim result.rows.size == 1 + link_count(structure.children)
 
   var rows: List<Row> = [Row { node: top, depth: -1, parent: none }]
   var homes = List<Size?>.filled(structure.children.size, none)
   homes[top] = 0
+
+  // How many of each node's links have rows.
+  spec var counts = range_list(0, homes.size).map(_ => 0)
 
   // The homes that enclose the next row, outermost first.
   var open: List<Size> = [0]
@@ -38,6 +42,7 @@ internal fn lay_out(structure: Structure, parents: [Size?]) -> Layout {
       if homes[row.node] == i and not is_complete(structure, row) { open.get(row.depth + 1) == i }
     }
 
+    invariant are_counts(rows, homes, counts), rows.size == 1 + counts.sum()
     decreases (homes.count(home => home is none), open.size, links_left(structure, rows, open))
 
     parent = rows[at].node
@@ -47,6 +52,7 @@ internal fn lay_out(structure: Structure, parents: [Size?]) -> Layout {
     }
 
     next = rows.size
+    spec counts = counts.with_item_at(parent, counts[parent] + 1)
     rows[at].children.push(next)
     rows.push(Row { node, depth: rows[at].depth + 1, parent: at })
     if homes[node] is none and parents[node] == parent and not structure.is_closed(node) {
@@ -64,6 +70,7 @@ internal fn lay_out(structure: Structure, parents: [Size?]) -> Layout {
     plan_is_carried_out(structure, parents, layout, plan)
   }
 
+  proof all_links_are_counted(structure.children, counts)
   layout
 }
 
@@ -137,6 +144,16 @@ spec fn are_listed(rows: [Row]) -> Bool {
       and rows[at].parent is some(parent)
       and parent < at
       and rows[parent].children.has(at)
+  }
+}
+
+spec fn are_counts(rows: [Row], homes: [Size?], counts: [Int]) -> Bool {
+  counts.size == homes.size and every node, home in homes {
+    if home is some(at) {
+      at < rows.size and counts[node] == rows[at].children.size
+    } else {
+      counts[node] == 0
+    }
   }
 }
 

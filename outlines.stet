@@ -12,7 +12,7 @@ import ./parents { Parents, lists_true_parents, lists_each_parent, upward_routes
 import ./reach { are_parents, is_child, is_reachable, is_within, leads_down_within }
 import ./structure {
   Explored, Plan, Link, State, are_for_different_nodes, distance_is_enough, explore,
-  finds_what_is_reachable, lists, nothing_near_is_missed, top,
+  finds_what_is_reachable, link_count, lists, nothing_near_is_missed, top,
 }
 
 // Where a node is expanded: at its `:first_appearance` in reading order, or at its `:shallowest`.
@@ -100,8 +100,9 @@ pub fn unfold<Node: Key + Copy + Owned, E>(
     }
   }
 
-  // A node is closed just when the options call for it, and its lines then count its children.
+  // A node is only closed if the options call for it, and its lines then count its children.
   claim if succeeds { closes_by_the_rules(result.lines, collapsed, depth_limit) }
+  claim if succeeds { keeps_line_limit(result.lines, result.roots, line_limit) }
   claim if succeeds {
     every line in result.lines { counts_hidden(line, children(line.node).size) }
   }
@@ -192,6 +193,7 @@ fn outline_of<Node: Key + Copy + Owned>(
   claim every line in result.lines { fits(line.depth, explored.structure.depth_limit) }
   claim shows_only_links(explored, result.lines), shows_every_link(explored, result.lines)
   claim expands_all(explored, result.lines)
+  claim result.lines.size == link_count(explored.structure.children)
   claim honors_all_it_can(result.lines, preferred_parents, explored.structure.depth_limit)
   claim reports(result.overruled, result.lines, preferred_parents)
 
@@ -244,8 +246,10 @@ pub fn upside_down<Node: Key + Copy + Owned, E>(
     shows(outline.lines, outline.roots, [target]) and shows_parents(outline.lines, roots, children)
   }
 
+  // Nodes are closed as they are by `unfold`.
   claim if succeeds and result is some(outline) {
     closes_by_the_rules(outline.lines, collapsed, depth_limit)
+      and keeps_line_limit(outline.lines, outline.roots, line_limit)
   }
 
   // It only shows what leads to the target within the depth limit.
@@ -282,8 +286,17 @@ pub fn upside_down<Node: Key + Copy + Owned, E>(
       lists_true_parents(parents, node, roots, children)
     }
 
+    prove if collapsed.is_empty() and line_limit is none { upward.structure.is_only_cut_off() }
     kinds_are_right(upward, outline.lines, collapsed)
-    is_upturned(upward, outline.lines, target, roots, children, node => parents.of(node))
+    is_upturned(
+      upward,
+      outline.lines,
+      target,
+      depth_limit,
+      roots,
+      children,
+      node => parents.of(node),
+    )
   }
 
   outline

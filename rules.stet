@@ -86,8 +86,8 @@ spec fn lists_roots<Node: Owned>(lines: [Line<Node>], roots: [Size]) -> Bool {
     }
 }
 
-spec fn fits(depth: Int, depth_limit: Size?) -> Bool {
-  if depth_limit is some(limit) { depth <= limit }
+spec fn fits(amount: Int, limit: Size?) -> Bool {
+  if limit is some(most) { amount <= most }
 }
 
 spec fn is_shown<Node: Owned>(lines: [Line<Node>], node: Node) -> Bool {
@@ -134,6 +134,17 @@ spec fn closes_by_the_rules<Node: Key + Owned>(
       :cut_off => is_at_limit and not is_collapsed
       :no_room => not (is_collapsed or is_at_limit)
     }
+  }
+}
+
+// Only the roots' lines can pass the limit, and a node has no room only if its links would.
+spec fn keeps_line_limit<Node: Owned>(
+  lines: [Line<Node>],
+  roots: [Size],
+  line_limit: Size?,
+) -> Bool {
+  (fits(lines.size, line_limit) or lines.size == roots.size) and every line in lines {
+    if line.kind is :no_room { not fits(lines.size + line.hidden, line_limit) }
   }
 }
 

@@ -74,6 +74,7 @@ pub fn explore<Node: Key + Copy + Owned, E>(
     result.stands_for(roots, children) and result.has_right_states(collapsed)
   }
 
+  claim if succeeds { result.structure.fits_in(line_limit) }
   claim if succeeds and collapsed.is_empty() and line_limit is none {
     result.structure.is_only_cut_off()
   }
@@ -127,7 +128,17 @@ pub fn explore<Node: Key + Copy + Owned, E>(
       )
     }
 
-    invariant (room is none) == (line_limit is none)
+    invariant if line_limit is some(limit) {
+      room is some(left) and left == limit - link_count(links)
+    } else {
+      room is none
+    }
+
+    invariant if room is some(left) { left >= 0 or link_count(links) == links[top].size }
+    invariant every at, state in states {
+      if state is :no_room { room is some(left) and left < hidden[at] }
+    }
+
     invariant if collapsed.is_empty() and line_limit is none {
       every state in states { state is :expanded | :cut_off }
     }
@@ -305,6 +316,17 @@ spec fn is_right_state(
     :cut_off => is_at_limit and not is_collapsed
     :no_room => not (is_collapsed or is_at_limit)
   }
+}
+
+pub spec fn link_count(links: [List<Size>]) -> Int { links.sum(children => children.size) }
+
+// Only the roots' links can pass the limit, and those of a node that has no room would.
+pub spec fn Structure.fits_in(self, line_limit: Size?) -> Bool {
+  total = link_count(@children)
+  (if line_limit is some(limit) { total <= limit or total == @children[top].size })
+    and every node, state in @states {
+      if state is :no_room { line_limit is some(limit) and total + @hidden[node] > limit }
+    }
 }
 
 // Nothing but the depth limit has closed a node.

@@ -36,3 +36,13 @@ proof fn plan_is_carried_out(structure: Structure, parents: [Size?], layout: Lay
     home_is_as_planned(structure, parents, layout, plan, node)
   }
 }
+
+proof fn all_links_are_counted(links: [List<Size>], counts: [Int]) {
+  require counts.size == links.size, every node, count in counts { count == links[node].size }
+  decreases links.size
+  claim counts.sum() == link_count(links)
+
+  if links.size > 0 {
+    all_links_are_counted(links[..links.size - 1], counts[..links.size - 1])
+  }
+}

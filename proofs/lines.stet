@@ -326,12 +326,12 @@ proof fn is_upturned<Node: Key + Copy + Owned, E>(
   upward: Explored<Node>,
   lines: [Line<Node>],
   target: Node,
+  depth_limit: Size?,
   roots: [Node],
   children: fn(Node) -> List<Node> fails E,
   parents_of: fn(Node) -> List<Node> fails E,
 ) {
-  spec depth_limit = upward.structure.depth_limit
-
+  require depth_limit == upward.structure.depth_limit
   require is_reachable(target, roots, children), upward.stands_for([target], parents_of)
   require every each: Node {
     if is_reachable(each, roots, children) {
