@@ -14,6 +14,11 @@ fn verify(shape: Str, outline: Outline<Int>, lines: Int, depth: Int, overruled: 
   if not is_right { fail WrongAnswer { shape } }
 }
 
+fn verify_closed(shape: Str, outline: Outline<Int>, lines: Int, hidden: Int) {
+  is_right = outline.lines.size == lines and outline.lines.sum(line => line.hidden) == hidden
+  if not is_right { fail WrongAnswer { shape } }
+}
+
 fn ring(node: Int) -> List<Int> { [(node + 1) % size] }
 
 // Node 0 leads to all the others, and each of those to the next.
@@ -32,6 +37,34 @@ fn hub(node: Int) -> List<Int> {
   [node * 2 + 1, node * 2 + 2, size - 1].filter(child => child < size and child != node)
 }
 
+// Node 0 leads to all the others, and each of those to node 1, which is just as wide.
+fn hourglass(node: Int) -> List<Int> {
+  if node <= 1 { List.filled_by(size, at => at + 2) } else { [1] }
+}
+
+fn verify_closing(placement: Placement) {
+  verify_closed(
+    "endless chain",
+    unfold([0], node => [node + 1], placement, line_limit: size),
+    size,
+    1,
+  )
+
+  tree = unfold([1], node => [node * 2, node * 2 + 1], placement, line_limit: size)
+  verify_closed("endless tree", tree, size - 1, size)
+
+  collapsed = Set.of(List.filled_by(size, at => at + 1))
+  verify_closed("collapsed fan", unfold([0], fan, placement, collapsed: collapsed), size, size - 2)
+
+  // Node 1 is a line short of fitting, and its links mustn't be read again for each appearance.
+  waist = unfold([0], hourglass, placement, line_limit: size * 3)
+  verify_closed("hourglass", waist, size * 2 + 1, size * size)
+
+  upturned = upside_down(0, [0], ring, placement, line_limit: size)
+    else fail WrongAnswer { shape: "limited ring" }
+  verify_closed("limited ring", upturned, size, 1)
+}
+
 fn main() {
   // Each node prefers the one before it. The last comes first, so each moves all that came before.
   var chain = Map<Int, Int>()
@@ -46,5 +79,6 @@ fn main() {
     // One preference in ten has to give way, apart from node 1's.
     verify("limited fan", unfold([0], fan, placement, 11, chain), size * 2 - 2, 11, size / 10 - 1)
     verify("hub", unfold([0], hub, placement, 18), size * 2 - 1, 18)
+    verify_closing(placement)
   }
 }
