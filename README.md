@@ -32,40 +32,76 @@ fn main() {
 6     └─ clock
 ```
 
+To fit an outline to the page, collapse some nodes or limit its lines:
+```stet
+folded = outlines.unfold(roots, name => needs(name), collapsed: Set<Text>.of(["web"]))
+short = outlines.unfold(roots, name => needs(name), line_limit: 5)
+Console.print(folded.draw(name => name))
+Console.print(short.draw(name => name))
+```
+```text
+1  shop
+2  ├─ web (collapsed, 2 hidden)
+3  └─ log
+4     └─ clock
+
+1  shop
+2  ├─ web
+3  │  ├─ log (no room, 1 hidden)
+4  │  └─ shop (loop, see line 1)
+5  └─ log (no room, 1 hidden)
+```
+
 demo/main.stet shows the other options. A node can be of any type that can be a Map's key and owns
-its data. The child function is called once for each node. It may use ports, and if it fails, so does
-the call.
+its data. `unfold` calls the child function once for each node that's shown, and `upside_down` once for
+each that the roots reach. It may use ports, and if it fails, so does the call.
 
 | Call | What it returns |
 |-|-|
 | `unfold(roots, children)` | The outline of all that the roots lead to. |
 | `upside_down(target, roots, children)` | The outline of all that leads to `target`, with each node's parents under it. It's none if the roots don't reach the target. |
-| `outline.lines` | The lines in reading order. Each has a `node`, a `kind`, a `depth`, and the indexes of its `parent` and `children`. |
+| `outline.lines` | The lines in reading order. Each has a `node`, a `kind`, a `depth`, the indexes of its `parent` and `children`, and a count of `hidden` links. |
 | `outline.roots` | The indexes of the roots' lines. |
 | `outline.overruled` | The preferences that weren't honored, each with its reason. |
 | `outline.home_of(node)` | The index of the node's home, if it has one. |
 | `outline.draw(label)` | The text above. It numbers lines from 1, while indexes start at 0. |
 
-A line's `kind` is `:home`, `:repeat(home)`, `:loop(home)` or `:cut_off`. A pointer is a loop if
-following it can lead back to the same line. A line is cut off if its node's children are past the
-depth limit.
+A line's `kind` is `:home`, a pointer (`:repeat(home)` or `:loop(home)`), or *closed* (`:collapsed`,
+`:cut_off` or `:no_room`). A pointer is a loop if following it can lead back to the same line, so the
+whole loop has to be shown. A closed node has no home. All its lines are of the same kind, with nothing
+under them, and their `hidden` is the number of links that it has. On other lines that's 0.
 
 A preference's reason is `:no_home` if its node isn't expanded, `:no_link` if the outline doesn't show
-that link, or `:would_cut_off`. So with a depth limit, `:no_link` may only mean that the link is hidden.
+that link, or `:would_cut_off`. **`:no_link` means that the link is really absent only when the parent
+has a home.** Otherwise it may just be hidden, so check `home_of(parent)` before you delete a preference.
 
 ## Options
 Both calls take these. For `upside_down` they apply to the upturned outline, so depth counts from the
-target, and a preferred parent is one of the node's children.
+target, a preferred parent is one of the node's children, and a closed line counts links from parents.
+They don't change what the roots reach, so `upside_down` explores it all, and it can't be endless.
 
 | Option | What it does |
 |-|-|
 | `placement` | Puts each home at the node's `:first_appearance` (the default), or at the first of its `:shallowest`. |
-| `depth_limit` | Shows just the nodes within that many links of a root, and moves homes up where that's needed to fit them all. `unfold` explores no farther, so its structure may be endless. `upside_down` explores it all, whatever the limit. |
-| `preferred_parents` | A Map from a node to the parent that it should be expanded under. That's honored unless it would cut a node off from the roots, or push one past the limit. The earlier of two that conflict wins, and `placement` decides the rest. |
+| `depth_limit` | Shows just the nodes within that many links of a root, and moves homes up where that's needed to fit them all. `unfold` explores no farther, so its structure may be endless. |
+| `preferred_parents` | A Map from a node to the parent that it should be expanded under. That's honored unless it would cut a node off from the roots, or push one past the depth limit. The earlier of two that conflict wins, and `placement` decides the rest. |
+| `collapsed` | A Set of nodes to close. One that isn't shown, or has no children, is ignored. |
+| `line_limit` | The most lines that the outline may have, though every root gets its line. It's enough by itself for `unfold` to take an endless structure. |
+
+Each shown node is taken once: the roots in order, and then the children of each expanded node, in the
+order found. The first of these that applies decides it:
+1. It has no children: it's an ordinary home.
+2. It's in `collapsed`: it's collapsed.
+3. It's as far from the roots as `depth_limit`, by routes through expanded nodes: it's cut off.
+4. A line for each of its links would pass `line_limit`: it has no room. A later node may still fit.
+5. Otherwise it's expanded.
+
+What only closed nodes lead to isn't shown. `placement` and `preferred_parents` never change what's shown.
 
 ## Speed
-Nothing is recursive, so no depth runs out of stack. Time is linear in the number of links, at about a
-second for each million, and `home_of` is one lookup. Three things also grow with the outline's depth:
+Nothing is recursive, so no depth runs out of stack. Time is linear in the number of links seen, at
+about a second for each million, and `home_of` is one lookup. Three things also grow with the
+outline's depth:
 - **Conflicting preferences.** With 100,000 nodes and a random preference for each, an outline that's
   15 levels deep took 2 seconds, and one that's 2,000 deep took 20.
 - **A depth limit that moves homes up,** with `:first_appearance`. A history of 100,000 commits took
@@ -76,18 +112,23 @@ second for each million, and `home_of` is one lookup. Three things also grow wit
   `:shallowest`.
 
 ## What's proved
-For `unfold`, with any placement, depth limit and preferences:
-- Every node that the roots lead to, short of the limit, is expanded exactly once.
-- Every node within the limit is shown, no other is, and no line is deeper than the limit. A node is
-  cut off only if it has children and is as far as the limit from every root.
+For `unfold`, with any options:
 - Each root has its line, and under each home is one line for each of that node's links, in order.
-  There are no other lines.
+  There are no other lines. So just what you can reach through expanded nodes is shown.
+- A node that's shown is either expanded exactly once, or closed in the same way on all its lines.
+  A closed line's `hidden` is the number of its node's links, which is never 0.
+- A node with children is collapsed exactly when it's in the set. Otherwise it's cut off exactly when
+  it's as far as the depth limit from every root, through expanded nodes. No line is deeper than that.
+- There are no more lines than the line limit, unless they're just the roots'. A node has no room only
+  if adding its links to the finished outline would pass that limit.
+- With nothing collapsed and no line limit, every node within the depth limit is shown, and every node
+  short of it is expanded.
 - Every pointer leads to its own node's home, with all of that node's links under it.
 - A pointer is a loop exactly when you can get back to it, by going down and following pointers. So
   following repeats never takes you in a circle.
 - If a node is expanded, but not under its preferred parent, then no outline of the same roots and
-  links could put it there, without passing the limit or giving up an earlier preference that this
-  one honors.
+  links could put it there, without passing the depth limit or giving up an earlier preference that
+  this one honors.
 - `overruled` has the preferences that weren't honored and no others, each with the right reason.
 - `home_of` finds a node's home, and returns none only if it has none.
 
@@ -110,12 +151,15 @@ The claims are in outlines.stet and proved.stet, and their words are defined in 
 reach.stet. You don't have to read or trust proofs/.
 
 ### What's only tested
+- Which nodes get the room when not all of them fit, and that placement and preferences don't change that.
+- That a limit makes the call end on an endless structure.
 - Which appearance becomes the home when no preference decides it.
 - The order of `lines`, of `overruled`, and of parents that are equally near to the roots.
 - That `overruled` lists a preference only once.
-- That the child function is called once for each node, and that a call fails just when it does.
+- That the child function is called once for each shown node (upside down, each reachable one) and for
+  no other, and that a call fails just when it does.
 - Drawing and speed.
 
-The tests compare it with a slow model, on generated structures of up to 80 nodes with limits of up
-to 30. test/large.stet runs a few shapes at 200,000 nodes, and test/speed.stet times deep ones that it
-generates.
+The tests compare it with a slow model, on generated structures of up to 80 nodes with depth limits
+of up to 30, with and without collapsed nodes and a line limit. test/large.stet runs a few shapes at
+200,000 nodes, and test/speed.stet times deep ones that it generates.

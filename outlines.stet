@@ -43,6 +43,8 @@ pub data Line<Node: Owned> {
 // A preference that wasn't honored.
 pub data Overruled<Node: Owned> { node: Node, parent: Node, reason: Reason }
 
+// The first that applies is given. `:no_link` only means that the link is really absent when the
+// parent has a home, since a parent that's closed or hidden shows none of its links.
 pub type Reason =
   | no_home        // The node isn't in the outline, or is closed.
   | no_link        // The outline has no link from that parent to the node.
@@ -74,8 +76,8 @@ pub Outline is Equal
 // high enough for them all to fit. Nothing farther is explored, so the structure may be endless.
 //
 // `preferred_parents` maps a node to the parent that it should be expanded under. That's honored
-// unless it would cut a node off from the roots, or push one past the limit. Where preferences
-// conflict, the one that's earlier in the map wins.
+// unless it would cut a node off from the roots, or push one past the depth limit. Where
+// preferences conflict, the one that's earlier in the map wins.
 //
 // A node in `collapsed` is closed if it has children. What only closed nodes lead to isn't shown,
 // and a route through one doesn't count toward a node's distance from the roots.

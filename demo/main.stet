@@ -22,6 +22,10 @@ fn main() {
   show("By first appearance:", unfold(roots, name => dependencies(name)))
   show("By shallowest depth:", unfold(roots, name => dependencies(name), :shallowest))
   show("Two levels deep:", unfold(roots, name => dependencies(name), depth_limit: 2))
+  show("In seven lines:", unfold(roots, name => dependencies(name), line_limit: 7))
+
+  folded = Set<Text>.of(["web"])
+  show("With web collapsed:", unfold(roots, name => dependencies(name), collapsed: folded))
 
   // Only web leads to templates, so web can't be put under it.
   wishes = Map<Text, Text>.of_pairs([("log", "pool"), ("web", "templates")])
