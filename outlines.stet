@@ -288,7 +288,6 @@ pub fn upside_down<Node: Key + Copy + Owned, E>(
       lists_true_parents(parents, node, roots, children)
     }
 
-    prove if collapsed.is_empty() and line_limit is none { upward.structure.is_only_cut_off() }
     kinds_are_right(upward, outline.lines, collapsed)
     is_upturned(
       upward,

@@ -90,7 +90,6 @@ pub fn explore<Node: Key + Copy + Owned, E>(
   var depth = 0, level_end = nodes.size
   spec var distances = extended([-1], nodes.size + 1, 0)
   while links.size <= nodes.size {
-    invariant 1 <= links.size <= nodes.size + 1
     invariant states.size == links.size and hidden.size == links.size
 
     // Each node that has been read has the caller's own links.
@@ -111,36 +110,15 @@ pub fn explore<Node: Key + Copy + Owned, E>(
         }
     }
 
-    invariant every at, state in states {
-      if state is :cut_off { depth_limit == distances[at] }
-    }
-
-    invariant every at, state in states {
-      if depth_limit == distances[at] or state is not :expanded { links[at].size == 0 }
-    }
-
-    invariant every at in 1..links.size {
-      is_right_state(
-        states[at],
-        links[at],
-        collapsed.has(nodes.key_at(at - 1)),
-        depth_limit == distances[at],
-      )
-    }
-
     invariant if line_limit is some(limit) {
       room is some(left) and left == limit - link_count(links)
     } else {
       room is none
     }
 
-    invariant if room is some(left) { left >= 0 or link_count(links) == links[top].size }
+    // The room only shrinks, so links that didn't fit never will.
     invariant every at, state in states {
       if state is :no_room { room is some(left) and left < hidden[at] }
-    }
-
-    invariant if collapsed.is_empty() and line_limit is none {
-      every state in states { state is :expanded | :cut_off }
     }
 
     if links.size > level_end {

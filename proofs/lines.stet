@@ -45,14 +45,6 @@ proof fn lines_form_a_tree<Node: Key + Owned>(
   require layout.is_part_of(explored.structure), lines.size == layout.rows.size - 1
   require every i, line in lines { shows_row(explored, layout, line, i + 1) }
   claim is_tree(lines)
-
-  prove every at, line in lines {
-    if line.parent is some(parent) { parent < at and lines[parent].children.has(at) }
-  } by {
-    if line.parent is some(above) and layout.rows[above + 1].children.find(at + 1) is some(i) {
-      prove lines[above].children[i] == at
-    }
-  }
 }
 
 proof fn line_is_no_nearer<Node: Key + Owned>(
@@ -86,6 +78,7 @@ proof fn shown_distance_is_right<Node: Key + Owned>(
     shown_distance_is_right(explored, lines, line.node, links - 1)
   }
 
+  // The link that the search found the node by is shown, and is on a shortest route.
   number = explored.number_of(node)
   if number != top {
     link_is_shown(explored, lines, explored.structure.finder(number), number)
@@ -293,8 +286,6 @@ proof fn loops_are_marked<Node: Key + Owned>(
 
   claim marks_loops(lines)
 
-  prove every node in 1..labels.size { labels[node] != labels[top] }
-
   prove every at, line in lines {
     if line.kind is :repeat(home) | :loop(home) {
       can_walk(lines, home, at) == (line.kind is :loop(_))
@@ -372,7 +363,6 @@ proof fn is_upturned<Node: Key + Copy + Owned, E>(
   } by {
     line_is_no_nearer(upward, lines, at)
     distance_is_enough(upward, line.node, line.depth, [target], parents_of)
-    upward_routes_match(line.node, target, line.depth, roots, children, parents_of)
   }
 
   prove every line in lines {

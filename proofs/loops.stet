@@ -207,15 +207,6 @@ proof fn begins_well(structure: Structure, search: Search) {
   prove search.marks[top] is not :unseen
 }
 
-proof fn others_still_wait(before: [Lead], after: [Lead]) {
-  require before.size > 0,
-    before.size - 1 <= after.size,
-    every i in 0..before.size - 1 { after[i] == before[i] }
-  claim every lead in before {
-    lead == before[before.size - 1] or is_waiting(after, lead.from, lead.node)
-  }
-}
-
 proof fn entering_is_valid(structure: Structure, before: Search, after: Search) {
   require before.is_valid(structure), before.can_follow()
 
@@ -227,7 +218,6 @@ proof fn entering_is_valid(structure: Structure, before: Search, after: Search) 
   claim after.is_valid(structure), after.unseen_count() < before.unseen_count()
 
   prove after.is_in_order()
-  others_still_wait(before.waiting, after.waiting)
   prove every i, child in structure.children[lead.node] {
     after.waiting[before.waiting.size - 1 + i].node == child
       and is_waiting(after.waiting, before.open.size, child)
@@ -239,8 +229,6 @@ proof fn entering_is_valid(structure: Structure, before: Search, after: Search) 
     prove is_ahead(before.starts, from, lead.from)
     leads_on(structure, node, before.open[lead.from], lead.node)
   }
-
-  prove after.starts[before.starts.size] == before.open.size
 }
 
 proof fn joining_is_valid(structure: Structure, before: Search, after: Search, position: Size) {

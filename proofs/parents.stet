@@ -86,7 +86,6 @@ pub proof fn lists_true_parents<Node: Key + Copy + Owned, E>(
       not is_among(parent, listed)
     }
   } by {
-    finds_what_is_reachable(explored, parent, roots, children)
     counts_agree(explored, listed, numbers, parent)
     if explored.nodes.has(parent) and children(parent) returns all {
       counts_agree(explored, all, explored.structure.children[explored.number_of(parent)], node)
@@ -175,6 +174,13 @@ pub proof fn upward_routes_match<Node: Copy + Owned, E>(
     }
 
     prove every i in 0..route.nodes.size { is_reachable(route.nodes[i], roots, children) }
+
+    // Each link can be followed backward. Without this, the search is long and doesn't always
+    // succeed.
+    prove every i in 1..route.nodes.size {
+      is_child(route.nodes[i - 1], route.nodes[i], parents_of)
+    }
+
     has_a_route(Route { nodes: route.nodes.reversed() }, node, links, [target], parents_of)
   }
 

@@ -251,7 +251,6 @@ proof fn node_is_planned_well<Node: Key + Owned>(
   claim is_planned_well(explored, lines, parents, node)
 
   planned_node_has_room(explored, lines, node)
-  planned_node_has_room(explored, lines, planned_parent(explored, lines, parents, node))
   prove every at, line in lines { line.depth <= at } by { is_no_deeper_than_its_index(lines, at) }
   if not explored.structure.is_closed(node) {
     link_is_shown(explored, lines, explored.structure.finder(node), node)
@@ -445,6 +444,4 @@ proof fn reasons_are_true<Node: Key + Owned>(
   } by {
     reason_is_true(explored, lines, choice, preferred.key_at(rank), preferred.value_at(rank))
   }
-
-  unfold reports(overruled, lines, preferred)
 }
