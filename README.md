@@ -83,7 +83,7 @@ They don't change what the roots reach, so `upside_down` explores it all, and it
 | Option | What it does |
 |-|-|
 | `placement` | Puts each home at the node's `:first_appearance` (the default), or at the first of its `:shallowest`. |
-| `depth_limit` | Shows just the nodes within that many links of a root, and moves homes up where that's needed to fit them all. `unfold` explores no farther, so its structure may be endless. |
+| `depth_limit` | Shows only nodes within that many links of a root, and moves homes up where that's needed to fit them all. `unfold` explores no farther, so its structure may be endless. |
 | `preferred_parents` | A Map from a node to the parent that it should be expanded under. That's honored unless it would cut a node off from the roots, or push one past the depth limit. The earlier of two that conflict wins, and `placement` decides the rest. |
 | `collapsed` | A Set of nodes to close. One that isn't shown, or has no children, is ignored. |
 | `line_limit` | The most lines that the outline may have, though every root gets its line. It's enough by itself for `unfold` to take an endless structure. |

@@ -72,7 +72,7 @@ pub Outline is Equal
 // Returns the outline of all that the roots lead to. It calls `children` once for each node that's
 // shown, and for no other, and fails only if that does.
 //
-// With a `depth_limit`, it shows just the nodes within that many links of a root, and every home is
+// With a `depth_limit`, it shows only nodes within that many links of a root, and every home is
 // high enough for them all to fit. Nothing farther is explored, so the structure may be endless.
 //
 // `preferred_parents` maps a node to the parent that it should be expanded under. That's honored
