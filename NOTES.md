@@ -1,7 +1,11 @@
 # Notes
 
 ## Open questions
-None.
+- **Should keeping the roots at the top beat a root's own preferred parent?** The request for that
+  option says that every expanded root has its home on its own line, but SPEC.md and rule 5 say that a
+  preferred parent is honored, and the request doesn't mention them. So for now the preference wins, for
+  that root alone. To have it at the top, leave its preference out. If the option should win, rule 5
+  needs an exception, and `overruled` a new reason.
 
 ## Rules that must always hold
 1. Everything I can reach through expanded nodes is shown, and is either closed or expanded exactly once.
@@ -14,6 +18,8 @@ None.
 7. Upside down, I see everything that leads to my node through expanded nodes, and nothing else.
 8. My outline never has more lines than my line limit, unless it's just the roots' lines. A node has no
    room only if its links really wouldn't fit.
+9. Keeping my roots at the top only moves homes. I see the same nodes and links on the same number of
+   lines, and the same nodes are closed, for the same reasons.
 
 ## Other rules
 - Every root gets its line. Then each shown node is taken once, the roots first and the rest in the
@@ -36,8 +42,11 @@ None.
 - A preference that can't be used is reported, and isn't a failure. It's "no home" if its node has
   none, and otherwise "no link" if its parent is closed, hidden or doesn't have that child. A hidden
   link gets no reason of its own, so the link is known to be absent only when the parent has a home.
-- A root is placed like any other node. By first appearance, one that an earlier root leads to is
-  expanded there, and its own line is a pointer.
+- By default, a root is placed like any other node. By first appearance, one that an earlier root leads
+  to is expanded there, and its own line is a pointer.
+- With the roots kept at the top, an expanded root's home is the first of its top-level lines, unless its
+  preferred parent is honored. Its other lines point there, even earlier ones. The other nodes are
+  placed by the usual rules, in the outline as it then reads, and the same preferences are honored.
 - A root or a child that's listed twice is two links, and gets two lines or counts twice as hidden.
 - Upside down, a node's parents are listed nearest to the roots first, and a parent that the roots
   don't reach is left out. No option changes either, and a closed line counts its links from parents.
