@@ -11,9 +11,14 @@ pub type Placement = first_appearance | shallowest
 // that the structure doesn't have.
 pub data Choice { parents: List<Size?>, missing_links: Set<Link> }
 
-// The `preferred` links come first, in their order, and the placement decides the rest. No two of
-// them may lead to the same node.
-internal fn choose(structure: Structure, placement: Placement, preferred: [Link]) -> Choice {
+// The `preferred` links come first, in their order, and no two of them may lead to the same node.
+// Then `roots_at_top` puts the remaining roots under the top, and the placement decides the rest.
+internal fn choose(
+  structure: Structure,
+  placement: Placement,
+  preferred: [Link],
+  roots_at_top: Bool,
+) -> Choice {
   proved require are_for_different_nodes(preferred)
   proved require every link in preferred { link.node < structure.children.size }
   claim structure.allows_parents(result.parents)
@@ -31,6 +36,7 @@ internal fn choose(structure: Structure, placement: Placement, preferred: [Link]
   proof filter_keeps_order(preferred, link => not missing_links.has(link))
   pins.pin_in_order(possible)
   spec pinned = pins
+  if roots_at_top { pins.pin_roots() }
   prove pins.is_for(structure)
   parents = match placement {
     :first_appearance => by_first_appearance(structure, pins)

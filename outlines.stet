@@ -85,6 +85,9 @@ pub Outline is Equal
 // With a `line_limit`, nodes are taken nearest to the roots first, and each is expanded if a line
 // for each of its links still fits. Only the roots' own lines can pass it. The structure may be
 // endless.
+//
+// With `roots_at_top`, a root that's expanded has its home on its first top-level line, unless it
+// has a preferred parent that's honored. That only moves homes, and doesn't change what's shown.
 pub fn unfold<Node: Key + Copy + Owned, E>(
   roots: [Node],
   children: fn(Node) -> List<Node> fails E,
@@ -93,6 +96,7 @@ pub fn unfold<Node: Key + Copy + Owned, E>(
   preferred_parents: Map<Node, Node> = Map(),
   collapsed: Set<Node> = Set(),
   line_limit: Size? = none,
+  roots_at_top: Bool = false,
 ) -> Outline<Node> fails E {
   // Every root has a line, and under each home is a line for each of its node's children.
   claim if succeeds { shows(result.lines, result.roots, roots) }
@@ -160,7 +164,7 @@ pub fn unfold<Node: Key + Copy + Owned, E>(
   claim if succeeds { reports(result.overruled, result.lines, preferred_parents) }
 
   explored = explore(roots, children, depth_limit, collapsed, line_limit)
-  outline = outline_of(explored, placement, preferred_parents)
+  outline = outline_of(explored, placement, preferred_parents, roots_at_top)
   proof kinds_are_right(explored, outline.lines, collapsed)
   prove every node: Node {
     every links: Size {
@@ -187,6 +191,7 @@ fn outline_of<Node: Key + Copy + Owned>(
   explored: Explored<Node>,
   placement: Placement,
   preferred_parents: Map<Node, Node>,
+  roots_at_top: Bool,
 ) -> Outline<Node> {
   claim never panics
   claim terminates
@@ -200,7 +205,7 @@ fn outline_of<Node: Key + Copy + Owned>(
   claim reports(result.overruled, result.lines, preferred_parents)
 
   preferred = preferred_links(explored, preferred_parents)
-  choice = homes.choose(explored.structure, placement, preferred)
+  choice = homes.choose(explored.structure, placement, preferred, roots_at_top)
   layout = lay_out(explored.structure, choice.parents)
   lines = lines_of(explored, layout)
   roots = line_indexes(layout.rows[0].children)
@@ -278,7 +283,7 @@ pub fn upside_down<Node: Key + Copy + Owned, E>(
   if explored.number(target) is none { return none }
   parents = Parents.new(explored)
   upward = explore([target], node => parents.of(node), depth_limit, collapsed, line_limit)
-  outline = outline_of(upward, placement, preferred_parents)
+  outline = outline_of(upward, placement, preferred_parents, roots_at_top: false)
   proof {
     prove every node: Node {
       if is_reachable(node, roots, children) {

@@ -106,6 +106,14 @@ internal fn Pins.pin_in_order(edit self, links: [Link]) {
   }
 }
 
+// Pins each root that isn't pinned yet under the top. That moves no node, so it's never refused.
+internal fn Pins.pin_roots(edit self) {
+  proved require @is_ready()
+
+  roots = @nodes[top].children.filter(root => @nodes[root].pinned_to is none)
+  _ = @try_pin(roots.map(node => Link { parent: top, node }))
+}
+
 // Pins an open link's node under its parent if every node still has a place afterward, and returns
 // whether it did. The parent and its ancestors must be pinned already, so that its depth is final.
 internal fn Pins.try_settle(edit self, link: Link) -> Bool {
