@@ -127,6 +127,7 @@ test "children are asked for once for each shown node, and for no other" (seed: 
       world.preferred,
       world.collapsed,
       world.line_limit,
+      world.roots_at_top,
     )
 
     expect asked == world.shown().keys()
@@ -218,10 +219,55 @@ test "each preference that isn't honored is reported, with its reason" (seed: u6
   }
 }
 
+test "a kept root's home is its first top-level line, unless it's where it prefers" (seed: u64) {
+  for world in worlds(seed).filter(world => world.roots_at_top) {
+    outline = world.outline()
+    (expanded, honored) = (world.expanded(), world.honored())
+    for root in world.roots.filter(root => expanded.has(root) and not honored.has(root)) {
+      expect outline.home_of(root) == world.roots.find(root).map(at => outline.roots[at])
+    }
+  }
+}
+
+// Describes each line by its link and by how it's closed, if it is, in an order that doesn't depend
+// on where the homes are.
+fn what_is_shown(outline: Outline<Int>) -> List<Text> {
+  described = outline.lines.map(line => {
+    parent = if line.parent is some(at) { "{outline.lines[at].node}" } else { "top" }
+    state = if line.kind is :home | :repeat(_) | :loop(_) { "open" } else { "{line.kind}" }
+    "{parent}>{line.node} {state} {line.hidden}"
+  })
+
+  described.sorted()
+}
+
+test "keeping the roots at the top only moves homes" (seed: u64) {
+  for world in worlds(seed) {
+    on = World { ..world, roots_at_top: true }.outline()
+    off = World { ..world, roots_at_top: false }.outline()
+    expect what_is_shown(on) == what_is_shown(off) and on.overruled == off.overruled
+
+    // Every root is at its shallowest on its own line already.
+    if world.placement is :shallowest { expect on == off }
+  }
+}
+
+test "the drawn worlds include kept roots that move, and some that follow a preference" {
+  var moved = 0, preferring = 0
+  for seed in 0..10 {
+    for world in worlds(u64(seed)).filter(world => world.roots_at_top) {
+      if world.outline() != World { ..world, roots_at_top: false }.outline() { moved += 1 }
+      if world.roots.any(root => world.honored().has(root)) { preferring += 1 }
+    }
+  }
+
+  expect moved >= 50 and preferring >= 50
+}
+
 test "any other home is the first, or first shallowest, appearance that hides nothing" (seed: u64) {
   for world in worlds(seed) {
     lines = world.outline().lines
-    var parents = world.honored(), placed = Set<Int>()
+    var parents = world.settled(), placed = Set<Int>()
     least_depths = world.depths_under(parents)
     for line in lines {
       if line.kind is :collapsed | :cut_off | :no_room { continue }

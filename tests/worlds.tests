@@ -11,6 +11,7 @@ pub data World {
   preferred: Map<Int, Int>,
   collapsed: Set<Int> = Set(),
   line_limit: Size? = none,
+  roots_at_top: Bool = false,
 }
 
 // One node in `leaf_odds` has no children, and one link in `far_odds` may go anywhere.
@@ -21,12 +22,24 @@ table Scale | min_size: Int | max_size: Int | max_limit: Int | leaf_odds: Int | 
 
 // Returns the same worlds for the same seed: 100 small ones, and one that's large enough for long
 // chains of preferences to conflict, and for a high limit to matter. Then each comes again with
-// some of its nodes closed.
+// some of its nodes closed, and once more, either way, with more roots that are kept at the top.
 pub fn worlds(seed: u64) -> List<World> {
   var rng = random.new(seed), all = List<World>()
   for _ in 0..100 { all.push(draw_world(edit rng, :small)) }
   all.push(draw_world(edit rng, :large))
-  all + all.map(world => with_closed_nodes(edit rng, world))
+  closed = all.map(world => with_closed_nodes(edit rng, world))
+  kept = List.filled_by(all.size, at => {
+    with_roots_at_top(edit rng, if rng.below(2) == 0 { all[at] } else { closed[at] })
+  })
+
+  all + closed + kept
+}
+
+fn with_roots_at_top(edit rng: random.Rng, world: World) -> World {
+  size = world.children.size
+  var roots = copy world.roots
+  for _ in 0..rng.below(3 + size / 10) { roots.push(rng.below(size)) }
+  World { ..world, roots, roots_at_top: true }
 }
 
 fn with_closed_nodes(edit rng: random.Rng, world: World) -> World {
@@ -79,6 +92,7 @@ pub fn World.outline(self) -> Outline<Int> {
     @preferred,
     @collapsed,
     @line_limit,
+    @roots_at_top,
   )
 }
 
@@ -172,6 +186,17 @@ pub fn World.honored(self) -> Map<Int, Int?> {
     if not expanded.has(node) { continue }
     parents[node] = parent
     if not @allows(parents) { parents.swap_remove(node) }
+  }
+
+  parents
+}
+
+// The parents that are settled before the placement has a say. A root that's kept at the top has
+// none.
+pub fn World.settled(self) -> Map<Int, Int?> {
+  var parents = @honored()
+  for root in @roots {
+    if @roots_at_top and not parents.has(root) { parents[root] = none }
   }
 
   parents
