@@ -65,6 +65,17 @@ fn verify_closing(placement: Placement) {
   verify_closed("limited ring", upturned, size, 1)
 }
 
+// Every node is a root, so nothing is expanded below the top.
+fn verify_kept_roots(placement: Placement) {
+  roots = List.filled_by(size, at => at)
+  verify("ring of roots", unfold(roots, ring, placement, roots_at_top: true), size * 2, 1)
+  verify("fan of roots", unfold(roots, fan, placement, 1, roots_at_top: true), size * 3 - 3, 1)
+
+  // The node that all the others lead to is listed as a root again and again.
+  repeated = roots + List.filled(size, size - 1)
+  verify("hub of roots", unfold(repeated, hub, placement, roots_at_top: true), size * 4 - 2, 1)
+}
+
 fn main() {
   // Each node prefers the one before it. The last comes first, so each moves all that came before.
   var chain = Map<Int, Int>()
@@ -80,5 +91,6 @@ fn main() {
     verify("limited fan", unfold([0], fan, placement, 11, chain), size * 2 - 2, 11, size / 10 - 1)
     verify("hub", unfold([0], hub, placement, 18), size * 2 - 1, 18)
     verify_closing(placement)
+    verify_kept_roots(placement)
   }
 }

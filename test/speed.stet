@@ -8,7 +8,10 @@ const size = 100_000
 
 data Shape { children: List<List<Int>>, preferred: Map<Int, Int> }
 
-data Case { seed: u64, placement: Placement, is_upturned: Bool }
+// `:kept_roots` makes one node in a hundred a root, and keeps those at the top.
+type View = one_root | kept_roots | upturned
+
+data Case { seed: u64, placement: Placement, view: View }
 
 type Problem = too_slow(Case) | wrong_answer(Case)
 
@@ -31,8 +34,16 @@ fn draw_shape(seed: u64) -> Shape {
 }
 
 fn unfolded(shape: Shape, case: Case, depth_limit: Size?) -> Outline<Int> {
-  if not case.is_upturned {
-    return unfold([0], node => shape.children[node], case.placement, depth_limit, shape.preferred)
+  if case.view is not :upturned {
+    roots_at_top = case.view is :kept_roots
+    return unfold(
+      List.filled_by(if roots_at_top { size / 100 } else { 1 }, at => at * 100),
+      node => shape.children[node],
+      case.placement,
+      depth_limit,
+      shape.preferred,
+      roots_at_top: roots_at_top,
+    )
   }
 
   preferred = Map.of_pairs(shape.preferred.map((node, parent) => (parent, node)))
@@ -71,9 +82,7 @@ fn main() {
   for seed in 0..8 {
     shape = draw_shape(u64(seed))
     for placement in Placement.all {
-      for is_upturned in [false, true] {
-        verify(shape, Case { seed: u64(seed), placement, is_upturned })
-      }
+      for view in View.all { verify(shape, Case { seed: u64(seed), placement, view }) }
     }
   }
 }
