@@ -27,6 +27,7 @@ internal fn choose(
   }
 
   claim every link in preferred { result.missing_links.has(link) != structure.has_link(link) }
+  claim if roots_at_top { puts_roots_under_top(structure, result.parents, preferred) }
 
   var pins = Pins.new(structure)
   spec unpinned = pins
@@ -221,6 +222,18 @@ pub spec fn is_honored_or_outranked(
         }
       }
     })
+}
+
+// Each root is under the top, unless it's under its preferred parent.
+pub spec fn puts_roots_under_top(
+  structure: Structure,
+  parents: [Size?],
+  preferred: [Link],
+) -> Bool {
+  every root in structure.children[top] {
+    uses_link(parents, Link { parent: top, node: root })
+      or any link in preferred { link.node == root and uses_link(parents, link) }
+  }
 }
 
 pub spec fn uses_link(parents: [Size?], link: Link) -> Bool {

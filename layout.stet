@@ -17,7 +17,7 @@ internal fn lay_out(structure: Structure, parents: [Size?]) -> Layout {
   claim result.is_part_of(structure)
   claim result.has_every_link(structure)
   claim result.has_every_home(structure), result.is_within_limit(structure)
-  claim result.follows(parents)
+  claim result.follows(parents), result.has_earliest_homes(parents)
   claim result.rows.size == 1 + link_count(structure.children)
 
   var rows: List<Row> = [Row { node: top, depth: -1, parent: none }]
@@ -33,7 +33,7 @@ internal fn lay_out(structure: Structure, parents: [Size?]) -> Layout {
     invariant are_homes(structure, rows, homes) and homes[top] == 0
     invariant are_links(structure, rows, homes)
     invariant are_listed(rows), are_under(parents, rows, homes)
-    invariant miss_no_home(structure, parents, rows, homes)
+    invariant miss_no_home(structure, parents, rows, homes), are_earliest(parents, rows, homes)
     invariant every level, home in open {
       home < rows.size and homes[rows[home].node] == home and rows[home].depth + 1 == level
     }
@@ -95,6 +95,10 @@ pub spec fn Layout.is_within_limit(self, structure: Structure) -> Bool {
 }
 
 pub spec fn Layout.follows(self, parents: [Size?]) -> Bool { are_under(parents, @rows, @homes) }
+
+pub spec fn Layout.has_earliest_homes(self, parents: [Size?]) -> Bool {
+  are_earliest(parents, @rows, @homes)
+}
 
 pub spec fn Layout.is_part_of(self, structure: Structure) -> Bool {
   @rows.size > 0
@@ -180,6 +184,16 @@ spec fn are_under(parents: [Size?], rows: [Row], homes: [Size?]) -> Bool {
   every at in 1..rows.size {
     rows[at].node < homes.size
       and if homes[rows[at].node] == at { is_under_its_parent(parents, rows, rows[at]) }
+  }
+}
+
+// Of a node's rows under its parent, none comes before its home.
+spec fn are_earliest(parents: [Size?], rows: [Row], homes: [Size?]) -> Bool {
+  every at, row in rows {
+    row.node < homes.size
+      and if is_under_its_parent(parents, rows, row) and homes[row.node] is some(home) {
+        home <= at
+      }
   }
 }
 

@@ -163,6 +163,9 @@ pub fn unfold<Node: Key + Copy + Owned, E>(
 
   claim if succeeds { reports(result.overruled, result.lines, preferred_parents) }
 
+  // If the roots are kept at the top, only its own preference can take one's home from there.
+  claim if succeeds and roots_at_top { keeps_roots_at_top(result.lines, preferred_parents) }
+
   explored = explore(roots, children, depth_limit, collapsed, line_limit)
   outline = outline_of(explored, placement, preferred_parents, roots_at_top)
   proof kinds_are_right(explored, outline.lines, collapsed)
@@ -203,6 +206,7 @@ fn outline_of<Node: Key + Copy + Owned>(
   claim result.lines.size == link_count(explored.structure.children)
   claim honors_all_it_can(result.lines, preferred_parents, explored.structure.depth_limit)
   claim reports(result.overruled, result.lines, preferred_parents)
+  claim if roots_at_top { keeps_roots_at_top(result.lines, preferred_parents) }
 
   preferred = preferred_links(explored, preferred_parents)
   choice = homes.choose(explored.structure, placement, preferred, roots_at_top)
@@ -219,6 +223,9 @@ fn outline_of<Node: Key + Copy + Owned>(
     links_are_shown(explored, lines, roots)
     preferences_are_honored(explored, lines, choice.parents, preferred_parents, preferred)
     reasons_are_true(explored, lines, choice, preferred_parents, preferred, overruled)
+    if roots_at_top {
+      roots_are_kept(explored, layout, lines, choice.parents, preferred_parents, preferred)
+    }
   }
 
   home_indexes = index_homes(lines)

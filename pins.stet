@@ -82,6 +82,7 @@ internal fn Pins.pin_in_order(edit self, links: [Link]) {
   proved require @is_ready(), are_for_different_nodes(links)
   proved require every link in links { @knows(link) and @pin(link.node) is none }
   claim @is_ready(), @has_decided(old self, links)
+  claim has_pinned_only(old @nodes, @nodes, links, links.size)
 
   // Pinning many at once saves moving the same nodes again for each, but one refusal wastes the
   // whole batch. So a batch doubles after a success, and halves after a failure.
@@ -109,6 +110,11 @@ internal fn Pins.pin_in_order(edit self, links: [Link]) {
 // Pins each root that isn't pinned yet under the top. That moves no node, so it's never refused.
 internal fn Pins.pin_roots(edit self) {
   proved require @is_ready()
+  claim @is_ready(), same_room(old @nodes, @nodes)
+  claim every node in 0..@nodes.size {
+    was = (old self).pin(node)
+    @pin(node) == if was is none and (old self).opens(top, node) { top } else { was }
+  }
 
   roots = @nodes[top].children.filter(root => @nodes[root].pinned_to is none)
   _ = @try_pin(roots.map(node => Link { parent: top, node }))

@@ -46,6 +46,7 @@ pub fn either_way(
   preferred: Map<Text, Text>,
   collapsed: Set<Text>,
   line_limit: Size?,
+  roots_at_top: Bool,
 ) -> Outline<Text>? {
   claim never panics
 
@@ -69,6 +70,7 @@ pub fn either_way(
       preferred,
       collapsed,
       line_limit,
+      roots_at_top,
     )
   }
 }

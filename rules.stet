@@ -170,6 +170,22 @@ spec fn honors<Node: Owned>(lines: [Line<Node>], node: Node, parent: Node) -> Bo
   }
 }
 
+// A root's own line is only a pointer if it leads to an earlier top-level line, or if the root is
+// under its preferred parent.
+spec fn keeps_roots_at_top<Node: Key + Owned>(
+  lines: [Line<Node>],
+  preferred: Map<Node, Node>,
+) -> Bool {
+  opaque
+
+  every at, line in lines {
+    if line.parent is none and line.kind is :repeat(home) | :loop(home) {
+      (home < at and lines[home].parent is none)
+        or (preferred.get(line.node) is some(parent) and honors(lines, line.node, parent))
+    }
+  }
+}
+
 // If a node's home isn't under its preferred parent, then any other arrangement that puts it there
 // gives up an earlier preference that this one honors.
 spec fn honors_all_it_can<Node: Key + Owned>(

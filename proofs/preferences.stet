@@ -445,3 +445,23 @@ proof fn reasons_are_true<Node: Key + Owned>(
     reason_is_true(explored, lines, choice, preferred.key_at(rank), preferred.value_at(rank))
   }
 }
+
+proof fn roots_are_kept<Node: Key + Owned>(
+  explored: Explored<Node>,
+  layout: Layout,
+  lines: [Line<Node>],
+  parents: [Size?],
+  preferred: Map<Node, Node>,
+  links: [Link],
+) {
+  require shows_only_links(explored, lines),
+    expands_all(explored, lines),
+    has_homes_under(explored, lines, parents)
+  require pointers_lead_home(lines), is_tree(lines)
+  require layout.rows.size == lines.size + 1, layout.rows[0].node == top
+  require layout.has_earliest_homes(parents)
+  require every i, line in lines { shows_row(explored, layout, line, i + 1) }
+  require are_preferred_links(explored, preferred, preferred.size, links)
+  require homes.puts_roots_under_top(explored.structure, parents, links)
+  claim keeps_roots_at_top(lines, preferred)
+}
