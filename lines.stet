@@ -154,6 +154,17 @@ spec fn shows_structure<Node: Key + Owned>(explored: Explored<Node>, lines: [Lin
   }
 }
 
+// The lines show all that was found and nothing else, wherever the homes are.
+spec fn shows_just<Node: Key + Owned>(explored: Explored<Node>, lines: [Line<Node>]) -> Bool {
+  opaque
+
+  lines.size == link_count(explored.structure.children)
+    and is_tree(lines)
+    and shows_structure(explored, lines)
+    and shows_only_links(explored, lines)
+    and shows_every_link(explored, lines)
+}
+
 spec fn shows_every_node<Node: Key + Owned>(explored: Explored<Node>, lines: [Line<Node>]) -> Bool {
   every at in 0..explored.nodes.size { is_shown(lines, explored.nodes.key_at(at)) }
 }

@@ -166,6 +166,12 @@ pub fn unfold<Node: Key + Copy + Owned, E>(
   // If the roots are kept at the top, only its own preference can take one's home from there.
   claim if succeeds and roots_at_top { keeps_roots_at_top(result.lines, preferred_parents) }
 
+  // What's shown is settled by the search, before any home is placed.
+  claim if succeeds {
+    explore(roots, children, depth_limit, collapsed, line_limit) returns found
+      and shows_just(found, result.lines)
+  }
+
   explored = explore(roots, children, depth_limit, collapsed, line_limit)
   outline = outline_of(explored, placement, preferred_parents, roots_at_top)
   proof kinds_are_right(explored, outline.lines, collapsed)

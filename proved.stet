@@ -1,5 +1,6 @@
 // This file is only here for its proofs, and the package's users can't import it.
-import ./outlines { Outline, Placement, unfold, upside_down }
+import ./outlines { Outline, Placement, differ_only_in_homes, show_the_same, unfold, upside_down }
+import ./structure { explore }
 
 // Whatever route is taken from a root, every node on it is expanded. This also has the package's
 // claims proved for nodes that are Texts.
@@ -77,6 +78,42 @@ pub fn either_way(
 
 fn children_in(links: Map<Text, List<Text>>, node: Text) -> List<Text> {
   links.get(node) else fail Unknown { node }
+}
+
+// Whatever the links and the other options are, keeping the roots at the top only moves homes.
+pub proof fn roots_at_top_only_moves_homes(
+  roots: [Text],
+  links: Map<Text, List<Text>>,
+  placement: Placement,
+  depth_limit: Size?,
+  preferred: Map<Text, Text>,
+  collapsed: Set<Text>,
+  line_limit: Size?,
+) {
+  spec on = unfold(
+    roots,
+    node => links.get(node) else [],
+    placement,
+    depth_limit,
+    preferred,
+    collapsed,
+    line_limit,
+    roots_at_top: true,
+  )
+  spec off = unfold(
+    roots,
+    node => links.get(node) else [],
+    placement,
+    depth_limit,
+    preferred,
+    collapsed,
+    line_limit,
+    roots_at_top: false,
+  )
+  claim differ_only_in_homes(on.lines, off.lines)
+
+  explored = explore(roots, node => links.get(node) else [], depth_limit, collapsed, line_limit)
+  show_the_same(explored, on.lines, off.lines)
 }
 
 // Looking up a line's node gives the same home as following the line. This also has the claim of

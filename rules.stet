@@ -231,6 +231,17 @@ spec fn is_rearrangement<Node: Owned>(
     and every line in other { fits(line.depth, depth_limit) }
 }
 
+// Both have the same nodes and links on as many lines, and close the same nodes in the same way.
+internal spec fn differ_only_in_homes<Node: Owned>(a: [Line<Node>], b: [Line<Node>]) -> Bool {
+  a.size == b.size and has_links_of(a, b) and has_links_of(b, a) and every line in a {
+    every other in b {
+      if identical(line.node, other.node) and (is_closed(line.kind) or is_closed(other.kind)) {
+        line.kind == other.kind and line.hidden == other.hidden
+      }
+    }
+  }
+}
+
 spec fn has_links_of<Node: Owned>(lines: [Line<Node>], other: [Line<Node>]) -> Bool {
   opaque
 

@@ -59,6 +59,15 @@ proof fn line_is_no_nearer<Node: Key + Owned>(
   if lines[at].parent is some(parent) { line_is_no_nearer(explored, lines, parent) }
 }
 
+internal proof fn show_the_same<Node: Key + Owned>(
+  explored: Explored<Node>,
+  a: [Line<Node>],
+  b: [Line<Node>],
+) {
+  require shows_just(explored, a), shows_just(explored, b)
+  claim differ_only_in_homes(a, b)
+}
+
 // ## Closed nodes
 
 proof fn shown_distance_is_right<Node: Key + Owned>(
