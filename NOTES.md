@@ -6,6 +6,10 @@
   preferred parent is honored, and the request doesn't mention them. So for now the preference wins, for
   that root alone. To have it at the top, leave its preference out. If the option should win, rule 5
   needs an exception, and `overruled` a new reason.
+- **Does the time that this option may add include a depth limit's?** The option itself is linear. But
+  it can deepen an outline past a depth limit that it used to fit, and moving homes up by first
+  appearance isn't linear, with or without it (see Speed in README.md). For now that counts as the
+  limit's cost, and homes still move only as far as they must.
 
 ## Rules that must always hold
 1. Everything I can reach through expanded nodes is shown, and is either closed or expanded exactly once.

@@ -52,6 +52,23 @@ Console.print(short.draw(name => name))
 5  └─ log (no room, 1 hidden)
 ```
 
+By first appearance, a root is expanded inside any earlier root that leads to it. To keep the roots at
+the top instead:
+```stet
+asked_for: List<Text> = ["shop", "log"]
+kept = outlines.unfold(asked_for, name => needs(name), roots_at_top: true)
+Console.print(kept.draw(name => name))
+```
+```text
+1  shop
+2  ├─ web
+3  │  ├─ log (repeat, see line 6)
+4  │  └─ shop (loop, see line 1)
+5  └─ log (repeat, see line 6)
+6  log
+7  └─ clock
+```
+
 demo/main.stet shows the other options. A node can be of any type that can be a Map's key and owns
 its data. `unfold` calls the child function once for each node that's shown, and `upside_down` once for
 each that the roots reach. It may use ports, and if it fails, so does the call.
@@ -76,8 +93,9 @@ that link, or `:would_cut_off`. **`:no_link` means that the link is really absen
 has a home.** Otherwise it may just be hidden, so check `home_of(parent)` before you delete a preference.
 
 ## Options
-Both calls take these. For `upside_down` they apply to the upturned outline, so depth counts from the
-target, a preferred parent is one of the node's children, and a closed line counts links from parents.
+Both calls take these, apart from `roots_at_top`, which `upside_down` has no need of. For `upside_down`
+they apply to the upturned outline, so depth counts from the target, a preferred parent is one of the
+node's children, and a closed line counts links from parents.
 They don't change what the roots reach, so `upside_down` explores it all, and it can't be endless.
 
 | Option | What it does |
@@ -87,6 +105,7 @@ They don't change what the roots reach, so `upside_down` explores it all, and it
 | `preferred_parents` | A Map from a node to the parent that it should be expanded under. That's honored unless it would cut a node off from the roots, or push one past the depth limit. The earlier of two that conflict wins, and `placement` decides the rest. |
 | `collapsed` | A Set of nodes to close. One that isn't shown, or has no children, is ignored. |
 | `line_limit` | The most lines that the outline may have, though every root gets its line. It's enough by itself for `unfold` to take an endless structure. |
+| `roots_at_top` | Puts each expanded root's home on its own top-level line, or the first if it has several. It's off by default. **A root's preferred parent still comes first,** if it can be honored. The other nodes are placed as usual, in the outline as it then reads. |
 
 Each shown node is taken once: the roots in order, and then the children of each expanded node, in the
 order found. The first of these that applies decides it:
@@ -96,7 +115,8 @@ order found. The first of these that applies decides it:
 4. A line for each of its links would pass `line_limit`: it has no room. A later node may still fit.
 5. Otherwise it's expanded.
 
-What only closed nodes lead to isn't shown. `placement` and `preferred_parents` never change what's shown.
+What only closed nodes lead to isn't shown. `placement`, `preferred_parents` and `roots_at_top` never
+change what's shown.
 
 ## Speed
 Nothing is recursive, so no depth runs out of stack. Time is linear in the number of links seen, at
@@ -110,6 +130,10 @@ outline's depth:
 - **Drawing,** since each line is indented by its depth. First appearances can nest very deeply where
   there are many loops: 10,000 nodes with four random links each drew 760 MB, and 3 MB with
   `:shallowest`.
+
+`roots_at_top` adds one pass over the roots. But it can make an outline deeper, so a depth limit that
+had no homes to move may now have some, at the cost above. On 100,000 nodes that were arranged to do
+that, with a limit of 10,000, a call went from 0.1 seconds to 24.
 
 ## What's proved
 For `unfold`, with any options:
@@ -130,11 +154,16 @@ For `unfold`, with any options:
   links could put it there, without passing the depth limit or giving up an earlier preference that
   this one honors.
 - `overruled` has the preferences that weren't honored and no others, each with the right reason.
+- With `roots_at_top`, an expanded root's home is the first of its top-level lines, unless it's under
+  its preferred parent.
+- With and without `roots_at_top`, the outline has the same nodes and links and the same number of
+  lines, and the same nodes are closed, with the same reasons and counts.
 - `home_of` finds a node's home, and returns none only if it has none.
 
 `upside_down` returns none exactly when the roots don't reach the target. Otherwise all of the above
-holds, with the target as the only root, and the links that the roots reach turned around. A node's
-parents are listed once for each link, and none comes before one that's nearer to the roots.
+holds, apart from `roots_at_top`, with the target as the only root, and the links that the roots reach
+turned around. A node's parents are listed once for each link, and none comes before one that's nearer
+to the roots.
 
 Neither call panics, and once the structure has been explored, placing the homes and writing the lines
 always ends. No rule rests on a check at run time. `stet add` mentions two calls of `panic`, which are
@@ -144,8 +173,9 @@ proved never to be reached.
 - They're checked for nodes that are Ints and Texts, with the child functions in proved.stet, demo/
   and test/. One of those looks a node up in any Map, so it covers every finite structure. They don't
   cover a child function that uses ports or changes something.
-- That a whole call never panics is proved for that Map. Your own child function can still panic, and
-  memory can run out, as it will if the structure is endless and has no limit.
+- That a whole call never panics, and that `roots_at_top` only moves homes, are proved for that Map.
+  Your own child function can still panic, and memory can run out, as it will if the structure is
+  endless and has no limit.
 
 The claims are in outlines.stet and proved.stet, and their words are defined in rules.stet and
 reach.stet. You don't have to read or trust proofs/.
@@ -153,7 +183,8 @@ reach.stet. You don't have to read or trust proofs/.
 ### What's only tested
 - Which nodes get the room when not all of them fit, and that placement and preferences don't change that.
 - That a limit makes the call end on an endless structure.
-- Which appearance becomes the home when no preference decides it.
+- Which appearance becomes the home when neither a preference nor `roots_at_top` decides it.
+- That `roots_at_top` doesn't change which preferences are honored.
 - The order of `lines`, of `overruled`, and of parents that are equally near to the roots.
 - That `overruled` lists a preference only once.
 - That the child function is called once for each shown node (upside down, each reachable one) and for
@@ -161,5 +192,5 @@ reach.stet. You don't have to read or trust proofs/.
 - Drawing and speed.
 
 The tests compare it with a slow model, on generated structures of up to 80 nodes with depth limits
-of up to 30, with and without collapsed nodes and a line limit. test/large.stet runs a few shapes at
-200,000 nodes, and test/speed.stet times deep ones that it generates.
+of up to 30, with and without collapsed nodes, a line limit and `roots_at_top`. test/large.stet runs a
+few shapes at 200,000 nodes, and test/speed.stet times deep ones that it generates.

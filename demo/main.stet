@@ -27,6 +27,12 @@ fn main() {
   folded = Set<Text>.of(["web"])
   show("With web collapsed:", unfold(roots, name => dependencies(name), collapsed: folded))
 
+  asked_for: List<Text> = ["shop", "database"]
+  show(
+    "With database kept at the top:",
+    unfold(asked_for, name => dependencies(name), roots_at_top: true),
+  )
+
   // Only web leads to templates, so web can't be put under it.
   wishes = Map<Text, Text>.of_pairs([("log", "pool"), ("web", "templates")])
   preferred = unfold(roots, name => dependencies(name), preferred_parents: wishes)
