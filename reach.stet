@@ -105,9 +105,6 @@ pub proof fn has_a_route<Node: Owned, E>(
 ) {
   require is_route_to(route, node, roots, children), route.nodes.size <= links + 1
   claim is_within(node, links, roots, children), is_reachable(node, roots, children)
-
-  unfold is_within(node, links, roots, children)
-  unfold is_reachable(node, roots, children)
 }
 
 pub proof fn route_goes_on<Node: Owned, E>(
@@ -135,7 +132,4 @@ pub proof fn route_goes_on<Node: Owned, E>(
       children,
     )
   }
-
-  unfold is_within(parent, links - 1, roots, children)
-  unfold is_reachable(parent, roots, children)
 }

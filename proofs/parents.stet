@@ -141,6 +141,7 @@ pub proof fn upward_routes_match<Node: Copy + Owned, E>(
   claim is_within(node, links, [target], parents_of)
     == leads_down_within(node, target, links, roots, children)
 
+  // The upturned links are the reachable links, turned around.
   prove every child: Node {
     every parent: Node { is_mirrored(child, parent, roots, children, parents_of) }
   } by {

@@ -50,8 +50,6 @@ pub proof fn nothing_near_is_missed<Node: Key + Owned, E>(
   } by {
     route_is_found(explored, route, node, route.nodes.size - 1, roots, children)
   }
-
-  unfold is_within(node, links, roots, children)
 }
 
 proof fn route_is_found<Node: Key + Owned, E>(
@@ -89,10 +87,6 @@ proof fn child_is_found<Node: Key + Owned, E>(
   require number != top, not explored.structure.is_closed(number)
 
   claim lists(explored.structure.children[number], explored.number_of(node))
-
-  prove identical(explored.nodes.key_at(number - 1), parent)
-  prove children(parent) returns found
-    and are_numbers(explored.nodes, explored.structure.children[number], found)
 }
 
 pub proof fn finds_what_is_reachable<Node: Key + Owned, E>(
@@ -114,6 +108,4 @@ pub proof fn finds_what_is_reachable<Node: Key + Owned, E>(
   } by {
     route_is_found(explored, route, node, route.nodes.size - 1, roots, children)
   }
-
-  unfold is_reachable(node, roots, children)
 }
