@@ -150,9 +150,9 @@ For `unfold`, with any options:
 - Every pointer leads to its own node's home, with all of that node's links under it.
 - A pointer is a loop exactly when you can get back to it, by going down and following pointers. So
   following repeats never takes you in a circle.
-- If a node is expanded, but not under its preferred parent, then no outline of the same roots and
-  links could put it there, without passing the depth limit or giving up an earlier preference that
-  this one honors.
+- A preferred parent is honored if the node is expanded and the outline shows that link. The only
+  exception is when that, along with the earlier preferences that are honored, would cut a node off
+  from the roots or push one past the depth limit.
 - `overruled` has the preferences that weren't honored and no others, each with the right reason.
 - With `roots_at_top`, an expanded root's home is the first of its top-level lines, unless it's under
   its preferred parent.
@@ -165,16 +165,16 @@ holds, apart from `roots_at_top`, with the target as the only root, and the link
 turned around. A node's parents are listed once for each link, and none comes before one that's nearer
 to the roots.
 
-Neither call panics, and once the structure has been explored, placing the homes and writing the lines
-always ends. No rule rests on a check at run time. `stet add` mentions two calls of `panic`, which are
-proved never to be reached.
+Neither call panics, and no rule rests on a check at run time. `stet add` warns of some places that
+could panic, but these two calls are proved never to panic there.
 
 ### Where the proofs stop
-- They're checked for nodes that are Ints and Texts, with the child functions in proved.stet, demo/
-  and test/. One of those looks a node up in any Map, so it covers every finite structure. They don't
-  cover a child function that uses ports or changes something.
-- That a whole call never panics, and that `roots_at_top` only moves homes, are proved for that Map.
-  Your own child function can still panic, and memory can run out, as it will if the structure is
+- **They don't say that a call ends.** Placing the homes and writing the lines are proved to end, but
+  exploring the structure, which comes first, isn't.
+- They cover every finite structure whose nodes are Texts and whose links are looked up in a Map. Other
+  types of node and other child functions run the same code, but aren't proved in general. That includes
+  a child function that uses ports or changes something.
+- Your own child function can still panic, and memory can run out, as it will if the structure is
   endless and has no limit.
 
 The claims are in outlines.stet and proved.stet, and their words are defined in rules.stet and
@@ -182,8 +182,9 @@ reach.stet. You don't have to read or trust proofs/.
 
 ### What's only tested
 - Which nodes get the room when not all of them fit, and that placement and preferences don't change that.
-- That a limit makes the call end on an endless structure.
-- Which appearance becomes the home when neither a preference nor `roots_at_top` decides it.
+- That exploring ends: on a finite structure, even one with loops, and on an endless one with a limit.
+- That `placement` puts a home at the node's first or shallowest appearance, and that a depth limit
+  moves it up only as far as it must.
 - That `roots_at_top` doesn't change which preferences are honored.
 - The order of `lines`, of `overruled`, and of parents that are equally near to the roots.
 - That `overruled` lists a preference only once.
