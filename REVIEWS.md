@@ -45,3 +45,67 @@ also to n + 2. It has 150,000 links. Homes are placed by first appearance unless
 6. **A label can pass for part of the drawing.** A leaf labeled `shop (repeat, see line 1)` is drawn just
    like a pointer, and a line break just like the six characters `\u000a`. That only matters where a
    stranger chooses the labels.
+
+## 2027-01-08, a second review, at 8754cb9
+**One bug:** nodes that hold their own children can take minutes, or run out of stack. No outline was
+wrong.
+
+### What was tried
+Just what the review above left out, from a program that added the package with `stet add`.
+- 158,304 calls against a search of every possible choice of homes, which shares no method with the
+  package. They had every structure of three nodes without doubled links, and 60,000 random ones of up to
+  eight, with all the options, both ways up. All agreed, both natively and as JavaScript.
+- Nodes that are large, or that hold other nodes. Keys that are long and alike, or far apart.
+- Ten million links (9 seconds, 1.9 GB), a complete graph and an endless grid. Large inputs as
+  JavaScript and in a development build. Preferences that conflict, with `:shallowest`.
+- Every Unicode character as a label. A call in a constant, in another call's child function, and in 64
+  tasks. Unfolding an outline's own lines, which gave the same outline.
+
+### The bug
+**Nodes that hold their children by `Frozen` take exponential time, and overflow the stack in
+JavaScript.** That's Stet's usual way to share a value. Here's a history of 63 commits, 31 of them merges:
+```stet
+data Commit { id: Int, parents: List<Frozen<Commit>> }
+
+var all: List<Frozen<Commit>> = [Frozen.of(Commit { id: 0, parents: [] })]
+for id in 1..63 {
+  var parents: List<Frozen<Commit>> = [all[id - 1]]
+  if id % 2 == 0 { parents.push(all[id - 2]) }
+  all.push(Frozen.of(Commit { id, parents }))
+}
+
+outline = outlines.unfold([all[62]], commit => commit.parents)
+```
+The right answer is 94 lines, at once. README.md allows a node of "any type that can be a Map's key and
+owns its data", and says that time is linear in the links seen, and that "no depth runs out of stack".
+- It took **155 seconds**, and each further merge doubles that. With 55 commits it took 10, even with
+  `line_limit: 40`.
+- Without the merges, a chain of 100,000 commits took **112 seconds**.
+- Built with `stet build --js` and run in node, a chain of 3,000 **stopped the program**, with "The
+  recursion is too deep". One of 2,000 worked.
+
+With the ids as nodes, these histories each took under half a second. A plain Set of the 55 commits is
+slow too (4 seconds), but nothing in README.md warns a caller away from such nodes.
+
+### For the owner to decide
+Worst first. The six above still stand.
+
+1. **Upside down, memory can grow with the square of a node's links.** Let the nodes be records
+   `Package { name, needs: List<Text> }`, where app needs 10,000 packages that each need libc. Upside down
+   from libc, the 20,001 lines took **3.9 GB** and 4 seconds, and half as many took 1 GB. Right way up, or
+   with the names as nodes, they took 13 MB.
+2. **Conflicting preferences can cost more than the README's 20 seconds, even with `:shallowest`.** In a
+   chain of 100,000 nodes that's linked both ways, let each prefer the next. That took **94 seconds**,
+   against 0.03 with no preferences. They needn't conflict with each other, either. In the first review's
+   history, let each node prefer the one before it, with a depth limit of 75,000. That took 38 seconds,
+   against 0.06 without the limit and 0.04 without the preferences.
+3. **A depth limit is slow on an ordinary endless structure too,** and not just on the contrived shape
+   above. On a grid where each cell leads to its four neighbors, a limit of 500 gives two million lines.
+   They took 49 seconds by first appearance, and 0.3 with `:shallowest`.
+4. **Deleting one preference can change which of two others wins.** Their rank is the Map's order, which
+   `swap_remove` changes. Take the links 0 → 1, 2; 1 → 2, 3; 2 → 1, and the preferences 9 under 0, 2
+   under 1, and 1 under 2. After `swap_remove(9)`, 1 is under 2, where 2 was under 1. README.md speaks of
+   deleting preferences, but doesn't say to use `retain`, which keeps the order.
+5. **A drawing escapes more than the control characters that NOTES.md names.** It also escapes the line
+   and paragraph separators, 128 private-use characters and the marks of direction. So a Hebrew or Arabic
+   label with a right-to-left mark shows `\u200f`.
