@@ -70,8 +70,9 @@ Console.print(kept.draw(name => name))
 ```
 
 demo/main.stet shows the other options. A node can be of any type that can be a Map's key and owns
-its data. `unfold` calls the child function once for each node that's shown, and `upside_down` once for
-each that the roots reach. It may use ports, and if it fails, so does the call.
+its data, but **a good node is small, like an id or a name, and doesn't hold its links** (see
+[Records](#records)). `unfold` calls the child function once for each node that's shown, and
+`upside_down` once for each that the roots reach. It may use ports, and if it fails, so does the call.
 
 | Call | What it returns |
 |-|-|
@@ -118,10 +119,82 @@ order found. The first of these that applies decides it:
 What only closed nodes lead to isn't shown. `placement`, `preferred_parents` and `roots_at_top` never
 change what's shown.
 
+## Records
+A node is hashed, compared and copied whole for each link to it, and each of its lines holds a copy.
+Hashing and comparing recurse through all that it holds, even behind a `Frozen`, once for each route.
+So a record that holds its links can take minutes or gigabytes, or run out of stack, whatever the limits
+are. Use its id as the node, and look the record up.
+
+For records that hold each other, keep each one as it's found:
+```stet
+import local/outlines
+
+data Commit { id: Int, title: Text, parents: List<Frozen<Commit>> }
+
+// Fills `commits` with each commit that's shown, by its id.
+fn history(head: Frozen<Commit>, edit commits: Map<Int, Frozen<Commit>>) -> outlines.Outline<Int> {
+  commits[head.id] = head
+  outlines.unfold([head.id], id => {
+    commit = copy commits[id]
+    for parent in commit.parents { commits[parent.id] = parent }
+    commit.parents.map(parent => parent.id)
+  })
+}
+
+fn main() {
+  start = Frozen.of(Commit { id: 0, title: "Start", parents: [] })
+  fix = Frozen.of(Commit { id: 1, title: "Fix a bug", parents: [start] })
+  merge = Frozen.of(Commit { id: 2, title: "Merge the fix", parents: [fix, start] })
+
+  var commits = Map<Int, Frozen<Commit>>()
+  outline = history(merge, edit commits)
+  Console.print(outline.draw(id => commits[id].title))
+}
+```
+```text
+1  Merge the fix
+2  ├─ Fix a bug
+3  │  └─ Start
+4  └─ Start (repeat, see line 3)
+```
+
+For records that name each other, index them first:
+```stet
+import local/outlines
+
+data Package { name: Text, needs: List<Text> }
+
+fn users_of(target: Text, root: Text, packages: [Package]) -> outlines.Outline<Text>? {
+  by_name = Map.of(packages, package => (package.name, package))
+  outlines.upside_down(target, [root], name => by_name[name].needs)
+}
+
+fn main() {
+  packages = [
+    Package { name: "app", needs: ["web", "log"] },
+    Package { name: "web", needs: ["libc"] },
+    Package { name: "log", needs: ["libc"] },
+    Package { name: "libc", needs: [] },
+  ]
+
+  if users_of("libc", "app", packages) is some(outline) {
+    Console.print(outline.draw(name => name))
+  }
+}
+```
+```text
+1  libc
+2  ├─ web
+3  │  └─ app
+4  └─ log
+5     └─ app (repeat, see line 3)
+```
+
 ## Speed
-Nothing is recursive, so no depth runs out of stack. Time is linear in the number of links seen, at
-about a second for each million, and `home_of` is one lookup. Three things also grow with the
-outline's depth:
+**These promises are for small nodes that don't hold their links** (see [Records](#records)), and leave
+out what your own functions cost. No depth runs out of stack. Time and memory are linear in the number
+of links seen, at about a second for each million, and `home_of` is one lookup. Three things also grow
+with the outline's depth:
 - **Conflicting preferences.** With 100,000 nodes and a random preference for each, an outline that's
   15 levels deep took 2 seconds, and one that's 2,000 deep took 20.
 - **A depth limit that moves homes up,** with `:first_appearance`. A history of 100,000 commits took
@@ -175,7 +248,7 @@ could panic, but these two calls are proved never to panic there.
   types of node and other child functions run the same code, but aren't proved in general. That includes
   a child function that uses ports or changes something.
 - Your own child function can still panic, and memory can run out, as it will if the structure is
-  endless and has no limit.
+  endless and has no limit. So can the stack, if a node holds other nodes.
 
 The claims are in outlines.stet and proved.stet, and their words are defined in rules.stet and
 reach.stet. You don't have to read or trust proofs/.
@@ -194,4 +267,5 @@ reach.stet. You don't have to read or trust proofs/.
 
 The tests compare it with a slow model, on generated structures of up to 80 nodes with depth limits
 of up to 30, with and without collapsed nodes, a line limit and `roots_at_top`. test/large.stet runs a
-few shapes at 200,000 nodes, and test/speed.stet times deep ones that it generates.
+few shapes at 200,000 nodes, and test/speed.stet times deep ones that it generates. test/readme.py
+runs this page's whole programs, natively and as JavaScript, and gives those for records large inputs.

@@ -1,5 +1,9 @@
 // Unfolds a structure with shared nodes and loops into a finite outline. Each node is expanded in
 // one place, its home, and its other appearances point there.
+//
+// A good node is small, like an id or a name, and doesn't hold its links. It's hashed, compared and
+// copied whole for each link to it, so README.md's promises about time, memory and stack are only
+// for such nodes. Its section Records shows how to outline larger ones by their ids.
 
 pub module
 
@@ -70,7 +74,8 @@ pub type Outline<Node: Key + Owned> {
 pub Outline is Equal
 
 // Returns the outline of all that the roots lead to. It calls `children` once for each node that's
-// shown, and for no other, and fails only if that does.
+// shown, and for no other, and fails only if that does. A node should be small, like an id or a
+// name, and not hold its links.
 //
 // With a `depth_limit`, it shows only nodes within that many links of a root, and every home is
 // high enough for them all to fit. Nothing farther is explored, so the structure may be endless.
@@ -242,10 +247,10 @@ fn outline_of<Node: Key + Copy + Owned>(
 // The target is its only root, and under each node are that node's parents, nearest to the roots
 // first.
 //
-// The options are as for `unfold`, and apply to the outline that's returned. So depth counts from
-// the target, a preferred parent is one of the node's children, and a closed line counts its node's
-// links from parents. The whole structure is explored whatever the options are, so it can't be
-// endless.
+// A node should be small, as for `unfold`. The options are as they are there too, and apply to the
+// outline that's returned. So depth counts from the target, a preferred parent is one of the node's
+// children, and a closed line counts its node's links from parents. The whole structure is explored
+// whatever the options are, so it can't be endless.
 pub fn upside_down<Node: Key + Copy + Owned, E>(
   target: Node,
   roots: [Node],

@@ -35,7 +35,7 @@ fn main() {
 }
 """
 
-# App needs 10,000 packages, and so is on 10,000 lines. Only a native build heeds the memory limit.
+# App needs 10,000 packages, and so is on 10,000 lines. Only a native build can limit its memory.
 PACKAGES = """
 fn report() -> Text {
   names = List.filled_by(10_000, at => "package {at}")
@@ -61,11 +61,15 @@ def run(folder, *command, seconds=300):
     return done.stdout
 
 
-def verify(app, program, expected):
+def verify(app, program, expected, on_the_web=True):
     (app / "src/main.stet").write_text(program)
     run(app, "stet", "build", "src/main.stet", "-o", "native")
-    run(app, "stet", "build", "src/main.stet", "--js", "web")
-    for command in (["./native"], ["node", "web/main.js"]):
+    commands = [["./native"]]
+    if on_the_web:
+        run(app, "stet", "build", "src/main.stet", "--js", "web")
+        commands.append(["node", "web/main.js"])
+
+    for command in commands:
         printed = run(app, *command, seconds=30)
         assert printed.rstrip("\n") == expected.rstrip("\n"), f"{command} printed:\n{printed}"
 
@@ -92,4 +96,4 @@ with tempfile.TemporaryDirectory() as folder:
     commits = without_main(programs, "data Commit") + COMMITS
     verify(app, commits, "94 63 31\n3000 3000 0\n149999 100000 49999")
     packages = "import tasks\n" + without_main(programs, "data Package") + PACKAGES
-    verify(app, packages, "20001 package 0 9999")
+    verify(app, packages, "20001 package 0 9999", on_the_web=False)
