@@ -31,3 +31,9 @@ test "a label can't forge a line or control the terminal" {
   drawing = unfold([1], _ => []).draw(_ => "café\n2  \u{1b}[2J")
   expect drawing == "1  café\\u000a2  \\u001b[2J\n"
 }
+
+test "the marks of direction are drawn as they are, but not an override or an isolate" {
+  marks = "\u{200e}\u{200f}\u{61c}"
+  drawing = unfold([1], _ => []).draw(_ => "a{marks}\u{202e}\u{2066}\u{2028}\nb")
+  expect drawing == "1  a{marks}\\u202e\\u2066\\u2028\\u000ab\n"
+}
