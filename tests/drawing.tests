@@ -37,3 +37,20 @@ test "the marks of direction are drawn as they are, but not an override or an is
   drawing = unfold([1], _ => []).draw(_ => "a{marks}\u{202e}\u{2066}\u{2028}\nb")
   expect drawing == "1  a{marks}\\u202e\\u2066\\u2028\\u000ab\n"
 }
+
+// The characters that README.md lists as escaped.
+fn is_listed(code: Int) -> Bool {
+  code is 0..=0x1f | 0x7f..=0x9f | 0x2028..=0x202e | 0x2066..=0x2069 | 0x10fe80..=0x10feff
+}
+
+test "of all the characters there are, just the listed ones are escaped" {
+  outline = unfold([1], _ => [])
+  var wrong = List<Text>()
+  for code in 0..=0x10ffff {
+    char = Char.of(u32(code)) else continue
+    shown = if is_listed(code) { "\\u{code.hex(4)}" } else { "{char}" }
+    if outline.draw(_ => "{char}") != "1  {shown}\n" { wrong.push(code.hex(4)) }
+  }
+
+  expect wrong == []
+}
