@@ -54,5 +54,5 @@
 - A root or a child that's listed twice is two links, and gets two lines or counts twice as hidden.
 - Upside down, a node's parents are listed nearest to the roots first, and a parent that the roots
   don't reach is left out. No option changes either, and a closed line counts its links from parents.
-- Only a label's control characters are escaped in a drawing, as in `\u000a`. So a label can look like a
-  branch, a remark or an escape.
+- A drawing escapes only the characters that README.md lists. So a label can look like a branch, a
+  remark or an escape.

@@ -93,6 +93,14 @@ A preference's reason is `:no_home` if its node isn't expanded, `:no_link` if th
 that link, or `:would_cut_off`. **`:no_link` means that the link is really absent only when the parent
 has a home.** Otherwise it may just be hidden, so check `home_of(parent)` before you delete a preference.
 
+`draw` escapes just these characters in a label, each as `\u` and its code in hex, as in `\u000a`:
+- The control characters, U+0000 to U+001F and U+007F to U+009F.
+- The line and paragraph separators, U+2028 and U+2029.
+- The embeddings and overrides of direction, U+202A to U+202E, and the isolates, U+2066 to U+2069.
+- U+10FE80 to U+10FEFF, which Stet uses for the bytes of a file name that aren't UTF-8.
+
+The three marks of direction, U+200E, U+200F and U+061C, are drawn as they are.
+
 ## Options
 Both calls take these, apart from `roots_at_top`, which `upside_down` has no need of. For `upside_down`
 they apply to the upturned outline, so depth counts from the target, a preferred parent is one of the

@@ -2,7 +2,9 @@
 part of outlines
 
 // Returns the outline as a tree, with its lines numbered from 1 so that pointers can refer to them.
-// A label's control characters are escaped, since one could forge a line or upset a terminal.
+// A label's control characters, line and paragraph separators, and embeddings, overrides and
+// isolates of direction are escaped, since one could forge a line or upset a terminal. So are the
+// stand-ins for a file name's invalid bytes. The marks of direction aren't.
 pub fn Outline.draw(self, label: fn(Node) -> Text) -> Text {
   number_width = "{@lines.size}".size
 
@@ -42,7 +44,7 @@ fn remark(kind: Kind, hidden: Size) -> Text {
 fn escaped(label: Str) -> Text {
   var output = ""
   for char in label.chars {
-    if char.is_unsafe_to_print() {
+    if char.is_unsafe_to_print() and not is_direction_mark(char) {
       output.add("\\u{Int(char).hex(4)}")
     } else {
       output.push_char(char)
@@ -51,3 +53,7 @@ fn escaped(label: Str) -> Text {
 
   output
 }
+
+// Hebrew and Arabic text needs these. Each acts as an unseen letter, and opens nothing that would
+// have to be closed.
+fn is_direction_mark(char: Char) -> Bool { char is '\u{200e}' | '\u{200f}' | '\u{61c}' }
