@@ -1,15 +1,7 @@
 # Notes
 
 ## Open questions
-- **Should keeping the roots at the top beat a root's own preferred parent?** The request for that
-  option says that every expanded root has its home on its own line, but SPEC.md and rule 5 say that a
-  preferred parent is honored, and the request doesn't mention them. So for now the preference wins, for
-  that root alone. To have it at the top, leave its preference out. If the option should win, rule 5
-  needs an exception, and `overruled` a new reason.
-- **Does the time that this option may add include a depth limit's?** The option itself is linear. But
-  it can deepen an outline past a depth limit that it used to fit, and moving homes up by first
-  appearance isn't linear, with or without it (see Speed in README.md). For now that counts as the
-  limit's cost, and homes still move only as far as they must.
+None.
 
 ## Rules that must always hold
 1. Everything I can reach through expanded nodes is shown, and is either closed or expanded exactly once.
@@ -48,9 +40,13 @@
   link gets no reason of its own, so the link is known to be absent only when the parent has a home.
 - By default, a root is placed like any other node. By first appearance, one that an earlier root leads
   to is expanded there, and its own line is a pointer.
-- With the roots kept at the top, an expanded root's home is the first of its top-level lines, unless its
-  preferred parent is honored. Its other lines point there, even earlier ones. The other nodes are
-  placed by the usual rules, in the outline as it then reads, and the same preferences are honored.
+- With the roots kept at the top, an expanded root's home is the first of its top-level lines. Its other
+  lines point there, even earlier ones. The other nodes are placed by the usual rules, in the outline as
+  it then reads.
+- A root's preferred parent beats keeping the roots at the top, for that root alone. The same
+  preferences are honored with that option on or off.
+- The time taken to move homes up is the depth limit's cost, even where keeping the roots at the top
+  made the outline deeper.
 - A root or a child that's listed twice is two links, and gets two lines or counts twice as hidden.
 - Upside down, a node's parents are listed nearest to the roots first, and a parent that the roots
   don't reach is left out. No option changes either, and a closed line counts its links from parents.
