@@ -1,0 +1,61 @@
+// Draws deep structures, and times the calls in which many homes can't go where they first would.
+// Each call has 10 seconds of CPU time, and needs less than a fifth of that.
+import outlines { Outline, Placement, unfold, upside_down }
+import random
+import tasks
+import ./shapes { Branching, draw_links }
+
+const size = 100_000
+
+data Case { seed: u64, branching: Branching, depth_limit: Size? }
+
+type Problem = too_slow(Case) | wrong_answer(Case)
+
+fn in_time<R: Copy + Owned>(case: Case, work: concurrent fn() -> R) -> R {
+  tasks.isolated(limits: tasks.Limits { cpu: :total(10s) }, f: work) catch tasks.StopReport(_) {
+    fail Problem.too_slow(case)
+  }
+}
+
+fn depth_of(outline: Outline<Int>) -> Size { outline.lines.map(line => line.depth).max() else 0 }
+
+// Wherever the homes are, there are as many lines as when they're shallowest, and all of them fit.
+fn verify(case: Case, outline: concurrent fn(Placement) -> Outline<Int>) {
+  first = in_time(case, () => outline(:first_appearance))
+  shallowest = in_time(case, () => outline(:shallowest))
+  if first.lines.size != shallowest.lines.size
+      or first.overruled != shallowest.overruled
+      or depth_of(first) > (case.depth_limit else size) {
+    fail Problem.wrong_answer(case)
+  }
+}
+
+// One limit cuts the structure short, one just fits it, and one leaves some room to spare.
+fn verify_depth_limits(seed: u64, branching: Branching, links: [List<Int>]) {
+  least = depth_of(unfold([0], node => links[node], :shallowest))
+  for depth_limit in [least * 3 / 4, least, least * 11 / 10] {
+    case = Case { seed, branching, depth_limit }
+    verify(case, placement => unfold([0], node => links[node], placement, depth_limit))
+  }
+
+  roots = List.filled_by(4, at => at * size / 4)
+  short = Case { seed, branching, depth_limit: least / 4 }
+  verify(short, placement => {
+    unfold(roots, node => links[node], placement, short.depth_limit, roots_at_top: true)
+  })
+
+  verify(short, placement => {
+    upside_down(size - 1, [0], node => links[node], placement, short.depth_limit)
+      else panic("the root leads to every node")
+  })
+}
+
+fn main() {
+  for seed in 0..2 {
+    var rng = random.new(u64(seed))
+    for branching in Branching.all {
+      links = draw_links(edit rng, size, branching)
+      verify_depth_limits(u64(seed), branching, links)
+    }
+  }
+}

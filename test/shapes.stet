@@ -1,0 +1,28 @@
+// Draws deep, narrow structures of any size, like the histories of projects. The root is node 0.
+import random
+
+// The nodes are split into runs, in which each leads to the next and to others nearby. A `:single`
+// run is the whole structure. Otherwise the runs all start at the root, or each forks into two.
+pub type Branching = single | side_by_side | forking
+
+pub fn draw_links(edit rng: random.Rng, size: Int, branching: Branching) -> List<List<Int>> {
+  runs = if branching is :single { 1 } else { 3 + rng.below(5) }
+  length = size.ceil_div(runs)
+  span = 2 + rng.below(3)
+  has_loops = rng.below(2) == 0
+
+  List.filled_by(size, node => {
+    run = node / length
+    var links: List<Int> = [node + 1, node + 1 + rng.below(span)]
+    if has_loops { links.push(node - rng.below(span)) }
+    links.retain(child => child >= 0 and child / length == run)
+    if branching is :side_by_side and node == 0 {
+      links.extend(List.filled_by(runs - 1, other => (other + 1) * length))
+    } else if branching is :forking and (node + 1) % length == 0 {
+      links.extend([(run * 2 + 1) * length, (run * 2 + 2) * length])
+    }
+
+    rng.shuffle(edit links)
+    links.filter(child => child < size)
+  })
+}
