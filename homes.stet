@@ -2,6 +2,7 @@
 
 part proofs/homes
 
+import ./appearances { pin_first_appearances }
 import ./pins { Pins }
 import ./structure { Link, Plan, Structure, are_for_different_nodes, lists, top }
 
@@ -58,15 +59,16 @@ fn by_first_appearance(structure: Structure, take pins: Pins) -> List<Size?> {
   proved require pins.is_ready(), pins.is_for(structure)
   claim structure.allows_parents(result), keeps_pins(result, pins)
 
-  // Heeding the limit can move all that's below a node, for each node that's placed. So that's only
-  // done if the outline doesn't fit without it.
-  places = first_places(structure, edit pins, heeds_limit: false)
+  // Heeding the limit costs more, so that's only done if the outline doesn't fit without it.
+  places = first_places(structure, pins)
   if places.fit(structure) {
     proof depths_give_a_plan(structure, places.parents, places.depths)
     return places.parents
   }
 
-  first_places(structure, edit pins, heeds_limit: true).parents
+  // This pins every node, which leaves by_depth just one parent to find for each.
+  pin_first_appearances(structure, edit pins)
+  by_depth(structure, pins)
 }
 
 // Each node's parent, and the depth of its home there.
@@ -85,14 +87,11 @@ fn Places.fit(self, structure: Structure) -> Bool {
   true
 }
 
-// Reads the links in order, and places each node by the first that it may use.
-fn first_places(structure: Structure, edit pins: Pins, heeds_limit: Bool) -> Places {
+// Reads the links in order, and places each node by the first that's open, however deep.
+fn first_places(structure: Structure, pins: Pins) -> Places {
   proved require pins.is_ready(), pins.is_for(structure)
-  claim pins.is_ready(), pins.is_for(structure)
-  claim only_adds_pins(structure, old pins, pins), keeps_pins(result.parents, old pins)
-  claim are_nested(structure, result.parents, result.depths)
+  claim keeps_pins(result.parents, pins), are_nested(structure, result.parents, result.depths)
   claim every node in 0..result.parents.size { is_placed(result.parents, node) }
-  claim if heeds_limit { structure.allows_parents(result.parents) }
 
   var parents = List<Size?>.filled(structure.children.size, none)
   var depths = List.filled(structure.children.size, -1)
@@ -101,15 +100,14 @@ fn first_places(structure: Structure, edit pins: Pins, heeds_limit: Bool) -> Pla
   var waiting = List<Link>()
   push_links(edit waiting, structure, top)
   while waiting.last() is some(link) {
-    invariant only_adds_pins(structure, old pins, pins)
-    invariant are_nested(structure, parents, depths), agree_with_pins(parents, pins, heeds_limit)
+    invariant are_nested(structure, parents, depths), agree_with_pins(parents, pins)
     invariant are_waiting(structure, parents, pins, waiting)
     decreases (parents.size - placed_count(parents), waiting.size)
 
-    spec (pins_before, parents_before, waiting_before) = (pins, parents, waiting)
+    spec (parents_before, waiting_before) = (parents, waiting)
     _ = waiting.pop()
-    if parents[link.node] is not none or not may_place(structure, edit pins, link, heeds_limit) {
-      proof passes_over(structure, parents, pins_before, pins, waiting_before)
+    if parents[link.node] is not none or not pins.is_open(link.parent, link.node) {
+      proof passes_over(structure, parents, pins, waiting_before)
       continue
     }
 
@@ -117,39 +115,14 @@ fn first_places(structure: Structure, edit pins: Pins, heeds_limit: Bool) -> Pla
     parents[link.node] = link.parent
     depths[link.node] = depths[link.parent] + 1
     push_links(edit waiting, structure, link.node)
-    proof goes_down(structure, parents_before, pins_before, pins, waiting_before, waiting)
+    proof goes_down(structure, parents_before, pins, waiting_before, waiting)
   }
 
   prove every node in 0..parents.size { is_placed(parents, node) } by {
     is_reached(structure, parents, pins, node)
   }
 
-  proof if heeds_limit { pins_give_a_plan(structure, parents, pins) }
-
   Places { parents, depths }
-}
-
-// Whether the link's node can have its home under that parent. If the limit is heeded, this also
-// pins it there.
-inline fn may_place(structure: Structure, edit pins: Pins, link: Link, heeds_limit: Bool) -> Bool {
-  proved require pins.is_ready(), pins.is_for(structure), structure.has_link(link)
-  claim pins.is_ready(), pins.is_for(structure), pins.has_narrowed_from(old pins)
-  claim if result {
-    (old pins).opens(link.parent, link.node)
-  } else {
-    is_closed(pins, link.parent, link.node)
-  }
-
-  claim every node in 0..structure.children.size {
-    pins.pin(node)
-      == if result and heeds_limit and node == link.node {
-        link.parent
-      } else {
-        (old pins).pin(node)
-      }
-  }
-
-  pins.is_open(link.parent, link.node) and (not heeds_limit or pins.try_settle(link))
 }
 
 inline fn push_links(edit waiting: List<Link>, structure: Structure, parent: Size) {

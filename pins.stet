@@ -5,7 +5,7 @@
 // links. This keeps each node's least depth along those open links. A new pin only recomputes the
 // depths that relied on a link that it closes, as in Ramalingam and Reps's shortest path algorithm.
 
-part proofs/pins
+part drafts, proofs/pins
 
 import ./structure { Link, Plan, Structure, are_for_different_nodes, lists, top }
 
@@ -32,6 +32,9 @@ pub type Pins { nodes: List<Node> }
 
 // A node and its depth.
 data Level { node: Size, depth: Int }
+
+// What came of trying some pins. `cost` counts the nodes that it moved, and the links to them.
+pub data Trial { is_pinned: Bool, cost: Size }
 
 pub fn Pins.new(structure: Structure) -> Pins {
   claim result.is_ready(), result.is_for(structure), result.has_all_its_room(structure)
@@ -96,7 +99,7 @@ internal fn Pins.pin_in_order(edit self, links: [Link]) {
 
     batch = links[done..].first_items(batch_size)
     spec before = @nodes
-    if @try_pin(batch) {
+    if @try_pin(batch).is_pinned {
       proof batch_is_decided(old @nodes, before, @nodes, links, done, batch)
       done += batch.size
       batch_size = batch.size * 2
@@ -120,39 +123,17 @@ internal fn Pins.pin_roots(edit self) {
   _ = @try_pin(roots.map(node => Link { parent: top, node }))
 }
 
-// Pins an open link's node under its parent if every node still has a place afterward, and returns
-// whether it did. The parent and its ancestors must be pinned already, so that its depth is final.
-internal fn Pins.try_settle(edit self, link: Link) -> Bool {
-  proved require @is_ready(), @opens(link.parent, link.node)
-  claim @is_ready(), same_links(old @nodes, @nodes), @has_narrowed_from(old self)
-  claim every node in 0..@nodes.size {
-    @pin(node) == if result and node == link.node { link.parent } else { (old self).pin(node) }
-  }
-
-  claim result or @rules_out(link.parent, link.node)
-
-  depth = @nodes[link.parent].depth + 1
-  if depth > @nodes[link.node].deepest { return false }
-  if @try_pin([link]) { return true }
-
-  // No other parent at this depth could do better, so there's no need to try them.
-  spec before = @nodes
-  @nodes[link.node].deepest = depth - 1
-  proof stays_ready(before, @nodes)
-  false
-}
-
 // Pins all of the links or none of them.
-fn Pins.try_pin(edit self, links: [Link]) -> Bool {
+fn Pins.try_pin(edit self, links: [Link]) -> Trial {
   proved require @is_ready(), are_open(@nodes, links)
   proved require are_unpinned(@nodes, links) or move_nothing(@nodes, links)
   claim @is_ready(), same_room(old @nodes, @nodes)
-  claim if result {
+  claim if result.is_pinned {
     adds_pins(old @nodes, @nodes, links) and is_no_shallower(old @nodes, @nodes)
   }
 
-  claim result or (same_depths(old @nodes, @nodes) and are_impossible(old @nodes, links))
-  claim result or not move_nothing(old @nodes, links)
+  claim result.is_pinned or (same_depths(old @nodes, @nodes) and are_impossible(old @nodes, links))
+  claim result.is_pinned or not move_nothing(old @nodes, links)
 
   spec start = @nodes
   unsupported = @pin_all(links)
@@ -163,10 +144,11 @@ fn Pins.try_pin(edit self, links: [Link]) -> Bool {
   @reattach(detached)
   spec moved = @nodes
   proof depths_are_least(start, pinned, parted, moved, links, detached)
+  cost = @cost_of(detached)
   if detached.all(each => @nodes[each.node].depth <= @nodes[each.node].deepest) {
     @restore_supports(detached)
     proof success_is_settled(start, parted, moved, @nodes, links, detached)
-    return true
+    return Trial { is_pinned: true, cost }
   }
 
   proof refusal_is_forced(start, parted, moved, links, detached)
@@ -187,7 +169,18 @@ fn Pins.try_pin(edit self, links: [Link]) -> Bool {
   }
 
   proof stays_ready(start, @nodes)
-  false
+  Trial { is_pinned: false, cost }
+}
+
+fn Pins.cost_of(self, moved: [Level]) -> Size {
+  proved require every each in moved { each.node < @nodes.size }
+
+  var cost: Size = 0
+  for each in moved {
+    cost = min(cost + 1 + @nodes[each.node].parents.size, Size.max_items())
+  }
+
+  cost
 }
 
 // Returns the nodes that this leaves with no support.
@@ -508,26 +501,13 @@ pub spec fn Pins.knows(self, link: Link) -> Bool {
 
 pub spec fn Pins.opens(self, parent: Int, child: Int) -> Bool { leads(@nodes, parent, child) }
 
-// The child would have no room under this parent, now or later.
-pub spec fn Pins.rules_out(self, parent: Int, child: Int) -> Bool {
-  0 <= child < @nodes.size and @nodes[child].deepest <= @depth(parent)
-}
-
-pub spec fn Pins.has_narrowed_from(self, before: Pins) -> Bool {
-  is_no_shallower(before.nodes, @nodes)
-    and every at, node in @nodes { node.deepest <= before.nodes[at].deepest }
-}
-
 // A parent on the level above the node, whose link to it is open.
 pub spec fn Pins.supporter(self, structure: Structure, node: Int) -> Int {
   opaque
 
   require @is_ready(), @is_for(structure), 0 < node < structure.children.size
   claim 0 <= result < structure.children.size and lists(structure.children[result], node)
-  claim @opens(result, node),
-    not @rules_out(result, node),
-    0 <= @depth(node),
-    @depth(node) == @depth(result) + 1
+  claim @opens(result, node), 0 <= @depth(node), @depth(node) == @depth(result) + 1
 
   parent_at(@nodes, node, @nodes[node].depth - 1)
 }

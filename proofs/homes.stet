@@ -13,13 +13,9 @@ spec fn keeps_pins(parents: [Size?], pins: Pins) -> Bool {
   }
 }
 
-spec fn is_closed(pins: Pins, parent: Int, child: Int) -> Bool {
-  not pins.opens(parent, child) or pins.rules_out(parent, child)
-}
-
 // The link is on one of the shortest routes that the pins leave to the child.
 spec fn is_on_the_way(pins: Pins, parent: Int, child: Int) -> Bool {
-  not is_closed(pins, parent, child) and pins.depth(child) == pins.depth(parent) + 1
+  pins.opens(parent, child) and pins.depth(child) == pins.depth(parent) + 1
 }
 
 spec fn has_placed_children(
@@ -103,15 +99,9 @@ spec fn are_nested(structure: Structure, parents: [Size?], depths: [Int]) -> Boo
     }
 }
 
-spec fn only_adds_pins(structure: Structure, before: Pins, after: Pins) -> Bool {
-  every node in 0..structure.children.size {
-    before.pin(node) is none or after.pin(node) == before.pin(node)
-  }
-}
-
-spec fn agree_with_pins(parents: [Size?], pins: Pins, are_all_pinned: Bool) -> Bool {
+spec fn agree_with_pins(parents: [Size?], pins: Pins) -> Bool {
   every node, parent in parents {
-    parent is none or pins.pin(node) == parent or (pins.pin(node) is none and not are_all_pinned)
+    parent is none or pins.pin(node) == parent or pins.pin(node) is none
   }
 }
 
@@ -148,52 +138,35 @@ spec fn are_waiting(structure: Structure, parents: [Size?], pins: Pins, waiting:
       if is_placed(parents, parent) {
         every child in children {
           is_placed(parents, child)
-            or is_closed(pins, parent, child)
+            or not pins.opens(parent, child)
             or holds_link(waiting, parent, child)
         }
       }
     }
 }
 
-spec fn only_closes(before: Pins, after: Pins, size: Int) -> Bool {
-  every parent in 0..size {
-    every child in 0..size {
-      if is_closed(before, parent, child) { is_closed(after, parent, child) }
-    }
-  }
-}
-
-proof fn passes_over(
-  structure: Structure,
-  parents: [Size?],
-  before: Pins,
-  after: Pins,
-  waiting: [Link],
-) {
-  require are_waiting(structure, parents, before, waiting),
-    only_closes(before, after, structure.children.size)
+proof fn passes_over(structure: Structure, parents: [Size?], pins: Pins, waiting: [Link]) {
+  require are_waiting(structure, parents, pins, waiting)
   require waiting.last() is some(link)
-    and (is_placed(parents, link.node) or is_closed(after, link.parent, link.node))
-  claim are_waiting(structure, parents, after, waiting[..waiting.size - 1])
+    and (is_placed(parents, link.node) or not pins.opens(link.parent, link.node))
+  claim are_waiting(structure, parents, pins, waiting[..waiting.size - 1])
 }
 
 proof fn goes_down(
   structure: Structure,
   parents: [Size?],
-  before: Pins,
-  after: Pins,
+  pins: Pins,
   waiting: [Link],
   next: [Link],
 ) {
-  require are_waiting(structure, parents, before, waiting),
-    only_closes(before, after, structure.children.size)
+  require are_waiting(structure, parents, pins, waiting)
   require waiting.size > 0, parents.size == structure.children.size
 
   spec link = waiting[waiting.size - 1]
 
   require adds_links(waiting[..waiting.size - 1], next, structure, link.node, 0)
 
-  claim are_waiting(structure, parents.with_item_at(link.node, link.parent), after, next)
+  claim are_waiting(structure, parents.with_item_at(link.node, link.parent), pins, next)
 }
 
 proof fn stays_nested(structure: Structure, parents: [Size?], depths: [Int], link: Link) {
@@ -203,15 +176,6 @@ proof fn stays_nested(structure: Structure, parents: [Size?], depths: [Int], lin
   spec next = parents.with_item_at(link.node, link.parent)
   claim placed_count(next) == placed_count(parents) + 1
   claim are_nested(structure, next, depths.with_item_at(link.node, depths[link.parent] + 1))
-}
-
-proof fn pins_give_a_plan(structure: Structure, parents: [Size?], pins: Pins) {
-  require pins.is_ready(), pins.is_for(structure)
-  require parents.size == structure.children.size, agree_with_pins(parents, pins, true)
-  require every node in 0..parents.size { is_placed(parents, node) }
-  claim structure.allows_parents(parents)
-
-  supports_give_a_plan(structure, parents, pins)
 }
 
 // ## Preferences

@@ -1,0 +1,75 @@
+// Pins each node at the first of its appearances that pushes nothing past the depth limit.
+
+import ./pace { Pace }
+import ./pins { Draft, Pins }
+import ./structure { Link, Structure, top }
+
+type Reader {
+  // The links that are still to be read, with the next one last.
+  waiting: List<Link>,
+
+  // Each node is passed over if it appears any deeper than this, which is -1 once it has its home.
+  deepest: List<Int>,
+}
+
+// What reading on would do, if no pin in `draft` is refused. It would leave the first `unread` of
+// the links that are waiting, and add those in `found`.
+data Batch { draft: Draft, size: Size, unread: Size, found: List<Link> }
+
+// A pin can move all that's below its node, so links are read in batches, and pinned together.
+internal fn pin_first_appearances(structure: Structure, edit pins: Pins) {
+  var reader = Reader {
+    waiting: [],
+    deepest: List.filled_by(structure.children.size, node => structure.deepest(node)),
+  }
+
+  push_links(edit reader.waiting, structure, top)
+  var pace = Pace.new(1)
+  while reader.waiting.size > 0 {
+    batch = reader.read_ahead(structure, pins, pace.batch_size())
+    trial = pins.try_draft(batch.draft)
+    if trial.is_pinned {
+      pace.note_success(batch.size, trial.cost)
+      reader.accept(batch)
+    } else {
+      pace.note_failure(batch.size)
+      if batch.size == 1 { reader.refuse(batch) }
+    }
+  }
+}
+
+fn Reader.read_ahead(self, structure: Structure, pins: Pins, most: Size) -> Batch {
+  var draft = Draft.new(), size: Size = 0, unread = @waiting.size, found = List<Link>()
+  while size < most and unread + found.size > 0 {
+    size += 1
+    link = found.pop() else {
+      unread -= 1
+      @waiting[unread]
+    }
+
+    if draft.depth_of(pins, link.parent) < @deepest[link.node]
+        and pins.is_open(link.parent, link.node)
+        and not draft.spots.has(link.node) {
+      draft.add(pins, link)
+      push_links(edit found, structure, link.node)
+    }
+  }
+
+  Batch { draft, size, unread, found }
+}
+
+fn Reader.accept(edit self, batch: Batch) {
+  for node, _ in batch.draft.spots { @deepest[node] = -1 }
+  @waiting.truncate(batch.unread)
+  @waiting.extend(batch.found)
+}
+
+// Passes over a batch's only link. No other parent at that depth could do better.
+fn Reader.refuse(edit self, batch: Batch) {
+  for node, spot in batch.draft.spots { @deepest[node] = spot.depth - 1 }
+  @waiting.truncate(batch.unread)
+}
+
+fn push_links(edit waiting: List<Link>, structure: Structure, parent: Size) {
+  for node in reverse structure.children[parent] { waiting.push(Link { parent, node }) }
+}
