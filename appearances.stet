@@ -1,7 +1,7 @@
 // Pins each node at the first of its appearances that pushes nothing past the depth limit.
 
 import ./pace { Pace }
-import ./pins { Draft, Pins }
+import ./pins { Draft, Pins, Scout }
 import ./structure { Link, Structure, top }
 
 type Reader {
@@ -24,11 +24,12 @@ internal fn pin_first_appearances(structure: Structure, edit pins: Pins) {
   }
 
   push_links(edit reader.waiting, structure, top)
-  var pace = Pace.new(1)
+  var pace = Pace.new(1), scout = Scout.new(pins)
   while reader.waiting.size > 0 {
-    batch = reader.read_ahead(structure, pins, pace.batch_size())
+    batch = reader.read_ahead(structure, pins, scout, pace.batch_size())
     trial = pins.try_draft(batch.draft)
-    if trial.is_pinned {
+    scout.learn(pins, batch.draft, trial)
+    if trial.lost is none {
       pace.note_success(batch.size, trial.cost)
       reader.accept(batch)
     } else {
@@ -38,7 +39,7 @@ internal fn pin_first_appearances(structure: Structure, edit pins: Pins) {
   }
 }
 
-fn Reader.read_ahead(self, structure: Structure, pins: Pins, most: Size) -> Batch {
+fn Reader.read_ahead(self, structure: Structure, pins: Pins, scout: Scout, most: Size) -> Batch {
   var draft = Draft.new(), size: Size = 0, unread = @waiting.size, found = List<Link>()
   while size < most and unread + found.size > 0 {
     size += 1
@@ -49,7 +50,8 @@ fn Reader.read_ahead(self, structure: Structure, pins: Pins, most: Size) -> Batc
 
     if draft.depth_of(pins, link.parent) < @deepest[link.node]
         and pins.is_open(link.parent, link.node)
-        and not draft.spots.has(link.node) {
+        and not draft.spots.has(link.node)
+        and not scout.rules_out(pins, draft, link) {
       draft.add(pins, link)
       push_links(edit found, structure, link.node)
     }

@@ -20,6 +20,12 @@ internal fn Draft.depth_of(self, pins: Pins, node: Size) -> Int {
   @spots.get(node)?.depth else pins.nodes[node].depth
 }
 
+// The only parent that the node could have, if the draft and the link were pinned.
+fn Draft.parent_of(self, pins: Pins, link: Link, node: Size) -> Size? {
+  if node == link.node { return link.parent }
+  pins.nodes[node].pinned_to else @spots.get(node)?.parent
+}
+
 // Pins all of the draft or none of it.
 internal fn Pins.try_draft(edit self, draft: Draft) -> Trial {
   var links = List<Link>()

@@ -5,7 +5,7 @@
 // links. This keeps each node's least depth along those open links. A new pin only recomputes the
 // depths that relied on a link that it closes, as in Ramalingam and Reps's shortest path algorithm.
 
-part drafts, proofs/pins
+part drafts, scout, trails, proofs/pins
 
 import ./structure { Link, Plan, Structure, are_for_different_nodes, lists, top }
 
@@ -33,8 +33,9 @@ pub type Pins { nodes: List<Node> }
 // A node and its depth.
 data Level { node: Size, depth: Int }
 
-// What came of trying some pins. `cost` counts the nodes that it moved, and the links to them.
-pub data Trial { is_pinned: Bool, cost: Size }
+// What came of trying some pins. `cost` counts the nodes that it moved, and the links to them. If
+// the pins were refused, `lost` is the deepest node that they'd have left without a place.
+pub data Trial { cost: Size, lost: Size? }
 
 pub fn Pins.new(structure: Structure) -> Pins {
   claim result.is_ready(), result.is_for(structure), result.has_all_its_room(structure)
@@ -99,7 +100,7 @@ internal fn Pins.pin_in_order(edit self, links: [Link]) {
 
     batch = links[done..].first_items(batch_size)
     spec before = @nodes
-    if @try_pin(batch).is_pinned {
+    if @try_pin(batch).lost is none {
       proof batch_is_decided(old @nodes, before, @nodes, links, done, batch)
       done += batch.size
       batch_size = batch.size * 2
@@ -128,12 +129,13 @@ fn Pins.try_pin(edit self, links: [Link]) -> Trial {
   proved require @is_ready(), are_open(@nodes, links)
   proved require are_unpinned(@nodes, links) or move_nothing(@nodes, links)
   claim @is_ready(), same_room(old @nodes, @nodes)
-  claim if result.is_pinned {
+  claim if result.lost is none {
     adds_pins(old @nodes, @nodes, links) and is_no_shallower(old @nodes, @nodes)
   }
 
-  claim result.is_pinned or (same_depths(old @nodes, @nodes) and are_impossible(old @nodes, links))
-  claim result.is_pinned or not move_nothing(old @nodes, links)
+  claim result.lost is none
+    or (same_depths(old @nodes, @nodes) and are_impossible(old @nodes, links))
+  claim result.lost is none or not move_nothing(old @nodes, links)
 
   spec start = @nodes
   unsupported = @pin_all(links)
@@ -145,10 +147,11 @@ fn Pins.try_pin(edit self, links: [Link]) -> Trial {
   spec moved = @nodes
   proof depths_are_least(start, pinned, parted, moved, links, detached)
   cost = @cost_of(detached)
-  if detached.all(each => @nodes[each.node].depth <= @nodes[each.node].deepest) {
+  lost = @deepest_lost(detached)
+  if lost is none {
     @restore_supports(detached)
     proof success_is_settled(start, parted, moved, @nodes, links, detached)
-    return Trial { is_pinned: true, cost }
+    return Trial { cost, lost }
   }
 
   proof refusal_is_forced(start, parted, moved, links, detached)
@@ -169,18 +172,26 @@ fn Pins.try_pin(edit self, links: [Link]) -> Trial {
   }
 
   proof stays_ready(start, @nodes)
-  Trial { is_pinned: false, cost }
+  Trial { cost, lost }
 }
 
 fn Pins.cost_of(self, moved: [Level]) -> Size {
   proved require every each in moved { each.node < @nodes.size }
 
   var cost: Size = 0
-  for each in moved {
-    cost = min(cost + 1 + @nodes[each.node].parents.size, Size.max_items())
-  }
-
+  for each in moved { cost = add_costs(cost, 1 + @nodes[each.node].parents.size) }
   cost
+}
+
+// Costs only guide the choice of what to try, so a huge one needn't be exact.
+fn add_costs(a: Size, b: Size) -> Size { min(a + b, Size.max_items()) }
+
+// Of the moved nodes that have no room now, returns the one that was deepest before.
+fn Pins.deepest_lost(self, moved: [Level]) -> Size? {
+  proved require every each in moved { each.node < @nodes.size }
+
+  lost = moved.filter(each => @nodes[each.node].depth > @nodes[each.node].deepest)
+  lost.max_by(each => each.depth)?.node
 }
 
 // Returns the nodes that this leaves with no support.

@@ -1,0 +1,95 @@
+// Foresees refusals, which a trial only finds by moving all that's below the pin. Many are for the
+// sake of the same far node, so a costly one leaves a trail back from that node, for later links to
+// be checked against. Whatever is missed here, a trial still catches.
+part of pins
+
+// The fewest links that a search is worth starting for.
+const least_effort = 16
+
+// A node's older trails are seldom of use.
+const trails_per_node = 2
+
+pub type Scout {
+  trails: List<Trail> = [],
+
+  // The positions in `trails` of those that each node is on, oldest first.
+  trails_through: Map<Size, List<Size>> = Map(),
+
+  // The number of nodes on all the trails.
+  kept: Size = 0,
+
+  // How many links a search along a trail may read. Every link pays for that, so it's only raised
+  // when that would have saved a trial.
+  trail_effort: Size = 0,
+
+  // What all the trials have cost, and what one would that moved every node.
+  spent: Size = 0,
+  full_cost: Size,
+}
+
+pub fn Scout.new(pins: Pins) -> Scout {
+  var full_cost: Size = 0
+  for node in pins.nodes { full_cost = add_costs(full_cost, 1 + node.parents.size) }
+  Scout { full_cost }
+}
+
+// Returns true only if pinning the link along with the draft would be refused.
+internal fn Scout.rules_out(self, pins: Pins, draft: Draft, link: Link) -> Bool {
+  node = pins.nodes[link.node]
+  if node.pinned_to is not none or node.parents.size == 1 { return false }
+  @trails_rule_out(pins, draft, link, @trail_effort)
+}
+
+// The search starts some way before the link, since other pins near it may have made the trail
+// stale.
+fn Scout.trails_rule_out(self, pins: Pins, draft: Draft, link: Link, effort: Size) -> Bool {
+  if effort == 0 { return false }
+  numbers = @trails_through.get(link.node) else return false
+  for number in reverse numbers.last_items(trails_per_node) {
+    trail = @trails[number]
+    turn = trail.turn_before(pins, link.node, effort / 2) else continue
+    if trail.dies_out(turn, pins, draft, link, effort) { return true }
+  }
+
+  false
+}
+
+// Takes note of a trial. If it refused a single link, prepares to foresee others like it.
+internal fn Scout.learn(edit self, pins: Pins, draft: Draft, trial: Trial) {
+  @spent = add_costs(@spent, trial.cost)
+  lost = trial.lost else return
+  if draft.spots.size != 1 { return }
+  link = Link { parent: draft.spots.value_at(0).parent, node: draft.spots.key_at(0) }
+
+  // Searching mustn't cost much more than the trials have, so there's none until they've moved as
+  // much as the whole structure.
+  passes = @spent / max(@full_cost, 1)
+  var effort: Size = least_effort
+  while effort / least_effort <= passes and effort / 4 <= trial.cost {
+    if effort > @trail_effort and @trails_rule_out(pins, Draft.new(), link, effort) {
+      @trail_effort = effort
+      return
+    }
+
+    effort *= 2
+  }
+
+  // A trail from a cheap refusal would only crowd out better ones.
+  if passes == 0 or trial.cost / 4 <= max(@trail_effort, least_effort) { return }
+  var trail = Trail.new(lost, pins.room_of(lost))
+  trail.extend(pins, trial.cost * 3)
+  @keep(trail, pins.nodes.size)
+}
+
+fn Scout.keep(edit self, take trail: Trail, nodes: Size) {
+  // This keeps memory linear.
+  if @kept / 4 > nodes {
+    @trails.clear()
+    @trails_through.clear()
+    @kept = 0
+  }
+
+  for node, _ in trail.steps { @trails_through.get_or_insert(node, []).push(@trails.size) }
+  @kept += trail.steps.size
+  @trails.push(trail)
+}
