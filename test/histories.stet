@@ -1,6 +1,6 @@
 // Checks every home in long histories and chains, where a depth limit moves homes or preferences
 // can't be honored. Each call has 5 seconds of CPU time, and needs less than a tenth of that.
-import outlines { Outline, unfold }
+import outlines { Outline, Overruled, Placement, unfold }
 import tasks
 
 const size = 100_000
