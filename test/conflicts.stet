@@ -3,11 +3,11 @@
 import outlines { Outline, Placement, unfold, upside_down }
 import random
 import tasks
-import ./shapes { Branching, draw_links }
+import ./shapes { Branching, Order, draw_links, draw_preferences }
 
 const size = 100_000
 
-data Case { seed: u64, branching: Branching, depth_limit: Size? }
+data Case { seed: u64, branching: Branching, depth_limit: Size?, order: Order? = none }
 
 type Problem = too_slow(Case) | wrong_answer(Case)
 
@@ -19,20 +19,22 @@ fn in_time<R: Copy + Owned>(case: Case, work: concurrent fn() -> R) -> R {
 
 fn depth_of(outline: Outline<Int>) -> Size { outline.lines.map(line => line.depth).max() else 0 }
 
+fn least_depth(links: [List<Int>]) -> Size {
+  depth_of(unfold([0], node => links[node], :shallowest))
+}
+
 // Wherever the homes are, there are as many lines as when they're shallowest, and all of them fit.
 fn verify(case: Case, outline: concurrent fn(Placement) -> Outline<Int>) {
   first = in_time(case, () => outline(:first_appearance))
   shallowest = in_time(case, () => outline(:shallowest))
-  if first.lines.size != shallowest.lines.size
-      or first.overruled != shallowest.overruled
-      or depth_of(first) > (case.depth_limit else size) {
+  if first.lines.size != shallowest.lines.size or depth_of(first) > (case.depth_limit else size) {
     fail Problem.wrong_answer(case)
   }
 }
 
 // One limit cuts the structure short, one just fits it, and one leaves some room to spare.
 fn verify_depth_limits(seed: u64, branching: Branching, links: [List<Int>]) {
-  least = depth_of(unfold([0], node => links[node], :shallowest))
+  least = least_depth(links)
   for depth_limit in [least * 3 / 4, least, least * 11 / 10] {
     case = Case { seed, branching, depth_limit }
     verify(case, placement => unfold([0], node => links[node], placement, depth_limit))
@@ -50,12 +52,42 @@ fn verify_depth_limits(seed: u64, branching: Branching, links: [List<Int>]) {
   })
 }
 
+// With loops, many preferences would cut a node off, and with a limit many would push one past it.
+fn verify_preferences(case: Case, links: [List<Int>], preferred: Map<Int, Int>) {
+  outline = in_time(case, () => {
+    unfold([0], node => links[node], :first_appearance, case.depth_limit, preferred)
+  })
+
+  honored = outline.lines.count(line => {
+    line.kind is :home
+      and line.parent is some(at)
+      and preferred[line.node] == outline.lines[at].node
+  })
+
+  if honored + outline.overruled.size != preferred.size
+      or outline.lines.size != 1 + links.sum(children => children.size)
+      or depth_of(outline) > (case.depth_limit else size) {
+    fail Problem.wrong_answer(case)
+  }
+}
+
 fn main() {
   for seed in 0..2 {
     var rng = random.new(u64(seed))
     for branching in Branching.all {
       links = draw_links(edit rng, size, branching)
       verify_depth_limits(u64(seed), branching, links)
+
+      order = Order.all[(seed + Int(branching)) % 3]
+      preferred = draw_preferences(edit rng, links, order)
+      least = least_depth(links)
+      for depth_limit in [none, Size.of(least * 11 / 10)] {
+        verify_preferences(
+          Case { seed: u64(seed), branching, depth_limit, order },
+          links,
+          preferred,
+        )
+      }
     }
   }
 }

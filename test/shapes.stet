@@ -26,3 +26,25 @@ pub fn draw_links(edit rng: random.Rng, size: Int, branching: Branching) -> List
     links.filter(child => child < size)
   })
 }
+
+pub type Order = downward | upward | shuffled
+
+// Each node prefers one of its parents, at random.
+pub fn draw_preferences(edit rng: random.Rng, links: [List<Int>], order: Order) -> Map<Int, Int> {
+  var parents = List.filled(links.size, List<Int>()), pairs = List<(Int, Int)>()
+  for parent, children in links {
+    for child in children { parents[child].push(parent) }
+  }
+
+  for node, listed in parents {
+    if rng.choice(listed) is some(parent) { pairs.push((node, parent)) }
+  }
+
+  match order {
+    :downward => {}
+    :upward => pairs.reverse()
+    :shuffled => rng.shuffle(edit pairs)
+  }
+
+  Map.of_pairs(pairs)
+}

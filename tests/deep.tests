@@ -2,9 +2,9 @@
 // hundreds of others. Those in worlds.tests are too small for that.
 import outlines { unfold }
 import random
-import /test/shapes { Branching, draw_links }
+import /test/shapes { Branching, Order, draw_links, draw_preferences }
 
-const size = 300
+const size = 500
 
 // No node is too far from the root for the limit. A node in `parents` has its home there.
 data Model { links: List<List<Int>>, depth_limit: Size?, parents: List<Int?> }
@@ -52,8 +52,14 @@ fn draw_model(edit rng: random.Rng, branching: Branching) -> Model {
   Model { links, depth_limit: least + spare, parents: List<Int?>.filled(size, none) }
 }
 
-fn verify(take model: Model) {
-  outline = unfold([0], node => model.links[node], :first_appearance, model.depth_limit)
+fn verify(take model: Model, preferred: Map<Int, Int> = Map()) {
+  outline = unfold([0], node => model.links[node], :first_appearance, model.depth_limit, preferred)
+  var overruled = List<Int>()
+  for node, parent in preferred {
+    if not model.try_to_place(node, parent) { overruled.push(node) }
+  }
+
+  expect outline.overruled.map(each => each.node) == overruled
   var expanded = Set<Int>()
   model.place_first_appearances(0, edit expanded)
   expect model.parents == List.filled_by(size, node => {
@@ -64,4 +70,12 @@ fn verify(take model: Model) {
 test "in a deep structure, each home is the first appearance that hides nothing" (seed: u64) {
   var rng = random.new(seed)
   verify(draw_model(edit rng, Branching.all[rng.below(3)]))
+}
+
+test "in a deep structure, each preference is honored unless it would hide a node" (seed: u64) {
+  var rng = random.new(seed)
+  var model = draw_model(edit rng, Branching.all[rng.below(3)])
+  if rng.below(2) == 0 { model.depth_limit = none }
+  preferred = draw_preferences(edit rng, model.links, Order.all[rng.below(3)])
+  verify(model, preferred)
 }
