@@ -7,6 +7,7 @@
 
 part drafts, scout, trails, proofs/pins
 
+import ./pace { Pace }
 import ./structure { Link, Plan, Structure, are_for_different_nodes, lists, top }
 
 // The depth of a node that no open link has reached yet.
@@ -88,27 +89,36 @@ internal fn Pins.pin_in_order(edit self, links: [Link]) {
   claim @is_ready(), @has_decided(old self, links)
   claim has_pinned_only(old @nodes, @nodes, links, links.size)
 
-  // Pinning many at once saves moving the same nodes again for each, but one refusal wastes the
-  // whole batch. So a batch doubles after a success, and halves after a failure.
-  var done: Size = 0, batch_size: Int = links.size
+  var done: Size = 0, pace = Pace.new(links.size), scout = Scout.new(self)
   while done < links.size {
-    invariant done <= links.size and (batch_size > 0 or links.size == 0)
+    invariant done <= links.size
 
     // Each link so far is pinned, or can't be because of those before it.
     invariant every at in 0..done { is_decided(old @nodes, @nodes, links, at) }
-    decreases (links.size - done, batch_size)
+    decreases (links.size - done, pace.batch_size())
 
-    batch = links[done..].first_items(batch_size)
-    spec before = @nodes
-    if @try_pin(batch).lost is none {
-      proof batch_is_decided(old @nodes, before, @nodes, links, done, batch)
+    batch = links[done..].first_items(pace.batch_size())
+    draft = @draft_in_order(scout, batch)
+    trial = @try_draft(draft)
+    scout.learn(self, draft, trial)
+    if trial.lost is none {
+      pace.note_success(batch.size, trial.cost)
       done += batch.size
-      batch_size = batch.size * 2
     } else {
-      proof refusal_is_decided(old @nodes, before, @nodes, links, done, batch)
-      if batch.size == 1 { done += 1 } else { batch_size = batch.size / 2 }
+      pace.note_failure(batch.size)
+      if batch.size == 1 { done += 1 }
     }
   }
+}
+
+// Drafts each link that isn't ruled out by those before it.
+fn Pins.draft_in_order(self, scout: Scout, links: [Link]) -> Draft {
+  var draft = Draft.new()
+  for link in links {
+    if not scout.rules_out(self, draft, link) { draft.add(self, link) }
+  }
+
+  draft
 }
 
 // Pins each root that isn't pinned yet under the top. That moves no node, so it's never refused.
