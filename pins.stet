@@ -36,7 +36,10 @@ data Level { node: Size, depth: Int }
 
 // What came of trying some pins. `cost` counts the nodes that it moved, and the links to them. If
 // the pins were refused, `lost` is the deepest node that they'd have left without a place.
-pub data Trial { cost: Size, lost: Size? }
+pub data Trial { cost: Size, lost: Loss? }
+
+// A node that isn't cut off from the top would just be too deep.
+pub data Loss { node: Size, is_cut_off: Bool }
 
 pub fn Pins.new(structure: Structure) -> Pins {
   claim result.is_ready(), result.is_for(structure), result.has_all_its_room(structure)
@@ -197,11 +200,12 @@ fn Pins.cost_of(self, moved: [Level]) -> Size {
 fn add_costs(a: Size, b: Size) -> Size { min(a + b, Size.max_items()) }
 
 // Of the moved nodes that have no room now, returns the one that was deepest before.
-fn Pins.deepest_lost(self, moved: [Level]) -> Size? {
+fn Pins.deepest_lost(self, moved: [Level]) -> Loss? {
   proved require every each in moved { each.node < @nodes.size }
 
   lost = moved.filter(each => @nodes[each.node].depth > @nodes[each.node].deepest)
-  lost.max_by(each => each.depth)?.node
+  node = (try lost.max_by(each => each.depth)).node
+  Loss { node, is_cut_off: @nodes[node].depth == unreached }
 }
 
 // Returns the nodes that this leaves with no support.

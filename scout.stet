@@ -18,8 +18,9 @@ pub type Scout {
   // The number of nodes on all the trails.
   kept: Size = 0,
 
-  // How many links a search along a trail may read. Every link pays for that, so it's only raised
-  // when that would have saved a trial.
+  // How many links a search may read, from a link's own node and along a trail. Every link pays for
+  // those, so each is only raised when that would have saved a trial.
+  own_effort: Size = 0,
   trail_effort: Size = 0,
 
   // What all the trials have cost, and what one would that moved every node.
@@ -37,7 +38,13 @@ pub fn Scout.new(pins: Pins) -> Scout {
 internal fn Scout.rules_out(self, pins: Pins, draft: Draft, link: Link) -> Bool {
   node = pins.nodes[link.node]
   if node.pinned_to is not none or node.parents.size == 1 { return false }
-  @trails_rule_out(pins, draft, link, @trail_effort)
+  pins.loses_own_node(draft, link, @own_effort)
+    or @trails_rule_out(pins, draft, link, @trail_effort)
+}
+
+// This needs no trail. It finds short loops of preferences, whose trials may still move a lot.
+fn Pins.loses_own_node(self, draft: Draft, link: Link, effort: Size) -> Bool {
+  effort > 0 and Trail.new(link.node, @room_of(link.node)).dies_out(0, self, draft, link, effort)
 }
 
 // The search starts some way before the link, since other pins near it may have made the trail
@@ -71,12 +78,18 @@ internal fn Scout.learn(edit self, pins: Pins, draft: Draft, trial: Trial) {
       return
     }
 
+    if effort > @own_effort and pins.loses_own_node(Draft.new(), link, effort) {
+      @own_effort = effort
+      return
+    }
+
     effort *= 2
   }
 
   // A trail from a cheap refusal would only crowd out better ones.
   if passes == 0 or trial.cost / 4 <= max(@trail_effort, least_effort) { return }
-  var trail = Trail.new(lost, pins.room_of(lost))
+  var trail =
+    Trail.new(lost.node, if lost.is_cut_off { unreached } else { pins.room_of(lost.node) })
   trail.extend(pins, trial.cost * 3)
   @keep(trail, pins.nodes.size)
 }
@@ -89,7 +102,14 @@ fn Scout.keep(edit self, take trail: Trail, nodes: Size) {
     @kept = 0
   }
 
-  for node, _ in trail.steps { @trails_through.get_or_insert(node, []).push(@trails.size) }
+  // A node that never had its own turn may be in a side branch, so it keeps the trails that it has.
+  for node, step in trail.steps {
+    edit numbers = @trails_through.get_or_insert(node, [])
+    if numbers.size < trails_per_node or trail.queue[step.turn] == node {
+      numbers.push(@trails.size)
+    }
+  }
+
   @kept += trail.steps.size
   @trails.push(trail)
 }

@@ -10,7 +10,7 @@ fn room_above(room: Room) -> Room {
   if room == unreached { room } else { max(room - 1, -2) }
 }
 
-// `turn` is the position in the queue at which the node's parents are read.
+// The node's parents are read in this turn. Turn t begins with the node at `queue[t]`.
 data Step { room: Room, turn: Size }
 
 // A breadth-first search back along the open links, which may have stopped early. Before turn t,
@@ -30,20 +30,31 @@ fn Pins.room_of(self, node: Size) -> Room {
 // Takes turns until the top is next, or `effort` links have been read.
 fn Trail.extend(edit self, pins: Pins, effort: Size) {
   var left: Int = effort
-  while @queue.get(@ends.size - 1) is some(node) and node != top {
-    left -= 1 + pins.nodes[node].parents.size
-    if left < 0 or not @add_parents(pins, node) { return }
+  while @queue.get(@ends.size - 1) is some(first) and first != top {
+    var waiting: List<Size> = [first]
+    while waiting.pop() is some(node) {
+      left -= 1 + pins.nodes[node].parents.size
+      if left < 0 or not @add_parents(pins, node, edit waiting) { return }
+    }
+
     @ends.push(@queue.size)
   }
 }
 
 // Returns false if a parent was found earlier with less room, which going by breadth avoids.
-fn Trail.add_parents(edit self, pins: Pins, node: Size) -> Bool {
+fn Trail.add_parents(edit self, pins: Pins, node: Size, edit waiting: List<Size>) -> Bool {
   room = room_above(@steps[node].room)
+  turn = @ends.size - 1
   for parent in pins.nodes[node].parents {
-    if not pins.is_open(parent, node) or pins.nodes[parent].depth > room { continue }
+    depth = pins.nodes[parent].depth
+    if not pins.is_open(parent, node) or depth > room { continue }
     if @steps.get(parent) is some(step) {
       if step.room < room { return false }
+    } else if room == unreached and depth > pins.nodes[@queue[turn]].depth {
+      // With no limit the order doesn't matter, so all that's deeper is searched in this same turn.
+      // A long side branch would otherwise stay in the queue, and keep later searches alive.
+      @steps[parent] = Step { room, turn }
+      waiting.push(parent)
     } else {
       @steps[parent] = Step { room, turn: @queue.size }
       @queue.push(parent)
