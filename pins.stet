@@ -92,7 +92,9 @@ internal fn Pins.pin_in_order(edit self, links: [Link]) {
   claim @is_ready(), @has_decided(old self, links)
   claim has_pinned_only(old @nodes, @nodes, links, links.size)
 
-  var done: Size = 0, pace = Pace.new(links.size), scout = Scout.new(self)
+  if links.is_empty() { return }
+  var done: Size = 0, pace = Pace.new(links.size)
+  var draft = Draft.new(self), scout = Scout.new(self)
   while done < links.size {
     invariant done <= links.size
 
@@ -101,27 +103,29 @@ internal fn Pins.pin_in_order(edit self, links: [Link]) {
     decreases (links.size - done, pace.batch_size())
 
     batch = links[done..].first_items(pace.batch_size())
-    draft = @draft_in_order(scout, batch)
-    trial = @try_draft(draft)
-    scout.learn(self, draft, trial)
+    draft.add_in_order(self, scout, batch)
+    trial = @try_pin(draft.links)
+    scout.note_cost(trial)
     if trial.lost is none {
       pace.note_success(batch.size, trial.cost)
       done += batch.size
     } else {
       pace.note_failure(batch.size)
-      if batch.size == 1 { done += 1 }
+      if batch.size == 1 {
+        scout.learn(self, draft, trial)
+        done += 1
+      }
     }
+
+    draft.clear()
   }
 }
 
-// Drafts each link that isn't ruled out by those before it.
-fn Pins.draft_in_order(self, scout: Scout, links: [Link]) -> Draft {
-  var draft = Draft.new()
+// Adds each link that isn't ruled out by those before it.
+fn Draft.add_in_order(edit self, pins: Pins, scout: Scout, links: [Link]) {
   for link in links {
-    if not scout.rules_out(self, draft, link) { draft.add(self, link) }
+    if not scout.rules_out(pins, self, link) { @add(pins, link) }
   }
-
-  draft
 }
 
 // Pins each root that isn't pinned yet under the top. That moves no node, so it's never refused.
@@ -152,6 +156,7 @@ fn Pins.try_pin(edit self, links: [Link]) -> Trial {
 
   spec start = @nodes
   unsupported = @pin_all(links)
+  if unsupported.is_empty() { return Trial { cost: 0, lost: none } }
   spec pinned = @nodes
   detached = @detach(unsupported)
   spec parted = @nodes

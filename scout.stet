@@ -26,6 +26,8 @@ pub type Scout {
   // What all the trials have cost, and what one would that moved every node.
   spent: Size = 0,
   full_cost: Size,
+
+  has_seen_refusal: Bool = false,
 }
 
 pub fn Scout.new(pins: Pins) -> Scout {
@@ -61,24 +63,27 @@ fn Scout.trails_rule_out(self, pins: Pins, draft: Draft, link: Link, effort: Siz
   false
 }
 
-// Takes note of a trial. If it refused a single link, prepares to foresee others like it.
-internal fn Scout.learn(edit self, pins: Pins, draft: Draft, trial: Trial) {
-  @spent = add_costs(@spent, trial.cost)
-  lost = trial.lost else return
-  if draft.spots.size != 1 { return }
-  link = Link { parent: draft.spots.value_at(0).parent, node: draft.spots.key_at(0) }
+internal fn Scout.note_cost(edit self, trial: Trial) { @spent = add_costs(@spent, trial.cost) }
 
-  // Searching mustn't cost much more than the trials have, so there's none until they've moved as
-  // much as the whole structure.
+// Prepares to foresee more refusals like this one, of a draft that has just the one link.
+internal fn Scout.learn(edit self, pins: Pins, draft: Draft, trial: Trial) {
+  lost = trial.lost else return
+  [link] = draft.links else return
+
+  // Searching mustn't slow a call that's fast without it. So it waits for a second refusal, and for
+  // the trials to have cost a few passes over the whole structure, and then keeps in step with
+  // them.
   passes = @spent / max(@full_cost, 1)
+  if not replace(edit @has_seen_refusal, true) or passes < 4 { return }
+
   var effort: Size = least_effort
   while effort / least_effort <= passes and effort / 4 <= trial.cost {
-    if effort > @trail_effort and @trails_rule_out(pins, Draft.new(), link, effort) {
+    if effort > @trail_effort and @trails_rule_out(pins, draft, link, effort) {
       @trail_effort = effort
       return
     }
 
-    if effort > @own_effort and pins.loses_own_node(Draft.new(), link, effort) {
+    if effort > @own_effort and pins.loses_own_node(draft, link, effort) {
       @own_effort = effort
       return
     }
@@ -87,7 +92,7 @@ internal fn Scout.learn(edit self, pins: Pins, draft: Draft, trial: Trial) {
   }
 
   // A trail from a cheap refusal would only crowd out better ones.
-  if passes == 0 or trial.cost / 4 <= max(@trail_effort, least_effort) { return }
+  if trial.cost / 4 <= max(@trail_effort, least_effort) { return }
   var trail =
     Trail.new(lost.node, if lost.is_cut_off { unreached } else { pins.room_of(lost.node) })
   trail.extend(pins, trial.cost * 3)
@@ -96,7 +101,7 @@ internal fn Scout.learn(edit self, pins: Pins, draft: Draft, trial: Trial) {
 
 fn Scout.keep(edit self, take trail: Trail, nodes: Size) {
   // This keeps memory linear.
-  if @kept / 4 > nodes {
+  if @kept / 8 > nodes {
     @trails.clear()
     @trails_through.clear()
     @kept = 0
