@@ -1,7 +1,7 @@
 // Pins each node at the first of its appearances that pushes nothing past the depth limit.
 
 import ./pace { Pace }
-import ./pins { Draft, Pins, Scout }
+import ./pins { Draft, Pins, Scout, scout_outlasts_pins }
 import ./structure { Link, Structure, top }
 
 type Reader {
@@ -18,6 +18,9 @@ data Batch { draft: Draft, size: Size = 0, unread: Size = 0, found: List<Link> =
 
 // A pin can move all that's below its node, so links are read in batches, and pinned together.
 internal fn pin_first_appearances(structure: Structure, edit pins: Pins) {
+  proved require pins.is_ready(), pins.is_for(structure)
+  claim pins.is_ready(), pins.is_for(structure), pins.has_narrowed_from(old pins)
+
   var reader = Reader {
     waiting: [],
     deepest: List.filled_by(structure.children.size, node => structure.deepest(node)),
@@ -27,8 +30,15 @@ internal fn pin_first_appearances(structure: Structure, edit pins: Pins) {
   var pace = Pace.new(1)
   var batch = Batch { draft: Draft.new(pins) }, scout = Scout.new(pins)
   while reader.waiting.size > 0 {
+    invariant pins.is_ready(), pins.is_for(structure), pins.has_narrowed_from(old pins)
+    invariant are_links(structure, reader.waiting), reader.deepest.size == structure.children.size
+    invariant batch.draft.is_empty_for(pins), scout.is_for(pins)
+    decreases (unplaced_count(reader.deepest), reader.waiting.size, pace.batch_size())
+
+    spec before = pins
     batch.read(reader, structure, pins, scout, pace.batch_size())
     trial = pins.try_draft(batch.draft)
+    proof scout_outlasts_pins(scout, before, pins)
     scout.note_cost(trial)
     if trial.lost is none {
       pace.note_success(batch.size, trial.cost)
@@ -53,10 +63,25 @@ fn Batch.read(
   scout: Scout,
   most: Size,
 ) {
+  proved require pins.is_ready(),
+    pins.is_for(structure),
+    scout.is_for(pins),
+    @draft.is_empty_for(pins)
+  proved require are_links(structure, reader.waiting),
+    reader.deepest.size == structure.children.size
+  proved require reader.waiting.size > 0, most > 0
+  claim @draft.is_for(pins), are_links(structure, @found), @is_read_from(reader), 0 < @size <= most
+
   @size = 0
   @unread = reader.waiting.size
   @found.clear()
   while @size < most and @unread + @found.size > 0 {
+    invariant @draft.is_for(pins),
+      are_links(structure, @found),
+      @is_read_from(reader),
+      @size <= most
+    decreases most - @size
+
     @size += 1
     link = @found.pop() else {
       @unread -= 1
@@ -74,14 +99,28 @@ fn Batch.read(
 }
 
 fn Reader.accept(edit self, batch: Batch) {
-  for link in batch.draft.links { @deepest[link.node] = -1 }
+  proved require batch.is_read_from(self)
+  claim @deepest.size == old @deepest.size, @waiting == (old @waiting)[..batch.unread] + batch.found
+  claim unplaced_count(@deepest) + min(batch.draft.links.size, 1) <= unplaced_count(old @deepest)
+
+  for done, link in batch.draft.links {
+    invariant @deepest.size == old @deepest.size, done > 0 or @deepest == old @deepest
+    invariant unplaced_count(@deepest) + min(done, 1) <= unplaced_count(old @deepest)
+
+    @deepest[link.node] = -1
+  }
+
   @waiting.truncate(batch.unread)
   @waiting.extend(batch.found)
 }
 
 // Passes over a batch's only link. No other parent at that depth could do better.
 fn Reader.refuse(edit self, batch: Batch, pins: Pins) {
-  for link in batch.draft.links {
+  proved require pins.is_ready(), batch.draft.is_for(pins), batch.is_read_from(self)
+  claim @deepest.size == old @deepest.size, @waiting == (old @waiting)[..batch.unread]
+  claim unplaced_count(@deepest) <= unplaced_count(old @deepest)
+
+  if batch.draft.links.first() is some(link) {
     @deepest[link.node] = batch.draft.depth_of(pins, link.parent)
   }
 
@@ -89,5 +128,26 @@ fn Reader.refuse(edit self, batch: Batch, pins: Pins) {
 }
 
 fn push_links(edit waiting: List<Link>, structure: Structure, parent: Size) {
+  proved require parent < structure.children.size, are_links(structure, waiting)
+  claim are_links(structure, waiting)
+
   for node in reverse structure.children[parent] { waiting.push(Link { parent, node }) }
+}
+
+// The claims above are written in terms of these definitions, which are never compiled.
+
+spec fn are_links(structure: Structure, links: [Link]) -> Bool {
+  every link in links { structure.has_link(link) }
+}
+
+spec fn unplaced_count(deepest: [Int]) -> Int { deepest.count(depth => depth >= 0) }
+
+// Only nodes that have no home yet are drafted, and only their links are found.
+spec fn Batch.is_read_from(self, reader: Reader) -> Bool {
+  @unread + min(@size, 1) <= reader.waiting.size
+    and (@found.size == 0 or @draft.links.size > 0)
+    and (@size > 0 or (@found.size == 0 and @unread == reader.waiting.size))
+    and every link in @draft.links {
+      link.node < reader.deepest.size and reader.deepest[link.node] >= 0
+    }
 }

@@ -10,34 +10,70 @@ pub type Draft { pub readonly links: List<Link>, spots: List<Spot?> }
 data Spot { parent: Size, depth: Int }
 
 pub fn Draft.new(pins: Pins) -> Draft {
+  claim result.is_empty_for(pins)
+
   Draft { links: [], spots: List<Spot?>.filled(pins.nodes.size, none) }
 }
 
-// The link must be open, and its node not in the draft yet.
 internal fn Draft.add(edit self, pins: Pins, link: Link) {
+  proved require pins.is_ready(), @is_for(pins), pins.opens(link.parent, link.node)
+  proved require not @holds(link.node)
+  claim @is_for(pins), @links == old @links + [link]
+
   depth = min(@depth_of(pins, link.parent) + 1, pins.nodes.size)
   @spots[link.node] = Spot { parent: link.parent, depth }
   @links.push(link)
 }
 
 internal fn Draft.clear(edit self) {
+  proved require @is_whole()
+  claim @links.size == 0, @spots.size == old @spots.size, every spot in @spots { spot is none }
+
   for link in @links { @spots[link.node] = none }
   @links.clear()
 }
 
-internal fn Draft.has(self, node: Size) -> Bool { @spots[node] is not none }
+internal fn Draft.has(self, node: Size) -> Bool {
+  proved require @is_whole(), node < @spots.size
+  claim result == @holds(node)
+
+  @spots[node] is not none
+}
 
 internal fn Draft.depth_of(self, pins: Pins, node: Size) -> Int {
+  proved require pins.is_ready(), @is_for(pins), node < pins.nodes.size
+  claim result == drafted_depth(pins.nodes, @spots, node), -1 <= result <= pins.nodes.size
+
   @spots[node]?.depth else pins.nodes[node].depth
 }
 
 // The only parent that the node could have, if the draft and the link were pinned.
 fn Draft.parent_of(self, pins: Pins, link: Link, node: Size) -> Size? {
+  proved require node < @spots.size and node < pins.nodes.size
+
   if node == link.node { return link.parent }
   pins.nodes[node].pinned_to else @spots[node]?.parent
 }
 
 // Pins all of the draft or none of it.
 internal fn Pins.try_draft(edit self, draft: Draft) -> Trial {
+  proved require @is_ready(), draft.is_for(self)
+  claim @is_ready(), @has_narrowed_from(old self), result.is_about(self)
+
   @try_pin(draft.links.filter(link => @nodes[link.node].pinned_to is none))
 }
+
+// Other modules' claims are written in terms of these definitions, which are never compiled.
+
+pub spec fn Draft.is_whole(self) -> Bool { are_spots_of(@spots, @links) }
+
+// Each link is open, and no drafted depth is too great.
+pub spec fn Draft.is_for(self, pins: Pins) -> Bool {
+  @is_whole() and are_tight_spots(pins.nodes, @spots)
+}
+
+pub spec fn Draft.is_empty_for(self, pins: Pins) -> Bool {
+  @links.size == 0 and @spots.size == pins.nodes.size and every spot in @spots { spot is none }
+}
+
+pub spec fn Draft.holds(self, node: Int) -> Bool { pins_before(@links, @links.size, node) }

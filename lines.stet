@@ -52,7 +52,11 @@ fn lines_of<Node: Key + Copy + Owned>(
 }
 
 // The top's row isn't shown, so each line's index is one less than its row's.
-fn line_indexes(rows: [Size]) -> List<Size> { rows.map(row => Size(row - 1)) }
+fn line_indexes(rows: [Size]) -> List<Size> {
+  proved require every row in rows { row > 0 }
+
+  rows.map(row => Size(row - 1))
+}
 
 fn kind_of(layout: Layout, labels: [Size], at: Size) -> Kind {
   proved require layout.rows.get(at) is some(row)

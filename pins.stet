@@ -5,7 +5,7 @@
 // links. This keeps each node's least depth along those open links. A new pin only recomputes the
 // depths that relied on a link that it closes, as in Ramalingam and Reps's shortest path algorithm.
 
-part drafts, scout, trails, proofs/pins
+part drafts, scout, trails, proofs/drafts, proofs/pins, proofs/trails
 
 import ./pace { Pace }
 import ./structure { Link, Plan, Structure, are_for_different_nodes, lists, top }
@@ -96,7 +96,8 @@ internal fn Pins.pin_in_order(edit self, links: [Link]) {
   var done: Size = 0, pace = Pace.new(links.size)
   var draft = Draft.new(self), scout = Scout.new(self)
   while done < links.size {
-    invariant done <= links.size
+    invariant done <= links.size, @is_ready(), draft.is_empty_for(self), scout.is_for(self)
+    invariant same_room(old @nodes, @nodes), has_pinned_only(old @nodes, @nodes, links, done)
 
     // Each link so far is pinned, or can't be because of those before it.
     invariant every at in 0..done { is_decided(old @nodes, @nodes, links, at) }
@@ -104,12 +105,16 @@ internal fn Pins.pin_in_order(edit self, links: [Link]) {
 
     batch = links[done..].first_items(pace.batch_size())
     draft.add_in_order(self, scout, batch)
+    spec before = self
     trial = @try_pin(draft.links)
+    proof scout_outlasts_pins(scout, before, self)
     scout.note_cost(trial)
     if trial.lost is none {
+      proof batch_is_decided(old @nodes, before.nodes, @nodes, links, done, batch, draft.links)
       pace.note_success(batch.size, trial.cost)
       done += batch.size
     } else {
+      proof refusal_is_decided(old @nodes, before.nodes, @nodes, links, done, batch, draft.links)
       pace.note_failure(batch.size)
       if batch.size == 1 {
         scout.learn(self, draft, trial)
@@ -123,8 +128,18 @@ internal fn Pins.pin_in_order(edit self, links: [Link]) {
 
 // Adds each link that isn't ruled out by those before it.
 fn Draft.add_in_order(edit self, pins: Pins, scout: Scout, links: [Link]) {
-  for link in links {
+  proved require pins.is_ready(),
+    scout.is_for(pins),
+    @is_empty_for(pins),
+    are_open(pins.nodes, links)
+  claim @is_for(pins), are_sifted(pins.nodes, @links, links, links.size)
+
+  for done, link in links {
+    invariant @is_for(pins), are_sifted(pins.nodes, @links, links, done)
+
+    spec before = @links
     if not scout.rules_out(pins, self, link) { @add(pins, link) }
+    proof one_more_sifted(pins.nodes, before, @links, links, done)
   }
 }
 
@@ -153,11 +168,16 @@ fn Pins.try_pin(edit self, links: [Link]) -> Trial {
   claim result.lost is none
     or (same_depths(old @nodes, @nodes) and are_impossible(old @nodes, links))
   claim result.lost is none or not move_nothing(old @nodes, links)
+  claim result.is_about(self)
 
   spec start = @nodes
   unsupported = @pin_all(links)
-  if unsupported.is_empty() { return Trial { cost: 0, lost: none } }
   spec pinned = @nodes
+  if unsupported.is_empty() {
+    proof nothing_moves(start, pinned, links)
+    return Trial { cost: 0, lost: none }
+  }
+
   detached = @detach(unsupported)
   spec parted = @nodes
   proof rest_is_rooted(start, pinned, parted, detached)
@@ -195,6 +215,7 @@ fn Pins.try_pin(edit self, links: [Link]) -> Trial {
 
 fn Pins.cost_of(self, moved: [Level]) -> Size {
   proved require every each in moved { each.node < @nodes.size }
+  claim result <= Size.max_items()
 
   var cost: Size = 0
   for each in moved { cost = add_costs(cost, 1 + @nodes[each.node].parents.size) }
@@ -207,6 +228,9 @@ fn add_costs(a: Size, b: Size) -> Size { min(a + b, Size.max_items()) }
 // Of the moved nodes that have no room now, returns the one that was deepest before.
 fn Pins.deepest_lost(self, moved: [Level]) -> Loss? {
   proved require every each in moved { each.node < @nodes.size }
+  claim (result is none)
+    == every each in moved { @nodes[each.node].depth <= @nodes[each.node].deepest }
+  claim if result is some(loss) { loss.node < @nodes.size }
 
   lost = moved.filter(each => @nodes[each.node].depth > @nodes[each.node].deepest)
   node = (try lost.max_by(each => each.depth)).node
@@ -530,6 +554,14 @@ pub spec fn Pins.knows(self, link: Link) -> Bool {
 }
 
 pub spec fn Pins.opens(self, parent: Int, child: Int) -> Bool { leads(@nodes, parent, child) }
+
+pub spec fn Pins.has_narrowed_from(self, before: Pins) -> Bool {
+  has_narrowed(before.nodes, @nodes)
+}
+
+pub spec fn Trial.is_about(self, pins: Pins) -> Bool {
+  @cost <= Size.max_items() and if @lost is some(lost) { lost.node < pins.nodes.size }
+}
 
 // A parent on the level above the node, whose link to it is open.
 pub spec fn Pins.supporter(self, structure: Structure, node: Int) -> Int {

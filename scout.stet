@@ -31,6 +31,8 @@ pub type Scout {
 }
 
 pub fn Scout.new(pins: Pins) -> Scout {
+  claim result.is_for(pins)
+
   var full_cost: Size = 0
   for node in pins.nodes { full_cost = add_costs(full_cost, 1 + node.parents.size) }
   Scout { full_cost }
@@ -38,6 +40,9 @@ pub fn Scout.new(pins: Pins) -> Scout {
 
 // Returns true only if pinning the link along with the draft would be refused.
 internal fn Scout.rules_out(self, pins: Pins, draft: Draft, link: Link) -> Bool {
+  proved require pins.is_ready(), @is_for(pins), draft.is_for(pins), pins.knows(link)
+  claim if result { is_hopeless(pins.nodes, draft.links, link) }
+
   node = pins.nodes[link.node]
   if node.pinned_to is not none or node.parents.size == 1 { return false }
   pins.loses_own_node(draft, link, @own_effort)
@@ -46,12 +51,18 @@ internal fn Scout.rules_out(self, pins: Pins, draft: Draft, link: Link) -> Bool 
 
 // This needs no trail. It finds short loops of preferences, whose trials may still move a lot.
 fn Pins.loses_own_node(self, draft: Draft, link: Link, effort: Size) -> Bool {
+  proved require @is_ready(), draft.is_for(self), @knows(link)
+  claim if result { is_hopeless(@nodes, draft.links, link) }
+
   effort > 0 and Trail.new(link.node, @room_of(link.node)).dies_out(0, self, draft, link, effort)
 }
 
 // The search starts some way before the link, since other pins near it may have made the trail
 // stale.
 fn Scout.trails_rule_out(self, pins: Pins, draft: Draft, link: Link, effort: Size) -> Bool {
+  proved require pins.is_ready(), @is_for(pins), draft.is_for(pins), pins.knows(link)
+  claim if result { is_hopeless(pins.nodes, draft.links, link) }
+
   if effort == 0 { return false }
   numbers = @trails_through.get(link.node) else return false
   for number in reverse numbers.last_items(trails_per_node) {
@@ -67,6 +78,9 @@ internal fn Scout.note_cost(edit self, trial: Trial) { @spent = add_costs(@spent
 
 // Prepares to foresee more refusals like this one, of a draft that has just the one link.
 internal fn Scout.learn(edit self, pins: Pins, draft: Draft, trial: Trial) {
+  proved require pins.is_ready(), @is_for(pins), draft.is_for(pins), trial.is_about(pins)
+  claim @is_for(pins)
+
   lost = trial.lost else return
   [link] = draft.links else return
 
@@ -78,6 +92,8 @@ internal fn Scout.learn(edit self, pins: Pins, draft: Draft, trial: Trial) {
 
   var effort: Size = least_effort
   while effort / least_effort <= passes and effort / 4 <= trial.cost {
+    decreases max(trial.cost * 8 + 8 - effort, 0)
+
     if effort > @trail_effort and @trails_rule_out(pins, draft, link, effort) {
       @trail_effort = effort
       return
@@ -96,12 +112,15 @@ internal fn Scout.learn(edit self, pins: Pins, draft: Draft, trial: Trial) {
   var trail =
     Trail.new(lost.node, if lost.is_cut_off { unreached } else { pins.room_of(lost.node) })
   trail.extend(pins, trial.cost * 3)
-  @keep(trail, pins.nodes.size)
+  @keep(trail, pins)
 }
 
-fn Scout.keep(edit self, take trail: Trail, nodes: Size) {
+fn Scout.keep(edit self, take trail: Trail, pins: Pins) {
+  proved require @is_for(pins), is_trail(pins.nodes, trail)
+  claim @is_for(pins)
+
   // This keeps memory linear.
-  if @kept / 8 > nodes {
+  if @kept / 8 > pins.nodes.size {
     @trails.clear()
     @trails_through.clear()
     @kept = 0
@@ -109,12 +128,36 @@ fn Scout.keep(edit self, take trail: Trail, nodes: Size) {
 
   // A node that never had its own turn may be in a side branch, so it keeps the trails that it has.
   for node, step in trail.steps {
+    invariant are_below(@trails_through, @trails.size + 1)
+
     edit numbers = @trails_through.get_or_insert(node, [])
     if numbers.size < trails_per_node or trail.queue[step.turn] == node {
       numbers.push(@trails.size)
     }
   }
 
-  @kept += trail.steps.size
+  @kept = add_costs(@kept, trail.steps.size)
   @trails.push(trail)
+}
+
+// Other modules' claims are written in terms of these definitions, which are never compiled.
+
+pub spec fn Scout.is_for(self, pins: Pins) -> Bool {
+  are_below(@trails_through, @trails.size)
+    and every trail in @trails { is_trail(pins.nodes, trail) }
+}
+
+pub proof fn scout_outlasts_pins(scout: Scout, before: Pins, after: Pins) {
+  require scout.is_for(before), after.has_narrowed_from(before)
+  claim scout.is_for(after)
+
+  prove every trail in scout.trails { is_trail(after.nodes, trail) } by {
+    outlasts_pins(before.nodes, after.nodes, trail)
+  }
+}
+
+spec fn are_below(numbers: Map<Size, List<Size>>, end: Int) -> Bool {
+  every _, listed in numbers {
+    every number in listed { number < end }
+  }
 }

@@ -41,6 +41,8 @@ pub fn Structure.is_closed(self, node: Int) -> Bool { @states[node] is not :expa
 
 // The greatest depth at which a node and its children can be shown.
 pub fn Structure.deepest(self, node: Size) -> Int {
+  proved require node < @children.size
+
   limit = @depth_limit else @children.size
   if @children[node].is_empty() { limit } else { limit - 1 }
 }

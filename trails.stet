@@ -6,6 +6,9 @@ part of pins
 // `unreached` if any depth will do.
 type Room = Int where -2 <= it <= unreached
 
+// Space for this many nodes is set aside at once, since most searches find fewer.
+const usual_search = 512
+
 fn room_above(room: Room) -> Room {
   if room == unreached { room } else { max(room - 1, -2) }
 }
@@ -19,33 +22,92 @@ data Step { room: Room, turn: Size }
 type Trail { steps: Map<Size, Step>, queue: List<Size>, ends: List<Size> }
 
 fn Trail.new(node: Size, room: Room) -> Trail {
+  claim result.queue == [node], result.ends == [1], result.steps.size == 1
+  claim result.steps.get(node) == Step { room, turn: 0 }
+  claim every other, _ in result.steps { other == node }
+
   Trail { steps: Map.of_pairs([(node, Step { room, turn: 0 })]), queue: [node], ends: [1] }
 }
 
 // A limit of as many levels as there are nodes is no limit.
 fn Pins.room_of(self, node: Size) -> Room {
+  proved require @is_ready(), node < @nodes.size
+  claim has_its_room(@nodes, node, result)
+
   if @nodes[node].deepest < @nodes.size - 1 { @nodes[node].deepest } else { unreached }
 }
 
 // Takes turns until the top is next, or `effort` links have been read.
 fn Trail.extend(edit self, pins: Pins, effort: Size) {
+  proved require pins.is_ready(), is_trail(pins.nodes, self), are_queued_after(self, @ends.size - 2)
+  claim is_trail(pins.nodes, self)
+
   var left: Int = effort
   while @queue.get(@ends.size - 1) is some(first) and first != top {
-    var waiting: List<Size> = [first]
-    while waiting.pop() is some(node) {
-      left -= 1 + pins.nodes[node].parents.size
-      if left < 0 or not @add_parents(pins, node, edit waiting) { return }
-    }
+    invariant is_trail(pins.nodes, self), are_queued_after(self, @ends.size - 2), left >= 0
+    decreases left
 
-    @ends.push(@queue.size)
+    left -= 1
+    if left < 0 or not @take_turn(pins, first, edit left) { return }
   }
+}
+
+// Returns false if it had to stop.
+fn Trail.take_turn(edit self, pins: Pins, first: Size, edit left: Int) -> Bool {
+  proved require pins.is_ready(), is_trail(pins.nodes, self), are_queued_after(self, @ends.size - 2)
+  proved require @queue.get(@ends.size - 1) == first, first != top, left >= 0
+  claim is_trail(pins.nodes, self)
+  claim if result {
+    are_queued_after(self, @ends.size - 2) and 0 <= left <= old left
+  }
+
+  var waiting: List<Size> = [first]
+  while waiting.last() is some(node) {
+    invariant is_trail(pins.nodes, self),
+      is_midway(pins.nodes, self, waiting),
+      0 <= left <= old left
+    decreases left
+
+    spec (before, waited) = (self, waiting)
+    _ = waiting.pop()
+    left -= 1 + pins.nodes[node].parents.size
+    if left < 0 { return false }
+    is_done = @add_parents(pins, node, edit waiting)
+    proof stays_a_trail(pins.nodes, before, self, waiting)
+    if not is_done { return false }
+    proof stays_midway(pins.nodes, before, self, waited, waiting, node)
+  }
+
+  spec before = self
+  @ends.push(@queue.size)
+  proof turn_is_finished(pins.nodes, before, self)
+  true
 }
 
 // Returns false if a parent was found earlier with less room, which going by breadth avoids.
 fn Trail.add_parents(edit self, pins: Pins, node: Size, edit waiting: List<Size>) -> Bool {
+  proved require pins.is_ready(), is_in_order(self, pins.nodes.size), @ends.size <= @queue.size
+  proved require are_queued_after(self, @ends.size - 1), are_waiting(self, waiting)
+  proved require are_waiting(self, [node])
+  claim is_in_order(self, pins.nodes.size), adds_steps(old self, self, waiting)
+  claim are_queued_after(self, @ends.size - 1), are_waiting(self, waiting)
+  claim every each in old waiting { lists(waiting, each) }
+  claim if result {
+    has_found_parents(pins.nodes, self, node, (old @steps)[node], @queue.size)
+  }
+
   room = room_above(@steps[node].room)
   turn = @ends.size - 1
-  for parent in pins.nodes[node].parents {
+  for done, parent in pins.nodes[node].parents {
+    invariant is_in_order(self, pins.nodes.size), adds_steps(old self, self, waiting)
+    invariant are_queued_after(self, turn), are_waiting(self, waiting)
+    invariant every each in old waiting { lists(waiting, each) }
+    invariant every i in 0..done {
+      if is_useful(pins.nodes, pins.nodes[node].parents[i], node, (old @steps)[node].room) {
+        is_found(self, pins.nodes[node].parents[i], room, turn, @queue.size)
+      }
+    }
+
     depth = pins.nodes[parent].depth
     if not pins.is_open(parent, node) or depth > room { continue }
     if @steps.get(parent) is some(step) {
@@ -66,6 +128,9 @@ fn Trail.add_parents(edit self, pins: Pins, node: Size, edit waiting: List<Size>
 
 // Returns the turn that's about `effort` links before the node's.
 fn Trail.turn_before(self, pins: Pins, node: Size, effort: Size) -> Size? {
+  proved require is_in_order(self, pins.nodes.size)
+  claim if result is some(turn) { turn < @ends.size }
+
   var turn = min((try @steps.get(node)).turn, @ends.size - 1), left: Int = effort
   while turn > 0 and left > 0 {
     turn -= 1
@@ -78,45 +143,79 @@ fn Trail.turn_before(self, pins: Pins, node: Size, effort: Size) -> Size? {
 // Takes up the search from a turn, as if the draft and the link were pinned. Returns true if it
 // runs out of nodes without reaching the top, having read no more than `effort` links.
 fn Trail.dies_out(self, turn: Size, pins: Pins, draft: Draft, link: Link, effort: Size) -> Bool {
+  proved require pins.is_ready(), draft.is_for(pins), is_trail(pins.nodes, self), turn < @ends.size
+  proved require link.parent < pins.nodes.size
+  claim if result { is_hopeless(pins.nodes, draft.links, link) }
+
   var left = effort - (@ends[turn] - turn)
   if left < 0 { return false }
 
   var rooms = Map<Size, Room>(), done: Size = 0
-  rooms.reserve(effort)
-  for node in @queue[turn..@ends[turn]] { rooms[node] = @steps[node].room }
+  rooms.reserve(min(effort, usual_search))
+  for at in turn..@ends[turn] {
+    invariant has_frontier(self, turn, at, rooms), every node, _ in rooms { node < pins.nodes.size }
+
+    rooms[@queue[at]] = @steps[@queue[at]].room
+  }
+
   while done < rooms.size {
+    invariant has_frontier(self, turn, @ends[turn], rooms), left >= 0
+    invariant is_searched(pins, draft, link, self, turn, rooms, done)
+    invariant every node, _ in rooms { node < pins.nodes.size }
+    decreases left
+
     node = rooms.key_at(done)
     room = room_above(rooms.value_at(done))
-    if node == top { return false }
-    if draft.parent_of(pins, link, node) is some(parent) {
-      left -= 1
-      if left < 0 or not @go_on(turn, pins, draft, parent, room, edit rooms) { return false }
+    only = draft.parent_of(pins, link, node)
+    left -= 1 + if only is none { pins.nodes[node].parents.size } else { 0 }
+    if node == top or left < 0 { return false }
+
+    spec before = rooms
+    goes_on = if only is some(parent) {
+      @go_on(turn, pins, draft, [parent], room, edit rooms)
     } else {
-      left -= pins.nodes[node].parents.size
-      if left < 0 { return false }
-      for parent in pins.nodes[node].parents {
-        if not @go_on(turn, pins, draft, parent, room, edit rooms) { return false }
-      }
+      @go_on(turn, pins, draft, pins.nodes[node].parents, room, edit rooms)
     }
 
+    if not goes_on { return false }
+    proof one_more_searched(pins, draft, link, self, turn, before, rooms, done)
     done += 1
   }
 
+  proof dying_out_is_hopeless(pins, draft, link, self, turn, rooms)
   true
 }
 
-// Adds a parent to `rooms`, unless it's too deep or was searched before the turn. Returns false if
-// it's there already with less room.
-inline fn Trail.go_on(
+// Adds each parent to `rooms`, unless it's too deep or was searched before the turn. Returns false
+// if one is there already with less room, which going by breadth avoids.
+fn Trail.go_on(
   self,
   turn: Size,
   pins: Pins,
   draft: Draft,
-  parent: Size,
+  parents: [Size],
   room: Room,
   edit rooms: Map<Size, Room>,
 ) -> Bool {
-  if room != unreached and draft.depth_of(pins, parent) > room { return true }
-  if @steps.get(parent) is some(step) and step.turn < turn and step.room >= room { return true }
-  rooms.get_or_insert(parent, room) >= room
+  proved require pins.is_ready(),
+    draft.is_for(pins),
+    every node, _ in rooms { node < pins.nodes.size }
+  proved require every parent in parents { parent < pins.nodes.size }
+  claim only_grows(old rooms, rooms, pins.nodes.size)
+  claim if result {
+    every parent in parents { is_dealt_with(pins, draft, self, turn, rooms, parent, room) }
+  }
+
+  for done, parent in parents {
+    invariant only_grows(old rooms, rooms, pins.nodes.size)
+    invariant every i in 0..done {
+      is_dealt_with(pins, draft, self, turn, rooms, parents[i], room)
+    }
+
+    if room != unreached and draft.depth_of(pins, parent) > room { continue }
+    if @steps.get(parent) is some(step) and step.turn < turn and step.room >= room { continue }
+    if rooms.get_or_insert(parent, room) < room { return false }
+  }
+
+  true
 }

@@ -717,6 +717,17 @@ proof fn rest_is_rooted(start: [Node], pinned: [Node], parted: [Node], detached:
   }
 }
 
+proof fn nothing_moves(start: [Node], pinned: [Node], links: [Link]) {
+  require is_settled(start), are_open(start, links), adds_pins(start, pinned, links)
+  require same_levels(start, pinned),
+    is_linked(pinned),
+    is_counted(pinned),
+    are_unsupported(pinned, [])
+  claim is_settled(pinned)
+
+  rest_is_rooted(start, pinned, pinned, [])
+}
+
 // Closing links can't bring a node nearer to the top.
 proof fn only_sinks(start: [Node], moved: [Node], links: [Link], node: Int) {
   require is_tight(start),
@@ -898,10 +909,10 @@ proof fn batch_is_decided(
   links: [Link],
   done: Int,
   batch: [Link],
+  drafted: [Link],
 ) {
-  require are_for_different_nodes(links),
-    is_batch(links, done, batch),
-    adds_pins(before, after, batch)
+  require are_for_different_nodes(links), is_batch(links, done, batch), same_room(start, before)
+  require are_sifted(before, drafted, batch, batch.size), adds_pins(before, after, drafted)
   require has_pinned_only(start, before, links, done),
     every at in 0..done { is_decided(start, before, links, at) }
   claim has_pinned_only(start, after, links, done + batch.size)
@@ -915,11 +926,13 @@ proof fn refusal_is_decided(
   links: [Link],
   done: Int,
   batch: [Link],
+  drafted: [Link],
 ) {
+  require are_sifted(before, drafted, batch, batch.size)
   require is_batch(links, done, batch),
     same_room(start, before),
     same_pins(before, after),
-    are_impossible(before, batch)
+    are_impossible(before, drafted)
   require has_pinned_only(start, before, links, done),
     every at in 0..done { is_decided(start, before, links, at) }
   claim has_pinned_only(start, after, links, done),
