@@ -105,7 +105,6 @@ fn Reader.accept(edit self, batch: Batch) {
 
   for done, link in batch.draft.links {
     invariant @deepest.size == old @deepest.size, done > 0 or @deepest == old @deepest
-    invariant unplaced_count(@deepest) + min(done, 1) <= unplaced_count(old @deepest)
 
     @deepest[link.node] = -1
   }

@@ -96,7 +96,6 @@ internal fn Pins.pin_in_order(edit self, links: [Link]) {
   var done: Size = 0, pace = Pace.new(links.size)
   var draft = Draft.new(self), scout = Scout.new(self)
   while done < links.size {
-    invariant done <= links.size, @is_ready(), draft.is_empty_for(self), scout.is_for(self)
     invariant same_room(old @nodes, @nodes), has_pinned_only(old @nodes, @nodes, links, done)
 
     // Each link so far is pinned, or can't be because of those before it.

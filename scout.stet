@@ -150,10 +150,6 @@ pub spec fn Scout.is_for(self, pins: Pins) -> Bool {
 pub proof fn scout_outlasts_pins(scout: Scout, before: Pins, after: Pins) {
   require scout.is_for(before), after.has_narrowed_from(before)
   claim scout.is_for(after)
-
-  prove every trail in scout.trails { is_trail(after.nodes, trail) } by {
-    outlasts_pins(before.nodes, after.nodes, trail)
-  }
 }
 
 spec fn are_below(numbers: Map<Size, List<Size>>, end: Int) -> Bool {

@@ -44,7 +44,6 @@ fn Trail.extend(edit self, pins: Pins, effort: Size) {
 
   var left: Int = effort
   while @queue.get(@ends.size - 1) is some(first) and first != top {
-    invariant is_trail(pins.nodes, self), are_queued_after(self, @ends.size - 2), left >= 0
     decreases left
 
     left -= 1
@@ -206,11 +205,8 @@ fn Trail.go_on(
     every parent in parents { is_dealt_with(pins, draft, self, turn, rooms, parent, room) }
   }
 
-  for done, parent in parents {
+  for parent in parents {
     invariant only_grows(old rooms, rooms, pins.nodes.size)
-    invariant every i in 0..done {
-      is_dealt_with(pins, draft, self, turn, rooms, parents[i], room)
-    }
 
     if room != unreached and draft.depth_of(pins, parent) > room { continue }
     if @steps.get(parent) is some(step) and step.turn < turn and step.room >= room { continue }

@@ -76,10 +76,6 @@ proof fn one_more_sifted(nodes: [Node], before: [Link], after: [Link], links: [L
   require after == before + [links[at]]
     or (after == before and is_hopeless(nodes, before, links[at]))
   claim are_sifted(nodes, after, links, at + 1)
-
-  prove every link in links {
-    if is_among(before, before.size, link) { is_among(after, after.size, link) }
-  }
 }
 
 // No plan has the link along with the drafted ones.

@@ -126,11 +126,6 @@ spec fn has_narrowed(before: [Node], after: [Node]) -> Bool {
   }
 }
 
-proof fn outlasts_pins(before: [Node], after: [Node], trail: Trail) {
-  require is_trail(before, trail), has_narrowed(before, after)
-  claim is_trail(after, trail)
-}
-
 // ## Searches
 
 // The node was searched with that much room before the turn, or is in `rooms` with it.
