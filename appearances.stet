@@ -70,7 +70,8 @@ fn Batch.read(
   proved require are_links(structure, reader.waiting),
     reader.deepest.size == structure.children.size
   proved require reader.waiting.size > 0, most > 0
-  claim @draft.is_for(pins), are_links(structure, @found), @is_read_from(reader), 0 < @size <= most
+  claim @draft.is_for(pins), are_links(structure, @found), @is_read_from(reader), @size <= most
+  claim @unread < reader.waiting.size
 
   @size = 0
   @unread = reader.waiting.size
@@ -80,9 +81,8 @@ fn Batch.read(
       are_links(structure, @found),
       @is_read_from(reader),
       @size <= most
-    decreases most - @size
+    decreases (most - @size, @unread)
 
-    @size += 1
     link = @found.pop() else {
       @unread -= 1
       reader.waiting[@unread]
@@ -95,6 +95,9 @@ fn Batch.read(
       @draft.add(pins, link)
       push_links(edit @found, structure, link.node)
     }
+
+    // The links that are passed over before the first pin don't depend on it, so they don't count.
+    if @draft.links.size > 0 { @size += 1 }
   }
 }
 
@@ -145,7 +148,7 @@ spec fn unplaced_count(deepest: [Int]) -> Int { deepest.count(depth => depth >= 
 spec fn Batch.is_read_from(self, reader: Reader) -> Bool {
   @unread + min(@size, 1) <= reader.waiting.size
     and (@found.size == 0 or @draft.links.size > 0)
-    and (@size > 0 or (@found.size == 0 and @unread == reader.waiting.size))
+    and (@size > 0) == (@draft.links.size > 0)
     and every link in @draft.links {
       link.node < reader.deepest.size and reader.deepest[link.node] >= 0
     }

@@ -59,6 +59,7 @@ fn Draft.parent_of(self, pins: Pins, link: Link, node: Size) -> Size? {
 internal fn Pins.try_draft(edit self, draft: Draft) -> Trial {
   proved require @is_ready(), draft.is_for(self)
   claim @is_ready(), @has_narrowed_from(old self), result.is_about(self)
+  claim result.lost is none or draft.links.size > 0
   claim if result.lost is none {
     every link in draft.links { @pin(link.node) == link.parent }
   }

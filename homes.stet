@@ -60,8 +60,7 @@ fn by_first_appearance(structure: Structure, take pins: Pins) -> List<Size?> {
   claim structure.allows_parents(result), keeps_pins(result, pins)
 
   // Heeding the limit costs more, so that's only done if the outline doesn't fit without it.
-  places = first_places(structure, pins)
-  if places.fit(structure) {
+  if first_places(structure, pins) is some(places) {
     proof depths_give_a_plan(structure, places.parents, places.depths)
     return places.parents
   }
@@ -74,24 +73,17 @@ fn by_first_appearance(structure: Structure, take pins: Pins) -> List<Size?> {
 // Each node's parent, and the depth of its home there.
 data Places { parents: List<Size?>, depths: List<Int> }
 
-fn Places.fit(self, structure: Structure) -> Bool {
-  proved require @depths.size == structure.children.size
-  claim if result {
-    every node, depth in @depths { structure.has_room(node, depth) }
-  }
-
-  for node, depth in @depths {
-    if depth > structure.deepest(node) { return false }
-  }
-
-  true
-}
-
-// Reads the links in order, and places each node by the first that's open, however deep.
-fn first_places(structure: Structure, pins: Pins) -> Places {
+// Reads the links in order, and places each node by the first that's open. Returns none if one has
+// no room there.
+fn first_places(structure: Structure, pins: Pins) -> Places? {
   proved require pins.is_ready(), pins.is_for(structure)
-  claim keeps_pins(result.parents, pins), are_nested(structure, result.parents, result.depths)
-  claim every node in 0..result.parents.size { is_placed(result.parents, node) }
+  claim if result is some(places) {
+    keeps_pins(places.parents, pins)
+      and are_nested(structure, places.parents, places.depths)
+      and every node in 0..places.parents.size {
+        is_placed(places.parents, node) and structure.has_room(node, places.depths[node])
+      }
+  }
 
   var parents = List<Size?>.filled(structure.children.size, none)
   var depths = List.filled(structure.children.size, -1)
@@ -102,6 +94,7 @@ fn first_places(structure: Structure, pins: Pins) -> Places {
   while waiting.last() is some(link) {
     invariant are_nested(structure, parents, depths), agree_with_pins(parents, pins)
     invariant are_waiting(structure, parents, pins, waiting)
+    invariant every node, depth in depths { structure.has_room(node, depth) }
     decreases (parents.size - placed_count(parents), waiting.size)
 
     spec (parents_before, waiting_before) = (parents, waiting)
@@ -111,6 +104,7 @@ fn first_places(structure: Structure, pins: Pins) -> Places {
       continue
     }
 
+    if depths[link.parent] >= structure.deepest(link.node) { return none }
     proof stays_nested(structure, parents, depths, link)
     parents[link.node] = link.parent
     depths[link.node] = depths[link.parent] + 1

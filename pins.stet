@@ -183,12 +183,11 @@ fn Pins.try_pin(edit self, links: [Link]) -> Trial {
   @reattach(detached)
   spec moved = @nodes
   proof depths_are_least(start, pinned, parted, moved, links, detached)
-  cost = @cost_of(detached)
-  lost = @deepest_lost(detached)
-  if lost is none {
+  trial = @judge(detached)
+  if trial.lost is none {
     @restore_supports(detached)
     proof success_is_settled(start, parted, moved, @nodes, links, detached)
-    return Trial { cost, lost }
+    return trial
   }
 
   proof refusal_is_forced(start, parted, moved, links, detached)
@@ -209,32 +208,31 @@ fn Pins.try_pin(edit self, links: [Link]) -> Trial {
   }
 
   proof stays_ready(start, @nodes)
-  Trial { cost, lost }
+  trial
 }
 
-fn Pins.cost_of(self, moved: [Level]) -> Size {
+// Looks at where the detached nodes ended up.
+fn Pins.judge(self, moved: [Level]) -> Trial {
   proved require every each in moved { each.node < @nodes.size }
-  claim result <= Size.max_items()
+  claim result.is_about(self)
+  claim (result.lost is none)
+    == every each in moved { @nodes[each.node].depth <= @nodes[each.node].deepest }
 
-  var cost: Size = 0
-  for each in moved { cost = add_costs(cost, 1 + @nodes[each.node].parents.size) }
-  cost
+  var cost: Size = 0, lost: Loss? = none, lost_depth = 0
+  for each in moved {
+    node = @nodes[each.node]
+    cost = add_costs(cost, 1 + node.parents.size)
+    if node.depth > node.deepest and (lost is none or each.depth > lost_depth) {
+      lost = Loss { node: each.node, is_cut_off: node.depth == unreached }
+      lost_depth = each.depth
+    }
+  }
+
+  Trial { cost, lost }
 }
 
 // Costs only guide the choice of what to try, so a huge one needn't be exact.
 fn add_costs(a: Size, b: Size) -> Size { min(a + b, Size.max_items()) }
-
-// Of the moved nodes that have no room now, returns the one that was deepest before.
-fn Pins.deepest_lost(self, moved: [Level]) -> Loss? {
-  proved require every each in moved { each.node < @nodes.size }
-  claim (result is none)
-    == every each in moved { @nodes[each.node].depth <= @nodes[each.node].deepest }
-  claim if result is some(loss) { loss.node < @nodes.size }
-
-  lost = moved.filter(each => @nodes[each.node].depth > @nodes[each.node].deepest)
-  node = (try lost.max_by(each => each.depth)).node
-  Loss { node, is_cut_off: @nodes[node].depth == unreached }
-}
 
 // Returns the nodes that this leaves with no support.
 fn Pins.pin_all(edit self, links: [Link]) -> List<Size> {
