@@ -133,7 +133,7 @@ fn Trail.turn_before(self, pins: Pins, node: Size, effort: Size) -> Size? {
   var turn = min((try @steps.get(node)).turn, @ends.size - 1), left: Int = effort
   while turn > 0 and left > 0 {
     turn -= 1
-    left -= pins.nodes[@queue[turn]].parents.size
+    left -= 1 + pins.nodes[@queue[turn]].parents.size
   }
 
   turn

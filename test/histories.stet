@@ -23,6 +23,12 @@ fn under_two_roots(node: Int) -> List<Int> {
   }
 }
 
+// A plain chain, in which each node of the first half also leads to the second half.
+fn shared_tail(node: Int) -> List<Int> {
+  links: List<Int> = if node < size / 2 { [node + 1, size / 2] } else { [node + 1] }
+  links.filter(child => child < size)
+}
+
 fn in_time(name: Text, work: concurrent fn() -> Outline<Int>) -> Outline<Int> {
   tasks.isolated(limits: tasks.Limits { cpu: :total(5s) }, f: work) catch tasks.StopReport(_) {
     fail Problem.too_slow(name)
@@ -57,6 +63,10 @@ fn verify_depth_limits() {
   )
   verify("kept roots", kept, 150_005, node => if node == 99_998 { 2 } else { 1 })
   if parent_of(kept, 0) != -4 { fail Problem.wrong_answer("kept roots") }
+
+  // The second half is refused a home under every node of the first but the root.
+  tail = in_time("shared tail", () => unfold([0], shared_tail, depth_limit: 50_000))
+  verify("shared tail", tail, 150_000, node => if node == size / 2 { node } else { 1 })
 }
 
 fn main() { verify_depth_limits() }
