@@ -34,6 +34,8 @@ pub type Pins { nodes: List<Node> }
 // A node and its depth.
 data Level { node: Size, depth: Int }
 
+type Cost = Int where 0 <= it <= Size.max_items()
+
 // What came of trying some pins. `cost` counts the nodes that it moved, and the links to them. If
 // the pins were refused, `lost` is the deepest node that they'd have left without a place.
 pub data Trial { cost: Size, lost: Loss? }
@@ -232,7 +234,7 @@ fn Pins.judge(self, moved: [Level]) -> Trial {
 }
 
 // Costs only guide the choice of what to try, so a huge one needn't be exact.
-fn add_costs(a: Size, b: Size) -> Size { min(a + b, Size.max_items()) }
+fn add_costs(a: Size, b: Size) -> Cost { min(a + b, Size.max_items()) }
 
 // Returns the nodes that this leaves with no support.
 fn Pins.pin_all(edit self, links: [Link]) -> List<Size> {

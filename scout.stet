@@ -23,9 +23,11 @@ pub type Scout {
   own_effort: Size = 0,
   trail_effort: Size = 0,
 
-  // What all the trials have cost, and what one would that moved every node.
-  spent: Size = 0,
-  full_cost: Size,
+  // What all the trials have cost, what learning from them has, and what a trial would that moved
+  // every node.
+  spent: Cost = 0,
+  studied: Cost = 0,
+  full_cost: Cost,
 
   has_seen_refusal: Bool = false,
 }
@@ -33,7 +35,7 @@ pub type Scout {
 pub fn Scout.new(pins: Pins) -> Scout {
   claim result.is_for(pins)
 
-  var full_cost: Size = 0
+  var full_cost: Cost = 0
   for node in pins.nodes { full_cost = add_costs(full_cost, 1 + node.parents.size) }
   Scout { full_cost }
 }
@@ -84,16 +86,14 @@ internal fn Scout.learn(edit self, pins: Pins, draft: Draft, trial: Trial) {
   lost = trial.lost else return
   [link] = draft.links else return
 
-  // Searching mustn't slow a call that's fast without it. So it waits for a second refusal, and for
-  // the trials to have cost a few passes over the whole structure, and then keeps in step with
-  // them.
-  passes = @spent / max(@full_cost, 1)
-  if not replace(edit @has_seen_refusal, true) or passes < 4 { return }
+  // A lone refusal is no sign of more.
+  if not replace(edit @has_seen_refusal, true) or not @can_afford_to_learn() { return }
 
   var effort: Size = least_effort
-  while effort / least_effort <= passes and effort / 4 <= trial.cost {
+  while effort <= @affordable_effort() and effort / 2 <= trial.cost {
     decreases max(trial.cost * 8 + 8 - effort, 0)
 
+    @studied = add_costs(@studied, effort)
     if effort > @trail_effort and @trails_rule_out(pins, draft, link, effort) {
       @trail_effort = effort
       return
@@ -112,7 +112,17 @@ internal fn Scout.learn(edit self, pins: Pins, draft: Draft, trial: Trial) {
   var trail =
     Trail.new(lost.node, if lost.is_cut_off { unreached } else { pins.room_of(lost.node) })
   trail.extend(pins, trial.cost * 3)
+  @studied = add_costs(@studied, trial.cost * 3)
   @keep(trail, pins)
+}
+
+// Searching for every link with this effort would cost about as much as the trials have.
+fn Scout.affordable_effort(self) -> Int { @spent / max(@full_cost, 1) * 4 }
+
+// In some structures nothing can be foreseen, so if the trials go on, learning dwindles to a small
+// part of their cost.
+fn Scout.can_afford_to_learn(self) -> Bool {
+  @affordable_effort() >= least_effort and @studied <= min(@spent, @full_cost * 32) + @spent / 16
 }
 
 fn Scout.keep(edit self, take trail: Trail, pins: Pins) {
