@@ -89,25 +89,28 @@ internal fn Scout.learn(edit self, pins: Pins, draft: Draft, trial: Trial) {
   // A lone refusal is no sign of more.
   if not replace(edit @has_seen_refusal, true) or not @can_afford_to_learn() { return }
 
+  // If more effort would do, a new trail would only crowd out a good one. That's so even if the
+  // effort can't be afforded yet.
+  affordable = @affordable_effort()
   var effort: Size = least_effort
-  while effort <= @affordable_effort() and effort / 2 <= trial.cost {
+  while effort / 8 <= affordable and effort / 2 <= trial.cost {
     decreases max(trial.cost * 8 + 8 - effort, 0)
 
     @studied = add_costs(@studied, effort)
     if effort > @trail_effort and @trails_rule_out(pins, draft, link, effort) {
-      @trail_effort = effort
+      if effort <= affordable { @trail_effort = effort }
       return
     }
 
     if effort > @own_effort and pins.loses_own_node(draft, link, effort) {
-      @own_effort = effort
+      if effort <= affordable { @own_effort = effort }
       return
     }
 
     effort *= 2
   }
 
-  // A trail from a cheap refusal would only crowd out better ones.
+  // A trail from a cheap refusal isn't worth that either.
   if trial.cost / 4 <= max(@trail_effort, least_effort) { return }
   var trail =
     Trail.new(lost.node, if lost.is_cut_off { unreached } else { pins.room_of(lost.node) })
@@ -117,12 +120,13 @@ internal fn Scout.learn(edit self, pins: Pins, draft: Draft, trial: Trial) {
 }
 
 // Searching for every link with this effort would cost about as much as the trials have.
-fn Scout.affordable_effort(self) -> Int { @spent / max(@full_cost, 1) * 4 }
+fn Scout.affordable_effort(self) -> Int { @spent / max(@full_cost, 1) * 8 }
 
 // In some structures nothing can be foreseen, so if the trials go on, learning dwindles to a small
 // part of their cost.
 fn Scout.can_afford_to_learn(self) -> Bool {
-  @affordable_effort() >= least_effort and @studied <= min(@spent, @full_cost * 32) + @spent / 16
+  @affordable_effort() >= least_effort * 2
+    and @studied <= min(@spent, @full_cost * 32) + @spent / 16
 }
 
 fn Scout.keep(edit self, take trail: Trail, pins: Pins) {
