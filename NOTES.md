@@ -16,6 +16,8 @@ None.
    room only if its links really wouldn't fit.
 9. Keeping my roots at the top only moves homes. I see the same nodes and links on the same number of
    lines, and the same nodes are closed, for the same reasons.
+10. What README.md promises about time, memory and stack is true of every node and structure that it
+    allows.
 
 ## Other rules
 - Every root gets its line. Then each shown node is taken once, the roots first and the rest in the

@@ -200,21 +200,38 @@ fn main() {
 
 ## Speed
 **These promises are for small nodes that don't hold their links** (see [Records](#records)), and leave
-out what your own functions cost. No depth runs out of stack. Time and memory are linear in the number
-of links seen, at about a second for each million, and `home_of` is one lookup. Three things also grow
-with the outline's depth:
-- **Conflicting preferences.** With 100,000 nodes and a random preference for each, an outline that's
-  15 levels deep took 2 seconds, and one that's 2,000 deep took 20.
-- **A depth limit that moves homes up,** with `:first_appearance`. A history of 100,000 commits took
-  0.1 seconds with a limit of 1,000, 13 with 10,000, and 107 with 50,000. A limit that the outline
-  already fits in doesn't have this cost, and nor does `:shallowest`.
-- **Drawing,** since each line is indented by its depth. First appearances can nest very deeply where
-  there are many loops: 10,000 nodes with four random links each drew 760 MB, and 3 MB with
-  `:shallowest`.
+out what your own functions cost. No depth runs out of stack, and a call's memory is linear in the number
+of links and preferences that it sees. So is its time, at about a second for each million, unless homes
+have to move or preferences are overruled. `home_of` is one lookup. The figures are for a native build,
+and JavaScript takes several times as long.
 
-`roots_at_top` adds one pass over the roots. But it can make an outline deeper, so a depth limit that
-had no homes to move may now have some, at the cost above. On 100,000 nodes that were arranged to do
-that, with a limit of 10,000, a call went from 0.1 seconds to 24.
+**A home that a depth limit moves up, and a preference that would cut a node off, can each cost a few
+passes over the structure.** So at worst, time grows with the square of the number of links. Narrow
+structures usually avoid that, however deep they are. Wide ones that are deep too, and long rings, may not.
+
+| Structure, of 100,000 nodes unless it says otherwise | What has to give way | Seconds |
+|-|-|-:|
+| A history with merges, or a chain that's linked both ways | Homes, or preferences | under 1 |
+| The same with branches, and short links back | Homes, or a random preference for each node | up to 4 |
+| Four random links from each node | The same | up to 7 |
+| A band that's 10 to 60 nodes wide, with links back | The same | up to 13 |
+| An endless grid, where each cell leads to its four neighbors | Homes, at a limit of 500 (2 million lines) | 5 |
+| | Homes, at a limit of 1,000 (8 million lines) | 25 |
+| A ring that's linked both ways, with a limit of 75,000 | Each node prefers the one before it, last node first | 97 |
+| A square grid | Each cell prefers the one below it, in random order | **126, the worst measured** |
+
+To avoid those costs:
+- **For a depth limit,** use `:shallowest`, which never has to move a home. Nor does a limit that the
+  outline already fits in. `roots_at_top` itself adds just one pass over the roots, but it can make an
+  outline deeper, so that homes have to move.
+- **For preferences,** give only those that can be honored, which cost about one pass for them all. Leaving
+  out those that an earlier call overruled gives the same lines, if the structure and the options are the
+  same. Remove them with `retain`, which keeps the others in order. `:shallowest` doesn't help here.
+
+**A drawing's time and memory grow with its lines times their depth,** since each line is indented. A
+chain of 30,000 nodes drew 1.35 GB, which only a limit avoids. First appearances can nest very deeply
+where there are many loops: 10,000 nodes with four random links each drew 760 MB, and 3 MB with
+`:shallowest`.
 
 ## What's proved
 For `unfold`, with any options:
@@ -274,6 +291,7 @@ reach.stet. You don't have to read or trust proofs/.
 - Drawing and speed.
 
 The tests compare it with a slow model, on generated structures of up to 80 nodes with depth limits
-of up to 30, with and without collapsed nodes, a line limit and `roots_at_top`. test/large.stet runs a
-few shapes at 200,000 nodes, and test/speed.stet times deep ones that it generates. test/readme.py
-runs this page's whole programs, natively and as JavaScript, and gives those for records large inputs.
+of up to 30, with and without collapsed nodes, a line limit and `roots_at_top`, and on deep ones of 500
+nodes with limits and preferences. The scripts in test/ time it on fixed and generated shapes of up to
+200,000 nodes. test/readme.py runs this page's whole programs, natively and as JavaScript, and gives
+those for records large inputs.

@@ -94,7 +94,7 @@ internal fn Scout.learn(edit self, pins: Pins, draft: Draft, trial: Trial) {
   affordable = @affordable_effort()
   var effort: Size = least_effort
   while effort / 8 <= affordable and effort / 2 <= trial.cost {
-    decreases max(trial.cost * 8 + 8 - effort, 0)
+    decreases max(trial.cost * 2 + 2 - effort, 0)
 
     @studied = add_costs(@studied, effort)
     if effort > @trail_effort and @trails_rule_out(pins, draft, link, effort) {
@@ -110,7 +110,7 @@ internal fn Scout.learn(edit self, pins: Pins, draft: Draft, trial: Trial) {
     effort *= 2
   }
 
-  // A trail from a cheap refusal isn't worth that either.
+  // A cheap refusal's trail would crowd out better ones too.
   if trial.cost / 4 <= max(@trail_effort, least_effort) { return }
   var trail =
     Trail.new(lost.node, if lost.is_cut_off { unreached } else { pins.room_of(lost.node) })

@@ -1,5 +1,5 @@
 // Draws deep structures, and times the calls in which many homes can't go where they first would.
-// Each call has 10 seconds of CPU time, and needs less than a fifth of that.
+// Each call has 10 seconds of CPU time, and the slowest needs about a fifth of that.
 import outlines { Outline, Placement, unfold, upside_down }
 import random
 import tasks
