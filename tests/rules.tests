@@ -1,4 +1,4 @@
-// The rules in NOTES.md, checked on generated structures.
+// The rules in NOTES.md and README.md, checked on generated structures.
 import outlines { Outline, Overruled, Reason, unfold }
 import ./worlds { World, worlds }
 
