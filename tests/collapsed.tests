@@ -1,5 +1,5 @@
 import outlines { Overruled, Placement, unfold, upside_down }
-import ./helpers { children_in, needs, sketch }
+import ./helpers { children_in, drawing_of, needs, sketch }
 
 const shop: List<Text> = ["shop"]
 
@@ -10,7 +10,7 @@ test "a collapsed node hides what only it leads to, and the preferences that nee
     preferred_parents: Map<Text, Text>.of_pairs([("log", "web"), ("web", "shop")]),
     collapsed: Set<Text>.of(["web", "clock", "mail"]),
   )
-  expect outline.draw(name => name).lines() == [
+  expect drawing_of(outline) == [
     "1  shop",
     "2  ├─ web (collapsed, 3 hidden)",
     "3  └─ db",
@@ -42,7 +42,7 @@ test "a route through a collapsed node doesn't count toward the depth limit" {
     depth_limit: 3,
     collapsed: Set.of(['b']),
   )
-  expect outline.draw(node => "{node}").lines() == [
+  expect drawing_of(outline) == [
     "1  a",
     "2  ├─ b (collapsed, 1 hidden)",
     "3  └─ c",
@@ -58,7 +58,7 @@ test "a pointer is a repeat if its loop runs through a collapsed node" {
     :shallowest,
     collapsed: Set.of(['d']),
   )
-  expect outline.draw(node => "{node}").lines() == [
+  expect drawing_of(outline) == [
     "1  a",
     "2  ├─ b",
     "3  │  └─ c (repeat, see line 4)",
@@ -71,7 +71,7 @@ test "upside down, the roots reach through a collapsed node, and it counts its p
   target: Text = "clock"
   outline = upside_down(target, shop, name => needs(name), collapsed: Set<Text>.of(["web", "db"]))
     else panic("shop leads to clock")
-  expect outline.draw(name => name).lines() == [
+  expect drawing_of(outline) == [
     "1  clock",
     "2  └─ log",
     "3     ├─ web (collapsed, 1 hidden)",

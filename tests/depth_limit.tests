@@ -1,8 +1,8 @@
 import outlines { Placement, unfold }
-import ./helpers { children_in, sketch }
+import ./helpers { sketch, unfold_letters }
 
 fn limited(links: Str, depth_limit: Size, placement: Placement = :first_appearance) -> Text {
-  sketch(unfold(['a'], node => children_in(links, node), placement, depth_limit))
+  sketch(unfold_letters("a", links, placement, depth_limit))
 }
 
 test "a limit of 0 shows just the roots" {
@@ -15,7 +15,7 @@ test "a node whose children are hidden is never pointed to, but a leaf can be" {
 }
 
 test "a line that's cut off counts its node's own links, and a child listed twice counts twice" {
-  outline = unfold(['a'], node => children_in("a>bcb b>dda d>ef", node), depth_limit: 1)
+  outline = unfold_letters("a", "a>bcb b>dda d>ef", depth_limit: 1)
   expect outline.lines.map(line => line.hidden) == [0, 3, 0, 3]
 }
 

@@ -1,4 +1,4 @@
-import outlines { Outline }
+import outlines { Outline, Placement, unfold }
 
 // Reads a node's children from a description such as "a>bc b>c", where each letter is a node.
 pub fn children_in(links: Str, node: Char) -> List<Char> {
@@ -7,6 +7,30 @@ pub fn children_in(links: Str, node: Char) -> List<Char> {
   }
 
   []
+}
+
+// Reads preferences that are written as links are, so "b>c" prefers b as the parent of c.
+pub fn wishes_in(wishes: Str) -> Map<Char, Char> {
+  Map.of(wishes.words().list(), wish => (Char(wish[2]), Char(wish[0])))
+}
+
+// Unfolds a structure of letters, whose links and wishes are written as above.
+pub fn unfold_letters(
+  roots: Str,
+  links: Str,
+  placement: Placement = :first_appearance,
+  depth_limit: Size? = none,
+  wishes: Str = "",
+  roots_at_top: Bool = false,
+) -> Outline<Char> {
+  unfold(
+    roots.char_list(),
+    node => children_in(links, node),
+    placement,
+    depth_limit,
+    wishes_in(wishes),
+    roots_at_top: roots_at_top,
+  )
 }
 
 // What each part of a small shop needs.
@@ -18,6 +42,11 @@ pub fn needs(name: Str) -> List<Text> {
     "log" => ["clock"]
     else => []
   }
+}
+
+// Draws an outline with each node as its own label, and returns the lines.
+pub fn drawing_of<Node: Key + Owned + Shown>(outline: Outline<Node>) -> List<Text> {
+  outline.draw(node => "{node}").lines().map(line => "{line}")
 }
 
 // Writes an outline as in "a(b(c) =c)", where = marks a repeat and ^ a loop. After a node, * means

@@ -1,17 +1,17 @@
-import outlines { Placement, unfold, upside_down }
-import ./helpers { children_in, needs, sketch }
+import outlines { Outline, Placement, unfold, upside_down }
+import ./helpers { children_in, drawing_of, needs, sketch }
 
-fn drawn(roots: List<Text>, line_limit: Size?) -> Text {
-  unfold(roots, name => needs(name), line_limit: line_limit).draw(name => name)
+fn shop_within(roots: List<Text>, line_limit: Size?) -> Outline<Text> {
+  unfold(roots, name => needs(name), line_limit: line_limit)
 }
 
 test "a later node may fit when an earlier one has no room" {
-  expect drawn(["shop"], 5).lines()
+  expect drawing_of(shop_within(["shop"], 5))
     == ["1  shop", "2  ├─ web (no room, 3 hidden)", "3  └─ db", "4     └─ log", "5        └─ clock"]
 }
 
 test "a node with no room is closed wherever it appears" {
-  expect drawn(["shop"], 7).lines() == [
+  expect drawing_of(shop_within(["shop"], 7)) == [
     "1  shop",
     "2  ├─ web",
     "3  │  ├─ log (no room, 1 hidden)",
@@ -23,12 +23,12 @@ test "a node with no room is closed wherever it appears" {
 }
 
 test "a line limit that's high enough changes nothing" {
-  expect drawn(["shop"], each(8, 1 << 56)) == drawn(["shop"], none)
+  expect shop_within(["shop"], each(8, 1 << 56)) == shop_within(["shop"], none)
 }
 
 test "every root gets its line, even past the limit" {
-  expect drawn([], 0) == ""
-  expect drawn(["shop", "clock", "clock"], 0).lines()
+  expect shop_within([], 0).draw(name => name) == ""
+  expect drawing_of(shop_within(["shop", "clock", "clock"], 0))
     == ["1  shop (no room, 2 hidden)", "2  clock", "3  clock (repeat, see line 2)"]
 }
 
@@ -36,7 +36,7 @@ test "collapsed comes before cut off, and cut off before no room" {
   roots: List<Text> = ["shop"]
   collapsed = Set<Text>.of(["web"])
   outline = unfold(roots, name => needs(name), depth_limit: 1, collapsed: collapsed, line_limit: 3)
-  expect outline.draw(name => name).lines()
+  expect drawing_of(outline)
     == ["1  shop", "2  ├─ web (collapsed, 3 hidden)", "3  └─ db (cut off, 1 hidden)"]
 }
 
@@ -48,7 +48,7 @@ test "a line limit alone makes an endless structure usable" {
   }, line_limit: 6)
 
   expect asked == [1, 2, 3, 4, 5]
-  expect outline.draw(node => "{node}").lines() == [
+  expect drawing_of(outline) == [
     "1  1",
     "2  ├─ 2",
     "3  │  ├─ 4 (no room, 2 hidden)",

@@ -1,14 +1,9 @@
-import outlines { Overruled, Placement, unfold }
-import ./helpers { children_in, sketch }
+import outlines { Overruled, Placement }
+import ./helpers { sketch, unfold_letters }
 
-// `wishes` is written as links are, so "b>c" prefers b as the parent of c. Each test here has the
-// same answer for both placements.
+// Each test that uses this has the same answer for both placements.
 fn preferring(roots: Str, links: Str, wishes: Str, depth_limit: Size? = none) -> Text {
-  preferred = Map.of(wishes.words().list(), wish => (Char(wish[2]), Char(wish[0])))
-  placement = each(Placement.all)
-  sketch(
-    unfold(roots.char_list(), node => children_in(links, node), placement, depth_limit, preferred)
-  )
+  sketch(unfold_letters(roots, links, each(Placement.all), depth_limit, wishes))
 }
 
 test "a node is expanded under its preferred parent" {
@@ -48,24 +43,10 @@ test "a preference gives way to the depth limit only when something would be hid
 }
 
 test "the outline says which preferences were overruled, and why" {
-  preferred_parents = Map.of_pairs([('z', 'a'), ('d', 'c'), ('c', 'd'), ('b', 'c')])
-  outline =
-    unfold(['a'], node => children_in("a>bd b>c c>bd", node), preferred_parents: preferred_parents)
+  outline = unfold_letters("a", "a>bd b>c c>bd", wishes: "a>z c>d d>c c>b")
   expect outline.overruled == [
     Overruled { node: 'z', parent: 'a', reason: :no_home },
     Overruled { node: 'c', parent: 'd', reason: :no_link },
     Overruled { node: 'b', parent: 'c', reason: :would_cut_off },
   ]
-}
-
-test "home_of finds the home, and not an earlier pointer" {
-  outline = unfold(['a'], node => children_in("a>bc b>c c>d d>e", node), :shallowest, 2)
-  expect outline.home_of('c') == 3
-  expect outline.home_of('d') is none and outline.home_of('e') is none
-}
-
-test "looking up every node's home doesn't take a search for each" {
-  size = 200_000
-  outline = unfold([0], node => [(node + 1) % size])
-  for node in 0..size { expect outline.home_of(node) == node }
 }

@@ -1,20 +1,8 @@
 import outlines { Outline, Overruled, Placement, unfold }
-import ./helpers { children_in, sketch }
+import ./helpers { children_in, drawing_of, sketch, unfold_letters }
 
-fn uses_of(name: Str) -> List<Text> {
-  match name {
-    "shop" => ["web", "db"]
-    "web" | "db" => ["log"]
-    "log" => ["clock"]
-    else => []
-  }
-}
+const diamond = "a>bc b>d c>d d>e"
 
-fn drawn_shop(roots: List<Text>, roots_at_top: Bool = true) -> Text {
-  unfold(roots, name => uses_of(name), roots_at_top: roots_at_top).draw(name => name)
-}
-
-// `wishes` is written as links are, so "b>c" prefers b as the parent of c.
 fn kept(
   roots: Str,
   links: Str,
@@ -22,64 +10,55 @@ fn kept(
   depth_limit: Size? = none,
   wishes: Str = "",
 ) -> Outline<Char> {
-  unfold(
-    roots.char_list(),
-    node => children_in(links, node),
-    placement,
-    depth_limit,
-    Map.of(wishes.words().list(), wish => (Char(wish[2]), Char(wish[0]))),
-    roots_at_top: true,
-  )
+  unfold_letters(roots, links, placement, depth_limit, wishes, roots_at_top: true)
 }
 
-fn drawn(outline: Outline<Char>) -> Text { outline.draw(node => "{node}") }
-
 test "a root is expanded on its own line, and an earlier appearance points there" {
-  expect drawn_shop(["shop", "web"]).lines() == [
-    "1  shop",
-    "2  ├─ web (repeat, see line 6)",
-    "3  └─ db",
-    "4     └─ log",
-    "5        └─ clock",
-    "6  web",
-    "7  └─ log (repeat, see line 4)",
+  expect drawing_of(kept("ab", diamond)) == [
+    "1  a",
+    "2  ├─ b (repeat, see line 6)",
+    "3  └─ c",
+    "4     └─ d",
+    "5        └─ e",
+    "6  b",
+    "7  └─ d (repeat, see line 4)",
   ]
 }
 
 test "the option is off by default, and a root is then expanded where it first appears" {
-  roots: List<Text> = ["shop", "web"]
-  expect unfold(roots, name => uses_of(name)).draw(name => name) == drawn_shop(roots, false)
-  expect drawn_shop(roots, false).lines() == [
-    "1  shop",
-    "2  ├─ web",
-    "3  │  └─ log",
-    "4  │     └─ clock",
-    "5  └─ db",
-    "6     └─ log (repeat, see line 3)",
-    "7  web (repeat, see line 2)",
+  off = unfold_letters("ab", diamond, roots_at_top: false)
+  expect unfold(['a', 'b'], node => children_in(diamond, node)) == off
+  expect drawing_of(off) == [
+    "1  a",
+    "2  ├─ b",
+    "3  │  └─ d",
+    "4  │     └─ e",
+    "5  └─ c",
+    "6     └─ d (repeat, see line 3)",
+    "7  b (repeat, see line 2)",
   ]
 }
 
 test "a root that's listed twice is expanded on the first of its lines" {
-  expect drawn_shop(["shop", "log", "log"]).lines() == [
-    "1  shop",
-    "2  ├─ web",
-    "3  │  └─ log (repeat, see line 6)",
-    "4  └─ db",
-    "5     └─ log (repeat, see line 6)",
-    "6  log",
-    "7  └─ clock",
-    "8  log (repeat, see line 6)",
+  expect drawing_of(kept("add", diamond)) == [
+    "1  a",
+    "2  ├─ b",
+    "3  │  └─ d (repeat, see line 6)",
+    "4  └─ c",
+    "5     └─ d (repeat, see line 6)",
+    "6  d",
+    "7  └─ e",
+    "8  d (repeat, see line 6)",
   ]
 }
 
 test "roots that lead to each other are loops both ways" {
-  expect drawn(kept("ab", "a>b b>ac")).lines()
+  expect drawing_of(kept("ab", "a>b b>ac"))
     == ["1  a", "2  └─ b (loop, see line 3)", "3  b", "4  ├─ a (loop, see line 1)", "5  └─ c"]
 }
 
 test "the other nodes stay at their first appearance" {
-  expect drawn(kept("ad", "a>bc b>c c>d d>e")).lines() == [
+  expect drawing_of(kept("ad", "a>bc b>c c>d d>e")) == [
     "1  a",
     "2  ├─ b",
     "3  │  └─ c",
@@ -91,7 +70,7 @@ test "the other nodes stay at their first appearance" {
 }
 
 test "the other nodes can be at their shallowest" {
-  expect drawn(kept("ad", "a>bc b>c c>d d>e", :shallowest)).lines() == [
+  expect drawing_of(kept("ad", "a>bc b>c c>d d>e", :shallowest)) == [
     "1  a",
     "2  ├─ b",
     "3  │  └─ c (repeat, see line 4)",
@@ -103,7 +82,7 @@ test "the other nodes can be at their shallowest" {
 }
 
 test "a depth limit doesn't move a home that fits once its root is at the top" {
-  expect drawn(kept("ab", "a>b b>cd c>d d>e", depth_limit: 3)).lines() == [
+  expect drawing_of(kept("ab", "a>b b>cd c>d d>e", depth_limit: 3)) == [
     "1  a",
     "2  └─ b (repeat, see line 3)",
     "3  b",
@@ -121,17 +100,20 @@ test "a depth limit moves up a home that only sank because its root is at the to
 }
 
 test "a root that's closed stays closed" {
-  roots: List<Text> = ["shop", "web", "db"]
-  collapsed = Set<Text>.of(["web"])
-  outline =
-    unfold(roots, name => uses_of(name), collapsed: collapsed, line_limit: 6, roots_at_top: true)
-  expect outline.draw(name => name).lines() == [
-    "1  shop",
-    "2  ├─ web (collapsed, 1 hidden)",
-    "3  └─ db (repeat, see line 5)",
-    "4  web (collapsed, 1 hidden)",
-    "5  db",
-    "6  └─ log (no room, 1 hidden)",
+  outline = unfold(
+    ['a', 'b', 'c'],
+    node => children_in(diamond, node),
+    collapsed: Set.of(['b']),
+    line_limit: 6,
+    roots_at_top: true,
+  )
+  expect drawing_of(outline) == [
+    "1  a",
+    "2  ├─ b (collapsed, 1 hidden)",
+    "3  └─ c (repeat, see line 5)",
+    "4  b (collapsed, 1 hidden)",
+    "5  c",
+    "6  └─ d (no room, 1 hidden)",
   ]
 }
 

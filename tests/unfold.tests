@@ -1,8 +1,8 @@
 import outlines { Line, Placement, unfold }
-import ./helpers { children_in, sketch }
+import ./helpers { children_in, sketch, unfold_letters }
 
 fn unfolded(roots: Str, links: Str, placement: Placement = :first_appearance) -> Text {
-  sketch(unfold(roots.char_list(), node => children_in(links, node), placement))
+  sketch(unfold_letters(roots, links, placement))
 }
 
 test "a shared node is expanded where it first appears" {

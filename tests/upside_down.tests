@@ -1,6 +1,6 @@
 import outlines { Placement, upside_down }
 import random
-import ./helpers { children_in, sketch }
+import ./helpers { children_in, sketch, wishes_in }
 import ./worlds { World, preferences, worlds }
 
 fn leading_to(
@@ -8,7 +8,7 @@ fn leading_to(
   links: Str,
   placement: Placement = :first_appearance,
   depth_limit: Size? = none,
-  preferred_parents: Map<Char, Char> = Map(),
+  wishes: Str = "",
 ) -> Text? {
   outline = upside_down(
     target,
@@ -16,7 +16,7 @@ fn leading_to(
     node => children_in(links, node),
     placement,
     depth_limit,
-    preferred_parents,
+    wishes_in(wishes),
   )
   sketch(try outline)
 }
@@ -66,16 +66,13 @@ test "the options apply to the upturned outline" {
   links = "a>bc b>cd c>d"
   expect leading_to('d', links) == "d(b(a) c(=a =b))"
   expect leading_to('d', links, depth_limit: 1) == "d(b+ c+)"
-  expect leading_to('d', links, preferred_parents: Map.of_pairs([('b', 'c')])) == "d(=b c(a b(=a)))"
+  expect leading_to('d', links, wishes: "c>b") == "d(=b c(a b(=a)))"
   expect leading_to('d', "a>bc b>d c>e e>bd", :shallowest) == "d(b(a =e) e(c(=a)))"
 }
 
 test "all that leads to the target is expanded once, with each of its links" (seed: u64) {
-  for drawn in worlds(seed) {
-    var world = copy drawn
-    world.depth_limit = none
-    world.collapsed = Set()
-    world.line_limit = none
+  for limited in worlds(seed) {
+    world = World { ..limited, depth_limit: none, collapsed: Set(), line_limit: none }
     target = world.children.size / 2
     leaders = world.expanded().filter(node => world.leads(node, target))
     outline = upside_down(target, world.roots, node => world.children[node], world.placement) else {
