@@ -46,6 +46,18 @@ test "an endless structure is only explored as far as the limit" {
   expect asked == [1, 2, 3, 4, 5, 6, 7] and outline.lines.size == 7
 }
 
+fn neighbors(cell: (Int, Int)) -> List<(Int, Int)> {
+  (x, y) = cell
+  [(x + 1, y), (x, y + 1), (x - 1, y), (x, y - 1)]
+}
+
+test "an endless grid has loops back to its root, and is cut off all around" {
+  lines = unfold([(0, 0)], neighbors, depth_limit: 2).lines
+  expect lines.size == 21 and lines.count(line => line.kind is :home) == 5
+  for number in [5, 11, 13, 19] { expect lines[number - 1].kind == :loop(0) }
+  expect lines.count(line => line.kind is :cut_off and line.hidden == 4) == 12
+}
+
 // A history in which every other commit merges a branch of one commit, which is listed first.
 fn merges(commit: Int, size: Int) -> List<Int> {
   parents: List<Int> = if commit % 2 == 0 { [commit + 1, commit + 2] } else { [commit + 1] }

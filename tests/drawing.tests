@@ -32,6 +32,13 @@ test "a label can't forge a line or control the terminal" {
   expect drawing == "1  café\\u000a2  \\u001b[2J\n"
 }
 
+test "a label is drawn as it is, even if it's empty or looks like a remark or an escape" {
+  labels = ["a", "", "a (loop, see line 1)", `\u000a`]
+  outline = unfold([0], node => if node == 0 { [1, 2, 3] } else { [] })
+  expect outline.draw(node => labels[node]).lines()
+    == ["1  a", "2  ├─ ", "3  ├─ a (loop, see line 1)", `4  └─ \u000a`]
+}
+
 test "the marks of direction are drawn as they are, but not an override or an isolate" {
   marks = "\u{200e}\u{200f}\u{61c}"
   drawing = unfold([1], _ => []).draw(_ => "a{marks}\u{202e}\u{2066}\u{2028}\nb")

@@ -1,5 +1,5 @@
-import outlines { Overruled, Placement }
-import ./helpers { sketch, unfold_letters }
+import outlines { Overruled, Placement, unfold }
+import ./helpers { children_in, drawing_of, sketch, unfold_letters, wishes_in }
 
 // Each test that uses this has the same answer for both placements.
 fn preferring(roots: Str, links: Str, wishes: Str, depth_limit: Size? = none) -> Text {
@@ -48,5 +48,27 @@ test "the outline says which preferences were overruled, and why" {
     Overruled { node: 'z', parent: 'a', reason: :no_home },
     Overruled { node: 'c', parent: 'd', reason: :no_link },
     Overruled { node: 'b', parent: 'c', reason: :would_cut_off },
+  ]
+}
+
+test "preferences rank in the Map's order, which retain keeps and swap_remove changes" {
+  links = "0>12 1>23 2>1"
+  var retained = wishes_in("0>9 1>2 2>1"), swapped = wishes_in("0>9 1>2 2>1")
+  retained.retain((node, _) => node != '9')
+  swapped.swap_remove('9')
+
+  in_order = unfold(['0'], node => children_in(links, node), preferred_parents: retained)
+  expect sketch(in_order) == "0(1(2(^1) 3) =2)"
+  expect in_order.overruled == [Overruled { node: '1', parent: '2', reason: :would_cut_off }]
+
+  reordered = unfold(['0'], node => children_in(links, node), preferred_parents: swapped)
+  expect reordered.overruled == [Overruled { node: '2', parent: '1', reason: :would_cut_off }]
+  expect drawing_of(reordered) == [
+    "1  0",
+    "2  ├─ 1 (repeat, see line 4)",
+    "3  └─ 2",
+    "4     └─ 1",
+    "5        ├─ 2 (loop, see line 3)",
+    "6        └─ 3",
   ]
 }

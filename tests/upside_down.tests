@@ -1,6 +1,6 @@
-import outlines { Placement, upside_down }
+import outlines { Outline, Overruled, Placement, upside_down }
 import random
-import ./helpers { children_in, sketch, wishes_in }
+import ./helpers { children_in, drawing_of, sketch, wishes_in }
 import ./worlds { World, preferences, worlds }
 
 fn leading_to(
@@ -68,6 +68,40 @@ test "the options apply to the upturned outline" {
   expect leading_to('d', links, depth_limit: 1) == "d(b+ c+)"
   expect leading_to('d', links, wishes: "c>b") == "d(=b c(a b(=a)))"
   expect leading_to('d', "a>bc b>d c>e e>bd", :shallowest) == "d(b(a =e) e(c(=a)))"
+}
+
+fn wishing_above_t(collapsed: Set<Char> = Set(), line_limit: Size? = none) -> Outline<Char> {
+  upside_down(
+    't',
+    ['a'],
+    node => children_in("a>bc b>t c>tb", node),
+    depth_limit: 2,
+    preferred_parents: wishes_in("c>a b>t b>c"),
+    collapsed: collapsed,
+    line_limit: line_limit,
+  ) else panic("a leads to t")
+}
+
+test "a preference is judged by the upturned links, and by the depth below the target" {
+  outline = wishing_above_t()
+  expect outline.overruled == [
+    Overruled { node: 't', parent: 'b', reason: :no_link },
+    Overruled { node: 'c', parent: 'b', reason: :would_cut_off },
+  ]
+
+  expect drawing_of(outline) == [
+    "1  t",
+    "2  ├─ b",
+    "3  │  ├─ a (repeat, see line 6)",
+    "4  │  └─ c (repeat, see line 5)",
+    "5  └─ c",
+    "6     └─ a",
+  ]
+}
+
+test "the target itself can be closed" {
+  expect drawing_of(wishing_above_t(collapsed: Set.of(['t']))) == ["1  t (collapsed, 2 hidden)"]
+  expect drawing_of(wishing_above_t(line_limit: 0)) == ["1  t (no room, 2 hidden)"]
 }
 
 test "all that leads to the target is expanded once, with each of its links" (seed: u64) {
