@@ -2,22 +2,13 @@
 // Each call has 10 seconds of CPU time, and the slowest needs about a fifth of that.
 import outlines { Outline, Placement, unfold, upside_down }
 import random
-import tasks
-import ./shapes { Branching, Order, draw_links, draw_preferences }
+import ./support/checks { confirm, depth_of, in_time }
+import ./support/shapes { Branching, Order, draw_links, draw_preferences, draw_shape }
 
 const size = 100_000
+const time_limit = 10s
 
 data Case { seed: u64, branching: Branching, depth_limit: Size?, order: Order? = none }
-
-type Problem = too_slow(Case) | wrong_answer(Case)
-
-fn in_time<R: Copy + Owned>(case: Case, work: concurrent fn() -> R) -> R {
-  tasks.isolated(limits: tasks.Limits { cpu: :total(10s) }, f: work) catch tasks.StopReport(_) {
-    fail Problem.too_slow(case)
-  }
-}
-
-fn depth_of(outline: Outline<Int>) -> Size { outline.lines.map(line => line.depth).max() else 0 }
 
 fn least_depth(links: [List<Int>]) -> Size {
   depth_of(unfold([0], node => links[node], :shallowest))
@@ -25,11 +16,10 @@ fn least_depth(links: [List<Int>]) -> Size {
 
 // Wherever the homes are, there are as many lines as when they're shallowest, and all of them fit.
 fn verify(case: Case, outline: concurrent fn(Placement) -> Outline<Int>) {
-  first = in_time(case, () => outline(:first_appearance))
-  shallowest = in_time(case, () => outline(:shallowest))
-  if first.lines.size != shallowest.lines.size or depth_of(first) > (case.depth_limit else size) {
-    fail Problem.wrong_answer(case)
-  }
+  first = in_time("{case}", time_limit, () => outline(:first_appearance))
+  shallowest = in_time("{case}", time_limit, () => outline(:shallowest))
+  confirm("{case}", first.lines.size == shallowest.lines.size)
+  confirm("{case}", depth_of(first) <= (case.depth_limit else size))
 }
 
 // One limit cuts the structure short, one just fits it, and one leaves some room to spare.
@@ -54,7 +44,7 @@ fn verify_depth_limits(seed: u64, branching: Branching, links: [List<Int>]) {
 
 // With loops, many preferences would cut a node off, and with a limit many would push one past it.
 fn verify_preferences(case: Case, links: [List<Int>], preferred: Map<Int, Int>) {
-  outline = in_time(case, () => {
+  outline = in_time("{case}", time_limit, () => {
     unfold([0], node => links[node], :first_appearance, case.depth_limit, preferred)
   })
 
@@ -64,18 +54,17 @@ fn verify_preferences(case: Case, links: [List<Int>], preferred: Map<Int, Int>) 
       and preferred[line.node] == outline.lines[at].node
   })
 
-  if honored + outline.overruled.size != preferred.size
-      or outline.lines.size != 1 + links.sum(children => children.size)
-      or depth_of(outline) > (case.depth_limit else size) {
-    fail Problem.wrong_answer(case)
-  }
+  confirm("{case}", honored + outline.overruled.size == preferred.size)
+  confirm("{case}", outline.lines.size == 1 + links.sum(children => children.size))
+  confirm("{case}", depth_of(outline) <= (case.depth_limit else size))
 }
 
 fn main() {
   for seed in 0..2 {
     var rng = random.new(u64(seed))
     for branching in Branching.all {
-      links = draw_links(edit rng, size, branching)
+      shape = draw_shape(edit rng, branching)
+      links = draw_links(edit rng, size, shape)
       verify_depth_limits(u64(seed), branching, links)
 
       order = Order.all[(seed + Int(branching)) % 3]

@@ -1,22 +1,18 @@
 // Unfolds structures that are far deeper and wider than the tests' own, to catch recursion that
 // runs out of stack and work that grows with the square of the size.
 import outlines { Outline, Placement, unfold, upside_down }
+import ./support/checks { Problem, confirm, depth_of }
 
 const size = 200_000
 
-data WrongAnswer { shape: Text }
-
-fn verify(shape: Str, outline: Outline<Int>, lines: Int, depth: Int, overruled: Int = 0) {
-  is_right = outline.lines.count(line => line.kind is :home) == size
-    and outline.lines.size == lines
-    and outline.lines.map(line => line.depth).max() == depth
-    and outline.overruled.size == overruled
-  if not is_right { fail WrongAnswer { shape } }
+fn verify(name: Str, outline: Outline<Int>, lines: Int, depth: Int, overruled: Int = 0) {
+  confirm(name, outline.lines.count(line => line.kind is :home) == size)
+  confirm(name, outline.lines.size == lines and depth_of(outline) == depth)
+  confirm(name, outline.overruled.size == overruled)
 }
 
-fn verify_closed(shape: Str, outline: Outline<Int>, lines: Int, hidden: Int) {
-  is_right = outline.lines.size == lines and outline.lines.sum(line => line.hidden) == hidden
-  if not is_right { fail WrongAnswer { shape } }
+fn verify_closed(name: Str, outline: Outline<Int>, lines: Int, hidden: Int) {
+  confirm(name, outline.lines.size == lines and outline.lines.sum(line => line.hidden) == hidden)
 }
 
 fn ring(node: Int) -> List<Int> { [(node + 1) % size] }
@@ -61,7 +57,7 @@ fn verify_closing(placement: Placement) {
   verify_closed("hourglass", waist, size * 2 + 1, size * size)
 
   upturned = upside_down(0, [0], ring, placement, line_limit: size)
-    else fail WrongAnswer { shape: "limited ring" }
+    else fail Problem.wrong_answer("limited ring")
   verify_closed("limited ring", upturned, size, 1)
 }
 
@@ -83,7 +79,7 @@ fn main() {
 
   for placement in Placement.all {
     verify("ring", unfold([0], ring, placement), size + 1, size)
-    upturned = upside_down(0, [0], ring, placement) else fail WrongAnswer { shape: "upturned ring" }
+    upturned = upside_down(0, [0], ring, placement) else fail Problem.wrong_answer("upturned ring")
     verify("upturned ring", upturned, size + 1, size)
     verify("chained fan", unfold([0], fan, placement, none, chain), size * 2 - 2, size - 1)
 

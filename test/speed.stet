@@ -2,59 +2,50 @@
 // linear is. Each call has 5 seconds of CPU time, and needs less than a twentieth of that.
 import outlines { Outline, Placement, unfold, upside_down }
 import random
-import tasks
+import ./support/checks { Problem, confirm, depth_of, in_time }
+import ./support/shapes { Shape, draw_links }
 
 const size = 100_000
+const time_limit = 5s
 
-data Shape { children: List<List<Int>>, preferred: Map<Int, Int> }
+data Sample { children: List<List<Int>>, preferred: Map<Int, Int> }
 
 // `:kept_roots` makes one node in a hundred a root, and keeps those at the top.
 type View = one_root | kept_roots | upturned
 
 data Case { seed: u64, placement: Placement, view: View }
 
-type Problem = too_slow(Case) | wrong_answer(Case)
-
-// Each node leads to the next, and to some others nearby. Its preferred parent, if it has one, is
-// an earlier node, so no two preferences conflict.
-fn draw_shape(seed: u64) -> Shape {
-  var rng = random.new(seed), children = List<List<Int>>(), preferred = Map<Int, Int>()
-  span = 2 + rng.below(4)
-  has_loops = seed % 2 == 1
+// A node's preferred parent, if it has one, is an earlier node, so no two preferences conflict.
+fn draw_sample(seed: u64) -> Sample {
+  var rng = random.new(seed), preferred = Map<Int, Int>()
+  shape = Shape { span: 2 + rng.below(4), has_loops: seed % 2 == 1 }
+  children = draw_links(edit rng, size, shape)
   has_preferences = seed % 4 >= 2
-  for node in 0..size {
-    var links: List<Int> = [node + 1, node + 1 + rng.below(span)]
-    if has_preferences and rng.below(20) == 0 { preferred[links[1]] = node }
-    if has_loops { links.push(node - rng.below(span)) }
-    rng.shuffle(edit links)
-    children.push(links.filter(child => 0 <= child < size))
+  for node, links in children {
+    if has_preferences and rng.below(20) == 0 and links.max() is some(child) and child > node {
+      preferred[child] = node
+    }
   }
 
-  Shape { children, preferred }
+  Sample { children, preferred }
 }
 
-fn unfolded(shape: Shape, case: Case, depth_limit: Size?) -> Outline<Int> {
+fn unfolded(sample: Sample, case: Case, depth_limit: Size?) -> Outline<Int> {
   if case.view is not :upturned {
     roots_at_top = case.view is :kept_roots
     return unfold(
       List.filled_by(if roots_at_top { size / 100 } else { 1 }, at => at * 100),
-      node => shape.children[node],
+      node => sample.children[node],
       case.placement,
       depth_limit,
-      shape.preferred,
+      sample.preferred,
       roots_at_top: roots_at_top,
     )
   }
 
-  preferred = Map.of_pairs(shape.preferred.map((node, parent) => (parent, node)))
-  upside_down(size - 1, [0], node => shape.children[node], case.placement, depth_limit, preferred)
-    else fail Problem.wrong_answer(case)
-}
-
-fn in_time<R: Copy + Owned>(case: Case, work: concurrent fn() -> R fails Problem) -> R {
-  tasks.isolated(limits: tasks.Limits { cpu: :total(5s) }, f: work) catch tasks.StopReport(_) {
-    fail Problem.too_slow(case)
-  }
+  preferred = Map.of_pairs(sample.preferred.map((node, parent) => (parent, node)))
+  upside_down(size - 1, [0], node => sample.children[node], case.placement, depth_limit, preferred)
+    else fail Problem.wrong_answer("{case}")
 }
 
 fn finds_every_home(outline: Outline<Int>) -> Bool {
@@ -68,21 +59,22 @@ fn finds_every_home(outline: Outline<Int>) -> Bool {
   true
 }
 
-fn verify(shape: Shape, case: Case) {
-  unlimited = in_time(case, () => unfolded(shape, case, none))
-  if not in_time(case, () => finds_every_home(unlimited)) { fail Problem.wrong_answer(case) }
+fn verify(sample: Sample, case: Case) {
+  name = "{case}"
+  unlimited = in_time(name, time_limit, () => unfolded(sample, case, none))
+  confirm(name, in_time(name, time_limit, () => finds_every_home(unlimited)))
 
   // No home has to move for a limit that's just as deep as the outline.
-  depth = unlimited.lines.map(line => line.depth).max()
-  limited = in_time(case, () => unfolded(shape, case, depth))
-  if limited != unlimited { fail Problem.wrong_answer(case) }
+  depth = depth_of(unlimited)
+  limited = in_time(name, time_limit, () => unfolded(sample, case, depth))
+  confirm(name, limited == unlimited)
 }
 
 fn main() {
   for seed in 0..8 {
-    shape = draw_shape(u64(seed))
+    sample = draw_sample(u64(seed))
     for placement in Placement.all {
-      for view in View.all { verify(shape, Case { seed: u64(seed), placement, view }) }
+      for view in View.all { verify(sample, Case { seed: u64(seed), placement, view }) }
     }
   }
 }

@@ -2,7 +2,7 @@
 // hundreds of others. Those in worlds.tests are too small for that.
 import outlines { unfold }
 import random
-import /test/shapes { Branching, Order, draw_links, draw_preferences }
+import /test/support/shapes { Branching, Order, draw_links, draw_preferences, draw_shape }
 
 const size = 500
 
@@ -45,7 +45,8 @@ fn Model.place_first_appearances(edit self, parent: Int, edit expanded: Set<Int>
 }
 
 fn draw_model(edit rng: random.Rng, branching: Branching) -> Model {
-  links = draw_links(edit rng, size, branching)
+  shape = draw_shape(edit rng, branching)
+  links = draw_links(edit rng, size, shape)
   lines = unfold([0], node => links[node], :shallowest).lines
   least = lines.map(line => line.depth).max() else 0
   spare = if rng.below(2) == 0 { 0 } else { rng.below(least / 4) }

@@ -1,4 +1,5 @@
 import outlines { Placement, unfold }
+import /test/support/shapes { history }
 import ./helpers { sketch, unfold_letters }
 
 fn limited(links: Str, depth_limit: Size, placement: Placement = :first_appearance) -> Text {
@@ -58,14 +59,8 @@ test "an endless grid has loops back to its root, and is cut off all around" {
   expect lines.count(line => line.kind is :cut_off and line.hidden == 4) == 12
 }
 
-// A history in which every other commit merges a branch of one commit, which is listed first.
-fn merges(commit: Int, size: Int) -> List<Int> {
-  parents: List<Int> = if commit % 2 == 0 { [commit + 1, commit + 2] } else { [commit + 1] }
-  parents.filter(parent => parent < size)
-}
-
 test "a long history isn't slowed by a limit that it fits in" {
   size = 100_000
-  outline = unfold([0], commit => merges(commit, size), depth_limit: size - 1)
-  expect outline.lines == unfold([0], commit => merges(commit, size)).lines
+  outline = unfold([0], commit => history(commit, size), depth_limit: size - 1)
+  expect outline.lines == unfold([0], commit => history(commit, size)).lines
 }

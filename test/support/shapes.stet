@@ -1,15 +1,28 @@
-// Draws deep, narrow structures of any size, like the histories of projects. The root is node 0.
+// Deep, narrow structures of any size, like the histories of projects. The root is node 0.
 import random
+
+// Each node leads to the next, and each even one to the one after that too, as if every other
+// commit merged a branch of one commit.
+pub fn history(node: Int, size: Int) -> List<Int> {
+  links: List<Int> = if node % 2 == 0 { [node + 1, node + 2] } else { [node + 1] }
+  links.filter(child => child < size)
+}
 
 // The nodes are split into runs, in which each leads to the next and to others nearby. A `:single`
 // run is the whole structure. Otherwise the runs all start at the root, or each forks into two.
 pub type Branching = single | side_by_side | forking
 
-pub fn draw_links(edit rng: random.Rng, size: Int, branching: Branching) -> List<List<Int>> {
+// A link goes up to `span` nodes ahead. With `has_loops`, each node also has a short link back.
+pub data Shape { branching: Branching = :single, runs: Int = 1, span: Int, has_loops: Bool }
+
+pub fn draw_shape(edit rng: random.Rng, branching: Branching) -> Shape {
   runs = if branching is :single { 1 } else { 3 + rng.below(5) }
+  Shape { branching, runs, span: 2 + rng.below(3), has_loops: rng.below(2) == 0 }
+}
+
+pub fn draw_links(edit rng: random.Rng, size: Int, shape: Shape) -> List<List<Int>> {
+  Shape { branching, runs, span, has_loops } = shape
   length = size.ceil_div(runs)
-  span = 2 + rng.below(3)
-  has_loops = rng.below(2) == 0
 
   List.filled_by(size, node => {
     run = node / length
