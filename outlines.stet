@@ -12,7 +12,7 @@ part drawing, lines, preferences, rules, proofs/lines, proofs/preferences
 import ./homes
 import ./layout { Layout, lay_out }
 import ./loops { Steps, are_loop_labels, leads_to, leads_within, loop_labels }
-import ./parents { Parents, lists_true_parents, lists_each_parent, upward_routes_match }
+import ./parents { Parents, lists_all_true_parents, lists_each_parent, upward_routes_match }
 import ./reach { are_parents, is_child, is_reachable, is_within, leads_down_within }
 import ./structure {
   Explored, Plan, Link, State, are_for_different_nodes, distance_is_enough, explore,
@@ -303,14 +303,9 @@ pub fn upside_down<Node: Key + Copy + Owned, E>(
   upward = explore([target], node => parents.of(node), depth_limit, collapsed, line_limit)
   outline = outline_of(upward, placement, preferred_parents, roots_at_top: false)
   proof {
-    prove every node: Node {
-      if is_reachable(node, roots, children) {
-        are_parents(parents.of(node), node, roots, children)
-      }
-    } by {
-      lists_true_parents(parents, node, roots, children)
-    }
-
+    // This has to be a lemma. A `prove` here is reported as not proved whenever one of the
+    // project's programs, such as a script, never calls `upside_down` and so doesn't build it.
+    lists_all_true_parents(parents, roots, children)
     kinds_are_right(upward, outline.lines, collapsed)
     is_upturned(
       upward,

@@ -2,9 +2,7 @@
 
 part proofs/structure
 
-import ./reach {
-  Route, has_a_route, is_route_to, route_goes_on, is_among, is_child, is_reachable, is_within,
-}
+import ./reach { Route, has_a_route, is_route_to, route_goes_on, is_child, is_reachable, is_within }
 
 // Node 0 stands above the outline, and its children are the roots. That makes listing a root just
 // one more link. The caller's nodes are numbered from 1, nearest to the roots first.

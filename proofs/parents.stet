@@ -61,7 +61,7 @@ proof fn counts_agree<Node: Key + Owned>(
   }
 }
 
-pub proof fn lists_true_parents<Node: Key + Copy + Owned, E>(
+proof fn lists_true_parents<Node: Key + Copy + Owned, E>(
   parents: Parents<Node>,
   node: Node,
   roots: [Node],
@@ -106,6 +106,24 @@ pub proof fn lists_true_parents<Node: Key + Copy + Owned, E>(
   }
 
   unfold are_parents(listed, node, roots, children)
+}
+
+pub proof fn lists_all_true_parents<Node: Key + Copy + Owned, E>(
+  parents: Parents<Node>,
+  roots: [Node],
+  children: fn(Node) -> List<Node> fails E,
+) {
+  spec explored = parents.explored
+
+  require explored.stands_for(roots, children),
+    explored.structure.depth_limit is none,
+    explored.structure.is_only_cut_off()
+
+  claim every node: Node {
+    if is_reachable(node, roots, children) { are_parents(parents.of(node), node, roots, children) }
+  } by {
+    lists_true_parents(parents, node, roots, children)
+  }
 }
 
 pub proof fn lists_each_parent<Node: Owned, E>(
