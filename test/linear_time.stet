@@ -1,11 +1,13 @@
-// Draws deep structures with many routes to each node, and checks that work which ought to be
-// linear is. Each call has 5 seconds of CPU time, and needs less than a twentieth of that.
+// For checks that a call takes linear time when no home has to move and no preferences conflict.
+// It draws deep structures with many routes to each node.
 import outlines { Outline, Placement, unfold, upside_down }
 import random
 import ./support/checks { Problem, confirm, depth_of, in_time }
 import ./support/shapes { Shape, draw_links }
 
 const size = 100_000
+
+// Each call needs less than a tenth of this.
 const time_limit = 5s
 
 data Sample { children: List<List<Int>>, preferred: Map<Int, Int> }

@@ -1,10 +1,13 @@
-// Checks every home in long histories and chains, where a depth limit moves homes or preferences
-// can't be honored. Each call has 5 seconds of CPU time, and needs less than a tenth of that.
+// For checks of large structures in which a depth limit moves many homes, and there are no
+// preferences. In the fixed structures, it checks every home.
 import outlines { Outline, unfold }
 import ./support/checks { confirm, in_time, parent_of }
 import ./support/shapes { history }
+import ./support/sweeps { quick_size, sweep_depth_limits }
 
 const size = 100_000
+
+// Each call needs less than a fifth of this.
 const time_limit = 5s
 
 // The roots are -1 and -2. If both are kept at the top, the history first appears at depth 3.
@@ -29,7 +32,7 @@ fn verify(name: Text, outline: Outline<Int>, lines: Int, step: fn(Int) -> Int) {
   for node in 1..size { confirm(name, parent_of(outline, node) == node - step(node)) }
 }
 
-fn verify_depth_limits() {
+fn verify_fixed_structures() {
   one = in_time(
     "one moves",
     time_limit,
@@ -57,4 +60,7 @@ fn verify_depth_limits() {
   verify("shared tail", tail, 150_000, node => if node == size / 2 { node } else { 1 })
 }
 
-fn main() { verify_depth_limits() }
+fn main() {
+  verify_fixed_structures()
+  sweep_depth_limits(quick_size)
+}

@@ -1,5 +1,6 @@
-// Unfolds structures that are far deeper and wider than the tests' own, to catch recursion that
-// runs out of stack and work that grows with the square of the size.
+// For checks of fixed structures that are as deep or as wide as their size allows, with any
+// options. They catch recursion that runs out of stack, and work that grows with a node's width or
+// depth.
 import outlines { Outline, Placement, unfold, upside_down }
 import ./support/checks { Problem, confirm, depth_of }
 
