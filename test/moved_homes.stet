@@ -1,8 +1,8 @@
 // For checks of large structures in which a depth limit moves many homes, and there are no
 // preferences. In the fixed structures, it checks every home.
-import outlines { Outline, unfold }
-import ./support/checks { confirm, in_time, parent_of }
-import ./support/shapes { history }
+import outlines { unfold }
+import ./support/checks { in_time, verify_homes }
+import ./support/shapes { history, two_way_chain }
 import ./support/sweeps { quick_size, sweep_depth_limits }
 
 const size = 100_000
@@ -26,41 +26,63 @@ fn shared_tail(node: Int) -> List<Int> {
   links.filter(child => child < size)
 }
 
-// `step` says how far back each node's parent ought to be.
-fn verify(name: Text, outline: Outline<Int>, lines: Int, step: fn(Int) -> Int) {
-  confirm(name, outline.lines.size == lines and outline.lines.all(line => line.hidden == 0))
-  for node in 1..size { confirm(name, parent_of(outline, node) == node - step(node)) }
+fn verify_history() {
+  one = in_time("one moves", time_limit, () => {
+    unfold([0], node => history(node, size), depth_limit: 99_998)
+  })
+
+  verify_homes("one moves", one, size, 149_999, node => match node {
+    0 => none
+    99_998 => node - 2
+    else => node - 1
+  })
+
+  half = in_time("half move", time_limit, () => {
+    unfold([0], node => history(node, size), depth_limit: 50_000)
+  })
+
+  verify_homes("half move", half, size, 149_999, node => {
+    if node == 0 { none } else if node % 2 == 0 { node - 2 } else { node - 1 }
+  })
 }
 
-fn verify_fixed_structures() {
-  one = in_time(
-    "one moves",
-    time_limit,
-    () => unfold([0], node => history(node, size), depth_limit: 99_998),
-  )
-  verify("one moves", one, 149_999, node => if node == 99_998 { 2 } else { 1 })
+fn verify_kept_roots() {
+  outline = in_time("kept roots", time_limit, () => {
+    unfold([-1, -2], under_two_roots, depth_limit: 100_001, roots_at_top: true)
+  })
 
-  half = in_time(
-    "half move",
-    time_limit,
-    () => unfold([0], node => history(node, size), depth_limit: 50_000),
-  )
-  verify("half move", half, 149_999, node => if node % 2 == 0 { 2 } else { 1 })
+  verify_homes("kept roots", outline, size, 150_005, node => match node {
+    0 => -4
+    99_998 => node - 2
+    else => node - 1
+  })
+}
 
-  kept = in_time(
-    "kept roots",
-    time_limit,
-    () => unfold([-1, -2], under_two_roots, depth_limit: 100_001, roots_at_top: true),
-  )
-  verify("kept roots", kept, 150_005, node => if node == 99_998 { 2 } else { 1 })
-  confirm("kept roots", parent_of(kept, 0) == -4)
+// The second half is refused a home under every node of the first but the root.
+fn verify_shared_tail() {
+  outline = in_time("shared tail", time_limit, () => unfold([0], shared_tail, depth_limit: 50_000))
+  verify_homes("shared tail", outline, size, 150_000, node => {
+    if node == 0 { none } else if node == size / 2 { 0 } else { node - 1 }
+  })
+}
 
-  // The second half is refused a home under every node of the first but the root.
-  tail = in_time("shared tail", time_limit, () => unfold([0], shared_tail, depth_limit: 50_000))
-  verify("shared tail", tail, 150_000, node => if node == size / 2 { node } else { 1 })
+// The first root takes all that the limit allows, and leaves the rest to the one at the far end.
+fn verify_both_ends() {
+  outline = in_time("both ends", time_limit, () => {
+    unfold([0, size - 1], node => two_way_chain(node, size), depth_limit: 60_000)
+  })
+
+  verify_homes("both ends", outline, size, 200_000, node => match node {
+    0 | 99_999 => none
+    1..=59_999 => node - 1
+    else => node + 1
+  })
 }
 
 fn main() {
-  verify_fixed_structures()
+  verify_history()
+  verify_kept_roots()
+  verify_shared_tail()
+  verify_both_ends()
   sweep_depth_limits(quick_size)
 }

@@ -23,7 +23,18 @@ pub fn depth_of(outline: Outline<Int>) -> Size {
   outline.lines.map(line => line.depth).max() else 0
 }
 
-// The node that this one's home is under.
-pub fn parent_of(outline: Outline<Int>, node: Int) -> Int? {
-  outline.lines[try outline.lines[try outline.home_of(node)].parent].node
+// Checks that nothing is hidden, and that each of the nodes below `size` has its home under the one
+// that `parent` gives for it, or else at the top.
+pub fn verify_homes(
+  name: Str,
+  outline: Outline<Int>,
+  size: Int,
+  lines: Int,
+  parent: fn(Int) -> Int?,
+) {
+  confirm(name, outline.lines.size == lines and outline.lines.all(line => line.hidden == 0))
+  for node in 0..size {
+    home = outline.home_of(node) else fail Problem.wrong_answer(name)
+    confirm(name, outline.lines[home].parent.map(at => outline.lines[at].node) == parent(node))
+  }
 }

@@ -8,6 +8,11 @@ pub fn history(node: Int, size: Int) -> List<Int> {
   links.filter(child => child < size)
 }
 
+// Each node leads to the one before it, and then to the next.
+pub fn two_way_chain(node: Int, size: Int) -> List<Int> {
+  [node - 1, node + 1].filter(child => 0 <= child < size)
+}
+
 // The nodes are split into runs, in which each leads to the next and to others nearby. A `:single`
 // run is the whole structure. Otherwise the runs all start at the root, or each forks into two.
 pub type Branching = single | side_by_side | forking
