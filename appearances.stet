@@ -8,7 +8,9 @@ type Reader {
   // The links that are still to be read, with the next one last.
   waiting: List<Link>,
 
-  // Each node is passed over if it appears any deeper than this, which is -1 once it has its home.
+  has_home: List<Bool>,
+
+  // Each node is passed over if it appears any deeper than this.
   deepest: List<Int>,
 }
 
@@ -23,6 +25,7 @@ internal fn pin_first_appearances(structure: Structure, edit pins: Pins) {
 
   var reader = Reader {
     waiting: [],
+    has_home: List.filled(structure.children.size, false),
     deepest: List.filled_by(structure.children.size, node => structure.deepest(node)),
   }
 
@@ -31,9 +34,9 @@ internal fn pin_first_appearances(structure: Structure, edit pins: Pins) {
   var batch = Batch { draft: Draft.new(pins) }, scout = Scout.new(pins)
   while reader.waiting.size > 0 {
     invariant pins.is_ready(), pins.is_for(structure), pins.has_narrowed_from(old pins)
-    invariant are_links(structure, reader.waiting), reader.deepest.size == structure.children.size
+    invariant reader.is_for(structure)
     invariant batch.draft.is_empty_for(pins), scout.is_for(pins)
-    decreases (unplaced_count(reader.deepest), reader.waiting.size, pace.batch_size())
+    decreases (unplaced_count(reader.has_home), reader.waiting.size, pace.batch_size())
 
     spec before = pins
     batch.read(reader, structure, pins, scout, pace.batch_size())
@@ -67,8 +70,7 @@ fn Batch.read(
     pins.is_for(structure),
     scout.is_for(pins),
     @draft.is_empty_for(pins)
-  proved require are_links(structure, reader.waiting),
-    reader.deepest.size == structure.children.size
+  proved require reader.is_for(structure)
   proved require reader.waiting.size > 0, most > 0
   claim @draft.is_for(pins), are_links(structure, @found), @is_read_from(reader), @size <= most
   claim @unread < reader.waiting.size
@@ -88,7 +90,8 @@ fn Batch.read(
       reader.waiting[@unread]
     }
 
-    if @draft.depth_of(pins, link.parent) < reader.deepest[link.node]
+    if not reader.has_home[link.node]
+        and @draft.depth_of(pins, link.parent) < reader.deepest[link.node]
         and pins.is_open(link.parent, link.node)
         and not @draft.has(link.node)
         and not scout.rules_out(pins, @draft, link) {
@@ -103,13 +106,14 @@ fn Batch.read(
 
 fn Reader.accept(edit self, batch: Batch) {
   proved require batch.is_read_from(self)
-  claim @deepest.size == old @deepest.size, @waiting == (old @waiting)[..batch.unread] + batch.found
-  claim unplaced_count(@deepest) + min(batch.draft.links.size, 1) <= unplaced_count(old @deepest)
+  claim @has_home.size == old @has_home.size,
+    @waiting == (old @waiting)[..batch.unread] + batch.found
+  claim unplaced_count(@has_home) + min(batch.draft.links.size, 1) <= unplaced_count(old @has_home)
 
   for done, link in batch.draft.links {
-    invariant @deepest.size == old @deepest.size, done > 0 or @deepest == old @deepest
+    invariant @has_home.size == old @has_home.size, done > 0 or @has_home == old @has_home
 
-    @deepest[link.node] = -1
+    @has_home[link.node] = true
   }
 
   @waiting.truncate(batch.unread)
@@ -120,7 +124,7 @@ fn Reader.accept(edit self, batch: Batch) {
 fn Reader.refuse(edit self, batch: Batch, pins: Pins) {
   proved require pins.is_ready(), batch.draft.is_for(pins), batch.is_read_from(self)
   claim @deepest.size == old @deepest.size, @waiting == (old @waiting)[..batch.unread]
-  claim unplaced_count(@deepest) <= unplaced_count(old @deepest)
+  claim @has_home == old @has_home
 
   if batch.draft.links.first() is some(link) {
     @deepest[link.node] = batch.draft.depth_of(pins, link.parent)
@@ -142,7 +146,13 @@ spec fn are_links(structure: Structure, links: [Link]) -> Bool {
   every link in links { structure.has_link(link) }
 }
 
-spec fn unplaced_count(deepest: [Int]) -> Int { deepest.count(depth => depth >= 0) }
+spec fn Reader.is_for(self, structure: Structure) -> Bool {
+  are_links(structure, @waiting)
+    and @has_home.size == structure.children.size
+    and @deepest.size == structure.children.size
+}
+
+spec fn unplaced_count(has_home: [Bool]) -> Int { has_home.count(is_placed => not is_placed) }
 
 // Only nodes that have no home yet are drafted, and only their links are found.
 spec fn Batch.is_read_from(self, reader: Reader) -> Bool {
@@ -150,6 +160,6 @@ spec fn Batch.is_read_from(self, reader: Reader) -> Bool {
     and (@found.size == 0 or @draft.links.size > 0)
     and (@size > 0) == (@draft.links.size > 0)
     and every link in @draft.links {
-      link.node < reader.deepest.size and reader.deepest[link.node] >= 0
+      link.node < min(reader.has_home.size, reader.deepest.size) and not reader.has_home[link.node]
     }
 }

@@ -73,15 +73,15 @@ fn by_first_appearance(structure: Structure, take pins: Pins) -> List<Size?> {
 // Each node's parent, and the depth of its home there.
 data Places { parents: List<Size?>, depths: List<Int> }
 
-// Reads the links in order, and places each node by the first that's open. Returns none if one has
-// no room there.
+// Reads the links in order, and places each node by the first that's open. Returns none if one is
+// too deep there.
 fn first_places(structure: Structure, pins: Pins) -> Places? {
   proved require pins.is_ready(), pins.is_for(structure)
   claim if result is some(places) {
     keeps_pins(places.parents, pins)
       and are_nested(structure, places.parents, places.depths)
       and every node in 0..places.parents.size {
-        is_placed(places.parents, node) and structure.has_room(node, places.depths[node])
+        is_placed(places.parents, node) and structure.fits_at(node, places.depths[node])
       }
   }
 
@@ -94,7 +94,7 @@ fn first_places(structure: Structure, pins: Pins) -> Places? {
   while waiting.last() is some(link) {
     invariant are_nested(structure, parents, depths), agree_with_pins(parents, pins)
     invariant are_waiting(structure, parents, pins, waiting)
-    invariant every node, depth in depths { structure.has_room(node, depth) }
+    invariant every node, depth in depths { structure.fits_at(node, depth) }
     decreases (parents.size - placed_count(parents), waiting.size)
 
     spec (parents_before, waiting_before) = (parents, waiting)

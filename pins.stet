@@ -13,7 +13,8 @@ import ./structure { Link, Plan, Structure, are_for_different_nodes, lists, top 
 // The depth of a node that no open link has reached yet.
 const unreached = 1 << 60
 
-type Node {
+// What the pins know about one of the structure's numbered nodes.
+type Vertex {
   // These list each link once, however often the caller gave it.
   children: List<Size> = [],
   parents: List<Size> = [],
@@ -29,7 +30,7 @@ type Node {
   supports: Int = 0,
 }
 
-pub type Pins { nodes: List<Node> }
+pub type Pins { nodes: List<Vertex> }
 
 // A node and its depth.
 data Level { node: Size, depth: Int }
@@ -44,11 +45,11 @@ pub data Trial { cost: Size, lost: Loss? }
 pub data Loss { node: Size, is_cut_off: Bool }
 
 pub fn Pins.new(structure: Structure) -> Pins {
-  claim result.is_ready(), result.is_for(structure), result.has_all_its_room(structure)
+  claim result.is_ready(), result.is_for(structure), result.has_limits_of(structure)
   claim every node in 0..structure.children.size { result.pin(node) is none }
 
   var nodes =
-    List.filled_by(structure.children.size, node => Node { deepest: structure.deepest(node) })
+    List.filled_by(structure.children.size, node => Vertex { deepest: structure.deepest(node) })
   nodes[top].depth = -1
 
   // Nodes are numbered breadth first, so the first link to each is on a shortest path.
@@ -72,7 +73,7 @@ pub fn Pins.new(structure: Structure) -> Pins {
   Pins { nodes }
 }
 
-inline fn add_link(edit nodes: List<Node>, parent: Size, child: Size) {
+inline fn add_link(edit nodes: List<Vertex>, parent: Size, child: Size) {
   proved require parent < nodes.size and child < nodes.size
   claim adds_link(old nodes, nodes, parent, child)
 
@@ -98,7 +99,7 @@ internal fn Pins.pin_in_order(edit self, links: [Link]) {
   var done: Size = 0, pace = Pace.new(links.size)
   var draft = Draft.new(self), scout = Scout.new(self)
   while done < links.size {
-    invariant same_room(old @nodes, @nodes), has_pinned_only(old @nodes, @nodes, links, done)
+    invariant same_limits(old @nodes, @nodes), has_pinned_only(old @nodes, @nodes, links, done)
 
     // Each link so far is pinned, or can't be because of those before it.
     invariant every at in 0..done { is_decided(old @nodes, @nodes, links, at) }
@@ -147,7 +148,7 @@ fn Draft.add_in_order(edit self, pins: Pins, scout: Scout, links: [Link]) {
 // Pins each root that isn't pinned yet under the top. That moves no node, so it's never refused.
 internal fn Pins.pin_roots(edit self) {
   proved require @is_ready()
-  claim @is_ready(), same_room(old @nodes, @nodes)
+  claim @is_ready(), same_limits(old @nodes, @nodes)
   claim every node in 0..@nodes.size {
     was = (old self).pin(node)
     @pin(node) == if was is none and (old self).opens(top, node) { top } else { was }
@@ -161,7 +162,7 @@ internal fn Pins.pin_roots(edit self) {
 fn Pins.try_pin(edit self, links: [Link]) -> Trial {
   proved require @is_ready(), are_open(@nodes, links)
   proved require are_unpinned(@nodes, links) or move_nothing(@nodes, links)
-  claim @is_ready(), same_room(old @nodes, @nodes)
+  claim @is_ready(), same_limits(old @nodes, @nodes)
   claim if result.lost is none {
     adds_pins(old @nodes, @nodes, links) and is_no_shallower(old @nodes, @nodes)
   }
@@ -527,7 +528,7 @@ pub fn Pins.is_support(self, parent: Size, child: Size) -> Bool {
 
 // Other modules' claims are written in terms of these definitions, which are never compiled.
 
-// Each node is at its least depth along the open links, and has room there.
+// Each node is at its least depth along the open links, and isn't too deep there.
 pub spec fn Pins.is_ready(self) -> Bool { is_linked(@nodes) and is_settled(@nodes) }
 
 pub spec fn Pins.is_for(self, structure: Structure) -> Bool {
@@ -535,7 +536,7 @@ pub spec fn Pins.is_for(self, structure: Structure) -> Bool {
     and every at, node in @nodes { node.deepest <= structure.deepest(at) }
 }
 
-pub spec fn Pins.has_all_its_room(self, structure: Structure) -> Bool {
+pub spec fn Pins.has_limits_of(self, structure: Structure) -> Bool {
   @nodes.size == structure.children.size
     and every at, node in @nodes { node.deepest == structure.deepest(at) }
 }
@@ -574,6 +575,6 @@ pub spec fn Pins.supporter(self, structure: Structure, node: Int) -> Int {
 }
 
 pub spec fn Pins.has_decided(self, before: Pins, links: [Link]) -> Bool {
-  same_room(before.nodes, @nodes)
+  same_limits(before.nodes, @nodes)
     and every at in 0..links.size { is_decided(before.nodes, @nodes, links, at) }
 }

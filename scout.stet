@@ -56,7 +56,7 @@ fn Pins.loses_own_node(self, draft: Draft, link: Link, effort: Size) -> Bool {
   proved require @is_ready(), draft.is_for(self), @knows(link)
   claim if result { is_hopeless(@nodes, draft.links, link) }
 
-  effort > 0 and Trail.new(link.node, @room_of(link.node)).dies_out(0, self, draft, link, effort)
+  effort > 0 and Trail.new(link.node, @bound_of(link.node)).dies_out(0, self, draft, link, effort)
 }
 
 // The search starts some way before the link, since other pins near it may have made the trail
@@ -113,7 +113,7 @@ internal fn Scout.learn(edit self, pins: Pins, draft: Draft, trial: Trial) {
   // A cheap refusal's trail would crowd out better ones too.
   if trial.cost / 4 <= max(@trail_effort, least_effort) { return }
   var trail =
-    Trail.new(lost.node, if lost.is_cut_off { unreached } else { pins.room_of(lost.node) })
+    Trail.new(lost.node, if lost.is_cut_off { any_depth } else { pins.bound_of(lost.node) })
   trail.extend(pins, trial.cost * 3)
   @studied = add_costs(@studied, trial.cost * 3)
   @keep(trail, pins)

@@ -353,11 +353,11 @@ pub spec fn Plan.is_tree(self, size: Int) -> Bool {
 // The plan only uses the structure's links, and keeps every node within the limit.
 pub spec fn Structure.allows(self, plan: Plan) -> Bool {
   plan.is_tree(@children.size) and every node in 1..@children.size {
-    lists(@children[plan.parents[node]], node) and @has_room(node, plan.depths[node])
+    lists(@children[plan.parents[node]], node) and @fits_at(node, plan.depths[node])
   }
 }
 
-pub spec fn Structure.has_room(self, node: Int, depth: Int) -> Bool {
+pub spec fn Structure.fits_at(self, node: Int, depth: Int) -> Bool {
   0 <= node < @children.size
     and if @depth_limit is some(limit) {
       depth < limit or (depth == limit and @children[node].size == 0)

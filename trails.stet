@@ -2,39 +2,41 @@
 // search is kept as a trail, so that a later one can start just short of the pin that it's about.
 part of pins
 
-// The deepest that a node can be, and still be of use to the node that a search started from. It's
-// `unreached` if any depth will do.
-type Room = Int where -2 <= it <= unreached
+// The bound of a node that only has to be reached somehow. It's greater than any node's depth.
+const any_depth = 1 << 60
+
+// The deepest that a node can be, and still be of use to the node that a search started from.
+type DepthBound = Int where -2 <= it <= any_depth
 
 // Space for this many nodes is set aside at once, since most searches find fewer.
 const usual_search = 512
 
-fn room_above(room: Room) -> Room {
-  if room == unreached { room } else { max(room - 1, -2) }
+fn bound_above(bound: DepthBound) -> DepthBound {
+  if bound == any_depth { bound } else { max(bound - 1, -2) }
 }
 
 // The node's parents are read in this turn. Turn t begins with the node at `queue[t]`.
-data Step { room: Room, turn: Size }
+data Step { bound: DepthBound, turn: Size }
 
 // A breadth-first search back along the open links, which may have stopped early. Before turn t,
 // the nodes that were waiting were `queue[t..ends[t]]`, so every useful route to the first node
 // passes through one of those. Pins only close links and deepen nodes, so that stays true.
 type Trail { steps: Map<Size, Step>, queue: List<Size>, ends: List<Size> }
 
-fn Trail.new(node: Size, room: Room) -> Trail {
+fn Trail.new(node: Size, bound: DepthBound) -> Trail {
   claim result.queue == [node], result.ends == [1], result.steps.size == 1
-  claim result.steps.get(node) == Step { room, turn: 0 }
+  claim result.steps.get(node) == Step { bound, turn: 0 }
   claim every other, _ in result.steps { other == node }
 
-  Trail { steps: Map.of_pairs([(node, Step { room, turn: 0 })]), queue: [node], ends: [1] }
+  Trail { steps: Map.of_pairs([(node, Step { bound, turn: 0 })]), queue: [node], ends: [1] }
 }
 
 // A limit of as many levels as there are nodes is no limit.
-fn Pins.room_of(self, node: Size) -> Room {
+fn Pins.bound_of(self, node: Size) -> DepthBound {
   proved require @is_ready(), node < @nodes.size
-  claim has_its_room(@nodes, node, result)
+  claim is_own_bound(@nodes, node, result)
 
-  if @nodes[node].deepest < @nodes.size - 1 { @nodes[node].deepest } else { unreached }
+  if @nodes[node].deepest < @nodes.size - 1 { @nodes[node].deepest } else { any_depth }
 }
 
 // Takes turns until the top is next, or `effort` links have been read.
@@ -83,7 +85,7 @@ fn Trail.take_turn(edit self, pins: Pins, first: Size, edit left: Int) -> Bool {
   true
 }
 
-// Returns false if a parent was found earlier with less room, which going by breadth avoids.
+// Returns false if a parent was found earlier with a tighter bound, which going by breadth avoids.
 fn Trail.add_parents(edit self, pins: Pins, node: Size, edit waiting: List<Size>) -> Bool {
   proved require pins.is_ready(), is_in_order(self, pins.nodes.size), @ends.size <= @queue.size
   proved require are_queued_after(self, @ends.size - 1), are_waiting(self, waiting)
@@ -95,29 +97,29 @@ fn Trail.add_parents(edit self, pins: Pins, node: Size, edit waiting: List<Size>
     has_found_parents(pins.nodes, self, node, (old @steps)[node], @queue.size)
   }
 
-  room = room_above(@steps[node].room)
+  bound = bound_above(@steps[node].bound)
   turn = @ends.size - 1
   for done, parent in pins.nodes[node].parents {
     invariant is_in_order(self, pins.nodes.size), adds_steps(old self, self, waiting)
     invariant are_queued_after(self, turn), are_waiting(self, waiting)
     invariant every each in old waiting { lists(waiting, each) }
     invariant every i in 0..done {
-      if is_useful(pins.nodes, pins.nodes[node].parents[i], node, (old @steps)[node].room) {
-        is_found(self, pins.nodes[node].parents[i], room, turn, @queue.size)
+      if is_useful(pins.nodes, pins.nodes[node].parents[i], node, (old @steps)[node].bound) {
+        is_found(self, pins.nodes[node].parents[i], bound, turn, @queue.size)
       }
     }
 
     depth = pins.nodes[parent].depth
-    if not pins.is_open(parent, node) or depth > room { continue }
+    if not pins.is_open(parent, node) or depth > bound { continue }
     if @steps.get(parent) is some(step) {
-      if step.room < room { return false }
-    } else if room == unreached and depth > pins.nodes[@queue[turn]].depth {
+      if step.bound < bound { return false }
+    } else if bound == any_depth and depth > pins.nodes[@queue[turn]].depth {
       // With no limit the order doesn't matter, so all that's deeper is searched in this same turn.
       // A long side branch would otherwise stay in the queue, and keep later searches alive.
-      @steps[parent] = Step { room, turn }
+      @steps[parent] = Step { bound, turn }
       waiting.push(parent)
     } else {
-      @steps[parent] = Step { room, turn: @queue.size }
+      @steps[parent] = Step { bound, turn: @queue.size }
       @queue.push(parent)
     }
   }
@@ -149,68 +151,71 @@ fn Trail.dies_out(self, turn: Size, pins: Pins, draft: Draft, link: Link, effort
   var left = effort - (@ends[turn] - turn)
   if left < 0 { return false }
 
-  var rooms = Map<Size, Room>(), done: Size = 0
-  rooms.reserve(min(effort, usual_search))
+  var bounds = Map<Size, DepthBound>(), done: Size = 0
+  bounds.reserve(min(effort, usual_search))
   for at in turn..@ends[turn] {
-    invariant has_frontier(self, turn, at, rooms), every node, _ in rooms { node < pins.nodes.size }
+    invariant has_frontier(self, turn, at, bounds),
+      every node, _ in bounds { node < pins.nodes.size }
 
-    rooms[@queue[at]] = @steps[@queue[at]].room
+    bounds[@queue[at]] = @steps[@queue[at]].bound
   }
 
-  while done < rooms.size {
-    invariant has_frontier(self, turn, @ends[turn], rooms), left >= 0
-    invariant is_searched(pins, draft, link, self, turn, rooms, done)
-    invariant every node, _ in rooms { node < pins.nodes.size }
+  while done < bounds.size {
+    invariant has_frontier(self, turn, @ends[turn], bounds), left >= 0
+    invariant is_searched(pins, draft, link, self, turn, bounds, done)
+    invariant every node, _ in bounds { node < pins.nodes.size }
     decreases left
 
-    node = rooms.key_at(done)
-    room = room_above(rooms.value_at(done))
+    node = bounds.key_at(done)
+    bound = bound_above(bounds.value_at(done))
     only = draft.parent_of(pins, link, node)
     left -= 1 + if only is none { pins.nodes[node].parents.size } else { 0 }
     if node == top or left < 0 { return false }
 
-    spec before = rooms
+    spec before = bounds
     goes_on = if only is some(parent) {
-      @go_on(turn, pins, draft, [parent], room, edit rooms)
+      @go_on(turn, pins, draft, [parent], bound, edit bounds)
     } else {
-      @go_on(turn, pins, draft, pins.nodes[node].parents, room, edit rooms)
+      @go_on(turn, pins, draft, pins.nodes[node].parents, bound, edit bounds)
     }
 
     if not goes_on { return false }
-    proof one_more_searched(pins, draft, link, self, turn, before, rooms, done)
+    proof one_more_searched(pins, draft, link, self, turn, before, bounds, done)
     done += 1
   }
 
-  proof dying_out_is_hopeless(pins, draft, link, self, turn, rooms)
+  proof dying_out_is_hopeless(pins, draft, link, self, turn, bounds)
   true
 }
 
-// Adds each parent to `rooms`, unless it's too deep or was searched before the turn. Returns false
-// if one is there already with less room, which going by breadth avoids.
+// Adds each parent to `bounds`, unless it's too deep or was searched before the turn. Returns false
+// if one is there already with a tighter bound, which going by breadth avoids.
 fn Trail.go_on(
   self,
   turn: Size,
   pins: Pins,
   draft: Draft,
   parents: [Size],
-  room: Room,
-  edit rooms: Map<Size, Room>,
+  bound: DepthBound,
+  edit bounds: Map<Size, DepthBound>,
 ) -> Bool {
   proved require pins.is_ready(),
     draft.is_for(pins),
-    every node, _ in rooms { node < pins.nodes.size }
+    every node, _ in bounds { node < pins.nodes.size }
   proved require every parent in parents { parent < pins.nodes.size }
-  claim only_grows(old rooms, rooms, pins.nodes.size)
+  claim only_grows(old bounds, bounds, pins.nodes.size)
   claim if result {
-    every parent in parents { is_dealt_with(pins, draft, self, turn, rooms, parent, room) }
+    every parent in parents {
+      is_dealt_with(pins, draft, self, turn, bounds, parent, bound)
+    }
   }
 
   for parent in parents {
-    invariant only_grows(old rooms, rooms, pins.nodes.size)
+    invariant only_grows(old bounds, bounds, pins.nodes.size)
 
-    if room != unreached and draft.depth_of(pins, parent) > room { continue }
-    if @steps.get(parent) is some(step) and step.turn < turn and step.room >= room { continue }
-    if rooms.get_or_insert(parent, room) < room { return false }
+    if bound != any_depth and draft.depth_of(pins, parent) > bound { continue }
+    if @steps.get(parent) is some(step) and step.turn < turn and step.bound >= bound { continue }
+    if bounds.get_or_insert(parent, bound) < bound { return false }
   }
 
   true

@@ -1,16 +1,16 @@
 // What a draft says about any plan that keeps it. None of this is compiled.
 part of pins
 
-// The plan only uses open links, and leaves room for every node.
-spec fn is_allowed(plan: Plan, nodes: [Node]) -> Bool {
-  follows(plan, nodes) and has_room(plan, nodes)
+// The plan only uses open links, and puts no node too deep.
+spec fn is_allowed(plan: Plan, nodes: [Vertex]) -> Bool {
+  follows(plan, nodes) and keeps_limits(plan, nodes)
 }
 
 spec fn keeps(plan: Plan, links: [Link]) -> Bool {
   every link in links { plan.has(link) }
 }
 
-spec fn drafted_depth(nodes: [Node], spots: [Spot?], node: Int) -> Int {
+spec fn drafted_depth(nodes: [Vertex], spots: [Spot?], node: Int) -> Int {
   if not 0 <= node < min(nodes.size, spots.size) { return 0 }
   if spots[node] is some(spot) { spot.depth } else { nodes[node].depth }
 }
@@ -25,7 +25,7 @@ spec fn are_spots_of(spots: [Spot?], links: [Link]) -> Bool {
 }
 
 // No spot is more than a level below its parent.
-spec fn are_tight_spots(nodes: [Node], spots: [Spot?]) -> Bool {
+spec fn are_tight_spots(nodes: [Vertex], spots: [Spot?]) -> Bool {
   spots.size == nodes.size and every node, each in spots {
     if each is some(spot) {
       leads(nodes, spot.parent, node)
@@ -50,7 +50,7 @@ proof fn no_plan_beats_draft(pins: Pins, draft: Draft, plan: Plan, node: Int) {
 // ## Pinning links in order
 
 // The link is drafted, or else no plan has it along with the earlier ones that are.
-spec fn is_sifted(nodes: [Node], drafted: [Link], links: [Link], at: Int) -> Bool {
+spec fn is_sifted(nodes: [Vertex], drafted: [Link], links: [Link], at: Int) -> Bool {
   0 <= at < links.size
     and (is_among(drafted, drafted.size, links[at]) or every plan: Plan {
       if is_allowed(plan, nodes) and plan.has(links[at]) {
@@ -66,12 +66,12 @@ spec fn is_among(links: [Link], end: Int, link: Link) -> Bool {
   any i, each in links { i < end and each == link }
 }
 
-spec fn are_sifted(nodes: [Node], drafted: [Link], links: [Link], end: Int) -> Bool {
+spec fn are_sifted(nodes: [Vertex], drafted: [Link], links: [Link], end: Int) -> Bool {
   (every link in drafted { is_among(links, end, link) })
     and every at in 0..end { is_sifted(nodes, drafted, links, at) }
 }
 
-proof fn one_more_sifted(nodes: [Node], before: [Link], after: [Link], links: [Link], at: Int) {
+proof fn one_more_sifted(nodes: [Vertex], before: [Link], after: [Link], links: [Link], at: Int) {
   require 0 <= at < links.size, are_sifted(nodes, before, links, at)
   require after == before + [links[at]]
     or (after == before and is_hopeless(nodes, before, links[at]))
@@ -79,7 +79,7 @@ proof fn one_more_sifted(nodes: [Node], before: [Link], after: [Link], links: [L
 }
 
 // No plan has the link along with the drafted ones.
-spec fn is_hopeless(nodes: [Node], drafted: [Link], link: Link) -> Bool {
+spec fn is_hopeless(nodes: [Vertex], drafted: [Link], link: Link) -> Bool {
   every plan: Plan {
     not (is_allowed(plan, nodes) and keeps(plan, drafted) and plan.has(link))
   }

@@ -55,7 +55,7 @@ proof fn depths_give_a_plan(structure: Structure, parents: [Size?], depths: [Int
       and lists(structure.children[parent], node)
       and 0 <= depths[node]
       and depths[parent] < depths[node]
-      and structure.has_room(node, depths[node])
+      and structure.fits_at(node, depths[node])
   }
 
   claim structure.allows_parents(parents)
@@ -213,7 +213,7 @@ proof fn preference_is_decided(
   at: Int,
 ) {
   require before.is_for(structure),
-    before.has_all_its_room(structure),
+    before.has_limits_of(structure),
     after.has_decided(before, possible)
   require every node in 0..structure.children.size { before.pin(node) is none }
   require parents.size == structure.children.size, keeps_pins(parents, after)

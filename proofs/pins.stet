@@ -14,7 +14,7 @@ spec fn lists_before(numbers: [Size], end: Int, number: Int) -> Bool {
 }
 
 // Each link is listed once at each of its ends.
-spec fn is_linked(nodes: [Node]) -> Bool {
+spec fn is_linked(nodes: [Vertex]) -> Bool {
   0 < nodes.size <= Size.max_items()
     and (every node in nodes {
       are_distinct(node.children)
@@ -29,7 +29,7 @@ spec fn is_linked(nodes: [Node]) -> Bool {
     }
 }
 
-spec fn are_links_of(nodes: [Node], structure: Structure) -> Bool {
+spec fn are_links_of(nodes: [Vertex], structure: Structure) -> Bool {
   nodes.size == structure.children.size and every parent in 0..nodes.size {
     every child in 0..nodes.size {
       lists(nodes[child].parents, parent) == lists(structure.children[parent], child)
@@ -37,57 +37,57 @@ spec fn are_links_of(nodes: [Node], structure: Structure) -> Bool {
   }
 }
 
-spec fn admits(node: Node, parent: Int) -> Bool {
+spec fn admits(node: Vertex, parent: Int) -> Bool {
   node.pinned_to is none or node.pinned_to == parent
 }
 
 // There's an open link from the parent to the child.
-spec fn leads(nodes: [Node], parent: Int, child: Int) -> Bool {
+spec fn leads(nodes: [Vertex], parent: Int, child: Int) -> Bool {
   0 <= parent < nodes.size
     and 0 <= child < nodes.size
     and lists(nodes[child].parents, parent)
     and admits(nodes[child], parent)
 }
 
-spec fn same_links(a: [Node], b: [Node]) -> Bool {
+spec fn same_links(a: [Vertex], b: [Vertex]) -> Bool {
   a.size == b.size and every at in 0..a.size {
     a[at].children == b[at].children and a[at].parents == b[at].parents
   }
 }
 
-spec fn same_pins(a: [Node], b: [Node]) -> Bool {
+spec fn same_pins(a: [Vertex], b: [Vertex]) -> Bool {
   same_links(a, b) and every at in 0..a.size {
     a[at].pinned_to == b[at].pinned_to and a[at].deepest == b[at].deepest
   }
 }
 
-spec fn same_depths(a: [Node], b: [Node]) -> Bool {
+spec fn same_depths(a: [Vertex], b: [Vertex]) -> Bool {
   same_pins(a, b) and every at in 0..a.size { a[at].depth == b[at].depth }
 }
 
-spec fn moves(a: [Node], b: [Node], node: Int, depth: Int) -> Bool {
+spec fn moves(a: [Vertex], b: [Vertex], node: Int, depth: Int) -> Bool {
   same_pins(a, b) and every at in 0..a.size {
     b[at].depth == if at == node { depth } else { a[at].depth }
   }
 }
 
-proof fn stays_linked(a: [Node], b: [Node]) {
+proof fn stays_linked(a: [Vertex], b: [Vertex]) {
   require is_linked(a), same_links(a, b)
   claim is_linked(b)
 }
 
 // ## Depths
 
-spec fn are_in_range(nodes: [Node]) -> Bool {
+spec fn are_in_range(nodes: [Vertex]) -> Bool {
   every node in nodes { -1 <= node.depth < nodes.size or node.depth == unreached }
 }
 
-spec fn has_parent_at(nodes: [Node], node: Int, depth: Int) -> Bool {
+spec fn has_parent_at(nodes: [Vertex], node: Int, depth: Int) -> Bool {
   any parent in 0..nodes.size { leads(nodes, parent, node) and nodes[parent].depth == depth }
 }
 
 // No depth is too small: open links lead down to each node that has one, a level at a time.
-spec fn is_rooted(nodes: [Node]) -> Bool {
+spec fn is_rooted(nodes: [Vertex]) -> Bool {
   nodes.size > 0 and nodes[top].depth == -1 and every at in 1..nodes.size {
     nodes[at].depth >= 0
       and (nodes[at].depth == unreached or has_parent_at(nodes, at, nodes[at].depth - 1))
@@ -95,7 +95,7 @@ spec fn is_rooted(nodes: [Node]) -> Bool {
 }
 
 // No depth is too great: no open link skips a level.
-spec fn is_tight(nodes: [Node]) -> Bool {
+spec fn is_tight(nodes: [Vertex]) -> Bool {
   every parent in 0..nodes.size {
     every child in 0..nodes.size {
       if leads(nodes, parent, child) { nodes[child].depth <= nodes[parent].depth + 1 }
@@ -104,13 +104,13 @@ spec fn is_tight(nodes: [Node]) -> Bool {
 }
 
 // What holds between one pin and the next.
-spec fn is_settled(nodes: [Node]) -> Bool {
+spec fn is_settled(nodes: [Vertex]) -> Bool {
   is_rooted(nodes) and is_tight(nodes) and is_counted(nodes) and every node in nodes {
     -1 <= node.depth < nodes.size and node.depth <= node.deepest < unreached
   }
 }
 
-spec fn parent_at(nodes: [Node], node: Int, depth: Int) -> Int {
+spec fn parent_at(nodes: [Vertex], node: Int, depth: Int) -> Int {
   opaque
 
   require has_parent_at(nodes, node, depth)
@@ -121,10 +121,10 @@ spec fn parent_at(nodes: [Node], node: Int, depth: Int) -> Int {
     else 0
 }
 
-spec fn count_above(nodes: [Node], depth: Int) -> Int { nodes.count(node => node.depth < depth) }
+spec fn count_above(nodes: [Vertex], depth: Int) -> Int { nodes.count(node => node.depth < depth) }
 
 // Each level takes a node, so there can't be more levels than nodes.
-proof fn depth_is_bounded(nodes: [Node], node: Int) {
+proof fn depth_is_bounded(nodes: [Vertex], node: Int) {
   require is_rooted(nodes), 0 <= node < nodes.size, nodes[node].depth < unreached
   decreases nodes[node].depth + 1
   claim nodes[node].depth + 2 <= count_above(nodes, nodes[node].depth + 1) <= nodes.size
@@ -133,7 +133,7 @@ proof fn depth_is_bounded(nodes: [Node], node: Int) {
   if node != top { depth_is_bounded(nodes, parent_at(nodes, node, depth - 1)) }
 }
 
-spec fn unreached_count(nodes: [Node]) -> Int {
+spec fn unreached_count(nodes: [Vertex]) -> Int {
   opaque
 
   claim 0 <= result <= nodes.size
@@ -141,7 +141,7 @@ spec fn unreached_count(nodes: [Node]) -> Int {
   range_list(0, nodes.size).count(at => nodes[at].depth == unreached)
 }
 
-proof fn move_is_counted(before: [Node], after: [Node], node: Int, depth: Int) {
+proof fn move_is_counted(before: [Vertex], after: [Vertex], node: Int, depth: Int) {
   require moves(before, after, node, depth), 0 <= node < before.size
   claim unreached_count(after) - Int(depth == unreached)
     == unreached_count(before) - Int(before[node].depth == unreached)
@@ -157,18 +157,18 @@ proof fn move_is_counted(before: [Node], after: [Node], node: Int, depth: Int) {
 // ## Counts
 
 // A link from the parent to the child would be open, and would come from the level above it.
-spec fn is_above(nodes: [Node], parent: Int, child: Int) -> Bool {
+spec fn is_above(nodes: [Vertex], parent: Int, child: Int) -> Bool {
   0 <= parent < nodes.size
     and 0 <= child < nodes.size
     and nodes[parent].depth + 1 == nodes[child].depth
     and admits(nodes[child], parent)
 }
 
-spec fn supports(nodes: [Node], parent: Int, child: Int) -> Bool {
+spec fn supports(nodes: [Vertex], parent: Int, child: Int) -> Bool {
   is_above(nodes, parent, child) and lists(nodes[child].parents, parent)
 }
 
-spec fn support_count(nodes: [Node], node: Int) -> Int {
+spec fn support_count(nodes: [Vertex], node: Int) -> Int {
   opaque
 
   require 0 <= node < nodes.size
@@ -177,7 +177,7 @@ spec fn support_count(nodes: [Node], node: Int) -> Int {
   nodes[node].parents.count(parent => is_above(nodes, parent, node))
 }
 
-spec fn is_counted(nodes: [Node]) -> Bool {
+spec fn is_counted(nodes: [Vertex]) -> Bool {
   every at, node in nodes { node.supports == support_count(nodes, at) }
 }
 
@@ -187,13 +187,13 @@ proof fn count_differs_on(numbers: [Size], number: Size, f: fn(Size) -> Bool, g:
     == if lists(numbers, number) { Int(f(number)) - Int(g(number)) } else { 0 }
 }
 
-proof fn same_count(a: [Node], b: [Node], node: Int) {
+proof fn same_count(a: [Vertex], b: [Vertex], node: Int) {
   require same_links(a, b), 0 <= node < a.size
   require every parent in a[node].parents { is_above(a, parent, node) == is_above(b, parent, node) }
   claim support_count(a, node) == support_count(b, node)
 }
 
-proof fn count_is_positive(nodes: [Node], node: Int) {
+proof fn count_is_positive(nodes: [Vertex], node: Int) {
   require 0 <= node < nodes.size
   claim (support_count(nodes, node) > 0) == has_parent_at(nodes, node, nodes[node].depth - 1)
 }
@@ -210,7 +210,7 @@ spec fn are_different_nodes(levels: [Level], size: Int) -> Bool {
 }
 
 // The support that a node gets from the first `end` of the levels.
-spec fn count_from(nodes: [Node], node: Int, levels: [Level], end: Int) -> Int {
+spec fn count_from(nodes: [Vertex], node: Int, levels: [Level], end: Int) -> Int {
   opaque
 
   require 0 <= node < nodes.size
@@ -219,7 +219,7 @@ spec fn count_from(nodes: [Node], node: Int, levels: [Level], end: Int) -> Int {
   nodes[node].parents.count(parent => names(levels, end, parent) and is_above(nodes, parent, node))
 }
 
-proof fn count_from_one_more(nodes: [Node], node: Int, levels: [Level], end: Int) {
+proof fn count_from_one_more(nodes: [Vertex], node: Int, levels: [Level], end: Int) {
   require is_linked(nodes),
     are_different_nodes(levels, nodes.size),
     0 <= node < nodes.size,
@@ -228,7 +228,7 @@ proof fn count_from_one_more(nodes: [Node], node: Int, levels: [Level], end: Int
     == count_from(nodes, node, levels, end) + Int(supports(nodes, levels[end].node, node))
 }
 
-spec fn restores(before: [Node], after: [Node], detached: [Level]) -> Bool {
+spec fn restores(before: [Vertex], after: [Vertex], detached: [Level]) -> Bool {
   same_depths(before, after) and every at, node in after {
     node.supports
       == if names(detached, detached.size, at) {
@@ -241,11 +241,11 @@ spec fn restores(before: [Node], after: [Node], detached: [Level]) -> Bool {
 
 // ## Detaching
 
-spec fn is_unsupported(nodes: [Node], node: Int) -> Bool {
+spec fn is_unsupported(nodes: [Vertex], node: Int) -> Bool {
   0 < node < nodes.size and nodes[node].supports == 0 and nodes[node].depth != unreached
 }
 
-spec fn are_unsupported(nodes: [Node], numbers: [Size]) -> Bool {
+spec fn are_unsupported(nodes: [Vertex], numbers: [Size]) -> Bool {
   are_distinct(numbers)
     and (every node in numbers { is_unsupported(nodes, node) })
     and every node in 0..nodes.size {
@@ -253,7 +253,7 @@ spec fn are_unsupported(nodes: [Node], numbers: [Size]) -> Bool {
     }
 }
 
-spec fn are_unreached(nodes: [Node], levels: [Level]) -> Bool {
+spec fn are_unreached(nodes: [Vertex], levels: [Level]) -> Bool {
   are_different_nodes(levels, nodes.size)
     and (every level in levels { nodes[level.node].depth == unreached })
     and every at, node in nodes {
@@ -262,14 +262,14 @@ spec fn are_unreached(nodes: [Node], levels: [Level]) -> Bool {
 }
 
 // Only these nodes have lost their depths, and each is listed with the one that it had.
-spec fn are_detached(before: [Node], after: [Node], levels: [Level]) -> Bool {
+spec fn are_detached(before: [Vertex], after: [Vertex], levels: [Level]) -> Bool {
   before.size == after.size
     and are_unreached(after, levels)
     and (every level in levels { before[level.node].depth == level.depth })
     and every at, node in after { node.depth == unreached or node.depth == before[at].depth }
 }
 
-proof fn stays_counted_without(before: [Node], after: [Node], node: Size) {
+proof fn stays_counted_without(before: [Vertex], after: [Vertex], node: Size) {
   require is_linked(before), is_counted(before), are_in_range(before), is_unsupported(before, node)
   require moves(before, after, node, unreached)
   require every at, each in after {
@@ -292,13 +292,13 @@ proof fn stays_counted_without(before: [Node], after: [Node], node: Size) {
 
 // ## Reattaching, which is Dijkstra's search among the detached nodes
 
-spec fn only_reattaches(start: [Node], now: [Node]) -> Bool {
+spec fn only_reattaches(start: [Vertex], now: [Vertex]) -> Bool {
   same_pins(start, now) and every at, node in start {
     now[at].supports == node.supports and (node.depth == unreached or now[at].depth == node.depth)
   }
 }
 
-spec fn is_tight_where_detached(start: [Node], now: [Node]) -> Bool {
+spec fn is_tight_where_detached(start: [Vertex], now: [Vertex]) -> Bool {
   start.size == now.size and every parent in 0..now.size {
     every child in 0..now.size {
       if leads(now, parent, child)
@@ -311,7 +311,7 @@ spec fn is_tight_where_detached(start: [Node], now: [Node]) -> Bool {
 }
 
 // No node has been reattached any deeper than this.
-spec fn is_done_to(start: [Node], now: [Node], depth: Int) -> Bool {
+spec fn is_done_to(start: [Vertex], now: [Vertex], depth: Int) -> Bool {
   start.size == now.size
     and every at, node in now { node.depth == start[at].depth or node.depth <= depth }
 }
@@ -327,7 +327,7 @@ spec fn has_one_more(more: [Level], fewer: [Level], offer: Level) -> Bool {
     and every each in more { each == offer or holds(fewer, each) }
 }
 
-spec fn are_offers(nodes: [Node], offers: [Level], floor: Int) -> Bool {
+spec fn are_offers(nodes: [Vertex], offers: [Level], floor: Int) -> Bool {
   floor >= 0 and every offer in offers {
     offer.depth >= floor
       and offer.node < nodes.size
@@ -337,7 +337,7 @@ spec fn are_offers(nodes: [Node], offers: [Level], floor: Int) -> Bool {
 }
 
 // If this link could reattach its child, there's an offer that's at least as good.
-spec fn is_offered(nodes: [Node], offers: [Level], parent: Int, child: Int) -> Bool {
+spec fn is_offered(nodes: [Vertex], offers: [Level], parent: Int, child: Int) -> Bool {
   if leads(nodes, parent, child)
       and nodes[parent].depth != unreached
       and nodes[child].depth == unreached {
@@ -347,15 +347,15 @@ spec fn is_offered(nodes: [Node], offers: [Level], parent: Int, child: Int) -> B
   }
 }
 
-spec fn has_every_offer(nodes: [Node], offers: [Level]) -> Bool {
+spec fn has_every_offer(nodes: [Vertex], offers: [Level]) -> Bool {
   every parent in 0..nodes.size {
     every child in 0..nodes.size { is_offered(nodes, offers, parent, child) }
   }
 }
 
 proof fn offer_is_rooted(
-  before: [Node],
-  after: [Node],
+  before: [Vertex],
+  after: [Vertex],
   offers: [Level],
   rest: [Level],
   offer: Level,
@@ -371,9 +371,9 @@ proof fn offer_is_rooted(
 }
 
 proof fn offer_is_tight(
-  start: [Node],
-  before: [Node],
-  after: [Node],
+  start: [Vertex],
+  before: [Vertex],
+  after: [Vertex],
   offers: [Level],
   offer: Level,
   floor: Int,
@@ -388,8 +388,8 @@ proof fn offer_is_tight(
 }
 
 proof fn offers_stay_complete(
-  before: [Node],
-  after: [Node],
+  before: [Vertex],
+  after: [Vertex],
   offers: [Level],
   rest: [Level],
   next: [Level],
@@ -406,7 +406,7 @@ proof fn offers_stay_complete(
 
 // ## The start, before anything is pinned
 
-spec fn adds_link(before: [Node], after: [Node], parent: Size, child: Size) -> Bool {
+spec fn adds_link(before: [Vertex], after: [Vertex], parent: Size, child: Size) -> Bool {
   parent < before.size and child < before.size and after.size == before.size and {
     is_new = before[child].parents.last() != parent
     depth = before[parent].depth + 1
@@ -428,7 +428,7 @@ spec fn adds_link(before: [Node], after: [Node], parent: Size, child: Size) -> B
 }
 
 // The nodes have the links of the parents before `last`, and the first `end` of its own.
-spec fn has_links_before(nodes: [Node], structure: Structure, last: Int, end: Int) -> Bool {
+spec fn has_links_before(nodes: [Vertex], structure: Structure, last: Int, end: Int) -> Bool {
   nodes.size == structure.children.size
     and is_linked(nodes)
     and (every node in nodes {
@@ -453,7 +453,7 @@ spec fn nearer_count(structure: Structure, parents: [Size], distance: Int) -> In
 }
 
 // Each node that has a link so far is at its distance from the roots.
-spec fn is_measured(nodes: [Node], structure: Structure) -> Bool {
+spec fn is_measured(nodes: [Vertex], structure: Structure) -> Bool {
   nodes.size == structure.children.size and every at, node in nodes {
     node.pinned_to is none
       and node.deepest == structure.deepest(at)
@@ -463,7 +463,13 @@ spec fn is_measured(nodes: [Node], structure: Structure) -> Bool {
   }
 }
 
-proof fn one_more_link(before: [Node], after: [Node], structure: Structure, parent: Size, at: Int) {
+proof fn one_more_link(
+  before: [Vertex],
+  after: [Vertex],
+  structure: Structure,
+  parent: Size,
+  at: Int,
+) {
   require has_links_before(before, structure, parent, at),
     parent < before.size,
     0 <= at < structure.children[parent].size
@@ -472,8 +478,8 @@ proof fn one_more_link(before: [Node], after: [Node], structure: Structure, pare
 }
 
 proof fn stays_measured(
-  before: [Node],
-  after: [Node],
+  before: [Vertex],
+  after: [Vertex],
   structure: Structure,
   parent: Size,
   at: Int,
@@ -493,18 +499,18 @@ proof fn stays_measured(
   prove structure.finder(child) >= parent or lists(before[child].parents, structure.finder(child))
 }
 
-proof fn next_parent(nodes: [Node], structure: Structure, parent: Size) {
+proof fn next_parent(nodes: [Vertex], structure: Structure, parent: Size) {
   require parent < structure.children.size,
     has_links_before(nodes, structure, parent, structure.children[parent].size)
   claim has_links_before(nodes, structure, parent + 1, 0)
 }
 
-proof fn has_all_links(nodes: [Node], structure: Structure) {
+proof fn has_all_links(nodes: [Vertex], structure: Structure) {
   require has_links_before(nodes, structure, nodes.size, 0)
   claim are_links_of(nodes, structure), is_linked(nodes)
 }
 
-proof fn starts_settled(nodes: [Node], structure: Structure) {
+proof fn starts_settled(nodes: [Vertex], structure: Structure) {
   require are_links_of(nodes, structure), is_measured(nodes, structure)
   claim is_settled(nodes)
 
@@ -513,29 +519,29 @@ proof fn starts_settled(nodes: [Node], structure: Structure) {
 
 // ## Trying some pins
 
-spec fn same_room(a: [Node], b: [Node]) -> Bool {
+spec fn same_limits(a: [Vertex], b: [Vertex]) -> Bool {
   same_links(a, b) and every at in 0..a.size { a[at].deepest == b[at].deepest }
 }
 
-spec fn same_levels(a: [Node], b: [Node]) -> Bool {
+spec fn same_levels(a: [Vertex], b: [Vertex]) -> Bool {
   a.size == b.size and every at in 0..a.size { a[at].depth == b[at].depth }
 }
 
-spec fn is_no_shallower(before: [Node], after: [Node]) -> Bool {
+spec fn is_no_shallower(before: [Vertex], after: [Vertex]) -> Bool {
   before.size == after.size and every at in 0..before.size { before[at].depth <= after[at].depth }
 }
 
-spec fn are_open(nodes: [Node], links: [Link]) -> Bool {
+spec fn are_open(nodes: [Vertex], links: [Link]) -> Bool {
   are_for_different_nodes(links) and every link in links { leads(nodes, link.parent, link.node) }
 }
 
-spec fn are_unpinned(nodes: [Node], links: [Link]) -> Bool {
+spec fn are_unpinned(nodes: [Vertex], links: [Link]) -> Bool {
   every link in links {
     link.node < nodes.size and nodes[link.node].pinned_to is none
   }
 }
 
-spec fn move_nothing(nodes: [Node], links: [Link]) -> Bool {
+spec fn move_nothing(nodes: [Vertex], links: [Link]) -> Bool {
   every link in links { is_above(nodes, link.parent, link.node) }
 }
 
@@ -547,8 +553,8 @@ spec fn pins_from(links: [Link], start: Int, node: Int) -> Bool {
   any i, link in links { i >= start and link.node == node }
 }
 
-spec fn adds_pins(before: [Node], after: [Node], links: [Link]) -> Bool {
-  same_room(before, after)
+spec fn adds_pins(before: [Vertex], after: [Vertex], links: [Link]) -> Bool {
+  same_limits(before, after)
     and (every link in links {
       link.node < after.size and after[link.node].pinned_to == link.parent
     })
@@ -557,8 +563,8 @@ spec fn adds_pins(before: [Node], after: [Node], links: [Link]) -> Bool {
     }
 }
 
-spec fn has_pinned_to(start: [Node], now: [Node], links: [Link], end: Int) -> Bool {
-  same_room(start, now)
+spec fn has_pinned_to(start: [Vertex], now: [Vertex], links: [Link], end: Int) -> Bool {
+  same_limits(start, now)
     and same_levels(start, now)
     and (every i, link in links {
       if i < end {
@@ -573,7 +579,7 @@ spec fn has_pinned_to(start: [Node], now: [Node], links: [Link], end: Int) -> Bo
     }
 }
 
-spec fn lists_unsupported(start: [Node], links: [Link], end: Int, listed: [Size]) -> Bool {
+spec fn lists_unsupported(start: [Vertex], links: [Link], end: Int, listed: [Size]) -> Bool {
   are_distinct(listed)
     and (every node in listed { pins_before(links, end, node) })
     and every i, link in links {
@@ -584,14 +590,14 @@ spec fn lists_unsupported(start: [Node], links: [Link], end: Int, listed: [Size]
 }
 
 spec fn unpins(
-  before: [Node],
-  after: [Node],
+  before: [Vertex],
+  after: [Vertex],
   links: [Link],
   links_end: Int,
   levels: [Level],
   levels_end: Int,
 ) -> Bool {
-  same_room(before, after)
+  same_limits(before, after)
     and (every i, level in levels {
       if i < levels_end {
         level.node < after.size and after[level.node].depth == level.depth
@@ -609,29 +615,31 @@ spec fn unpins(
 }
 
 // The plan only uses open links.
-spec fn follows(plan: Plan, nodes: [Node]) -> Bool {
+spec fn follows(plan: Plan, nodes: [Vertex]) -> Bool {
   plan.is_tree(nodes.size) and every at in 1..nodes.size { leads(nodes, plan.parents[at], at) }
 }
 
-// A node always has room if it may be as deep as there are nodes.
-spec fn has_room(plan: Plan, nodes: [Node]) -> Bool {
+// A node is never too deep if it may be as deep as there are nodes.
+spec fn keeps_limits(plan: Plan, nodes: [Vertex]) -> Bool {
   plan.depths.size == nodes.size
     and every at in 1..nodes.size { min(plan.depths[at], nodes.size - 1) <= nodes[at].deepest }
 }
 
 // No plan has all of these links along with the pins so far.
-spec fn are_impossible(nodes: [Node], links: [Link]) -> Bool {
+spec fn are_impossible(nodes: [Vertex], links: [Link]) -> Bool {
   every plan: Plan {
-    not (follows(plan, nodes) and has_room(plan, nodes) and every link in links { plan.has(link) })
+    not (follows(plan, nodes)
+      and keeps_limits(plan, nodes)
+      and every link in links { plan.has(link) })
   }
 }
 
 // The links were pinned at `start`, some nodes were detached to give `parted`, and those were
 // reattached to give `moved`.
 spec fn is_trial(
-  start: [Node],
-  parted: [Node],
-  moved: [Node],
+  start: [Vertex],
+  parted: [Vertex],
+  moved: [Vertex],
   links: [Link],
   detached: [Level],
 ) -> Bool {
@@ -650,7 +658,7 @@ spec fn is_trial(
     and is_no_shallower(start, moved)
 }
 
-proof fn stays_ready(a: [Node], b: [Node]) {
+proof fn stays_ready(a: [Vertex], b: [Vertex]) {
   require is_linked(a), is_settled(a), same_links(a, b), same_levels(a, b)
   require every at, node in b {
     node.pinned_to == a[at].pinned_to
@@ -665,7 +673,7 @@ proof fn stays_ready(a: [Node], b: [Node]) {
   }
 }
 
-proof fn one_more_listed(start: [Node], links: [Link], at: Int, before: [Size], after: [Size]) {
+proof fn one_more_listed(start: [Vertex], links: [Link], at: Int, before: [Size], after: [Size]) {
   require are_for_different_nodes(links),
     lists_unsupported(start, links, at, before),
     0 <= at < links.size
@@ -679,7 +687,7 @@ proof fn one_more_listed(start: [Node], links: [Link], at: Int, before: [Size], 
   claim lists_unsupported(start, links, at + 1, after)
 }
 
-proof fn pins_are_counted(start: [Node], now: [Node], links: [Link], listed: [Size]) {
+proof fn pins_are_counted(start: [Vertex], now: [Vertex], links: [Link], listed: [Size]) {
   require is_linked(start), is_settled(start), are_open(start, links)
   require has_pinned_to(start, now, links, links.size),
     lists_unsupported(start, links, links.size, listed)
@@ -695,14 +703,14 @@ proof fn pins_are_counted(start: [Node], now: [Node], links: [Link], listed: [Si
   }
 }
 
-proof fn pinned_count(nodes: [Node], link: Link) {
+proof fn pinned_count(nodes: [Vertex], link: Link) {
   require is_linked(nodes),
     leads(nodes, link.parent, link.node),
     nodes[link.node].pinned_to == link.parent
   claim support_count(nodes, link.node) == Int(is_above(nodes, link.parent, link.node))
 }
 
-proof fn rest_is_rooted(start: [Node], pinned: [Node], parted: [Node], detached: [Level]) {
+proof fn rest_is_rooted(start: [Vertex], pinned: [Vertex], parted: [Vertex], detached: [Level]) {
   require is_settled(start),
     same_levels(start, pinned),
     is_linked(pinned),
@@ -717,7 +725,7 @@ proof fn rest_is_rooted(start: [Node], pinned: [Node], parted: [Node], detached:
   }
 }
 
-proof fn nothing_moves(start: [Node], pinned: [Node], links: [Link]) {
+proof fn nothing_moves(start: [Vertex], pinned: [Vertex], links: [Link]) {
   require is_settled(start), are_open(start, links), adds_pins(start, pinned, links)
   require same_levels(start, pinned),
     is_linked(pinned),
@@ -729,7 +737,7 @@ proof fn nothing_moves(start: [Node], pinned: [Node], links: [Link]) {
 }
 
 // Closing links can't bring a node nearer to the top.
-proof fn only_sinks(start: [Node], moved: [Node], links: [Link], node: Int) {
+proof fn only_sinks(start: [Vertex], moved: [Vertex], links: [Link], node: Int) {
   require is_tight(start),
     are_in_range(start),
     are_open(start, links),
@@ -746,10 +754,10 @@ proof fn only_sinks(start: [Node], moved: [Node], links: [Link], node: Int) {
 }
 
 proof fn depths_are_least(
-  start: [Node],
-  pinned: [Node],
-  parted: [Node],
-  moved: [Node],
+  start: [Vertex],
+  pinned: [Vertex],
+  parted: [Vertex],
+  moved: [Vertex],
   links: [Link],
   detached: [Level],
 ) {
@@ -767,7 +775,7 @@ proof fn depths_are_least(
 }
 
 // A node that stayed gets its support from others that stayed, and from those that were detached.
-proof fn supports_add_up(parted: [Node], now: [Node], detached: [Level], node: Int) {
+proof fn supports_add_up(parted: [Vertex], now: [Vertex], detached: [Level], node: Int) {
   require is_linked(now),
     same_links(parted, now),
     are_unreached(parted, detached),
@@ -781,10 +789,10 @@ proof fn supports_add_up(parted: [Node], now: [Node], detached: [Level], node: I
 }
 
 proof fn success_is_settled(
-  start: [Node],
-  parted: [Node],
-  moved: [Node],
-  end: [Node],
+  start: [Vertex],
+  parted: [Vertex],
+  moved: [Vertex],
+  end: [Vertex],
   links: [Link],
   detached: [Level],
 ) {
@@ -800,7 +808,7 @@ proof fn success_is_settled(
 }
 
 // No plan that follows the open links has a node above its least depth.
-proof fn no_plan_is_shallower(nodes: [Node], plan: Plan, node: Int) {
+proof fn no_plan_is_shallower(nodes: [Vertex], plan: Plan, node: Int) {
   require is_tight(nodes),
     are_in_range(nodes),
     follows(plan, nodes),
@@ -813,9 +821,9 @@ proof fn no_plan_is_shallower(nodes: [Node], plan: Plan, node: Int) {
 }
 
 proof fn refusal_is_forced(
-  start: [Node],
-  parted: [Node],
-  moved: [Node],
+  start: [Vertex],
+  parted: [Vertex],
+  moved: [Vertex],
   links: [Link],
   detached: [Level],
 ) {
@@ -826,7 +834,7 @@ proof fn refusal_is_forced(
   if detached.first_where(each => moved[each.node].depth > moved[each.node].deepest) is some(sunk) {
     prove every plan: Plan {
       not (follows(plan, start)
-        and has_room(plan, start)
+        and keeps_limits(plan, start)
         and every link in links { plan.has(link) })
     } by {
       no_plan_is_shallower(moved, plan, sunk.node)
@@ -835,10 +843,10 @@ proof fn refusal_is_forced(
 }
 
 proof fn unpinning_undoes(
-  start: [Node],
-  parted: [Node],
-  moved: [Node],
-  unpinned: [Node],
+  start: [Vertex],
+  parted: [Vertex],
+  moved: [Vertex],
+  unpinned: [Vertex],
   links: [Link],
   detached: [Level],
 ) {
@@ -848,11 +856,11 @@ proof fn unpinning_undoes(
 }
 
 proof fn refusal_keeps_counts(
-  start: [Node],
-  parted: [Node],
-  moved: [Node],
-  unpinned: [Node],
-  end: [Node],
+  start: [Vertex],
+  parted: [Vertex],
+  moved: [Vertex],
+  unpinned: [Vertex],
+  end: [Vertex],
   links: [Link],
   detached: [Level],
 ) {
@@ -877,20 +885,20 @@ proof fn refusal_keeps_counts(
 // ## Pinning links in order
 
 // The link is pinned, or else no plan has it along with the earlier ones that are.
-spec fn is_decided(start: [Node], now: [Node], links: [Link], at: Int) -> Bool {
+spec fn is_decided(start: [Vertex], now: [Vertex], links: [Link], at: Int) -> Bool {
   0 <= at < links.size
     and (is_pinned(now, links[at]) or every plan: Plan {
-      if follows(plan, start) and has_room(plan, start) and plan.has(links[at]) {
+      if follows(plan, start) and keeps_limits(plan, start) and plan.has(links[at]) {
         any i in 0..at { is_pinned(now, links[i]) and not plan.has(links[i]) }
       }
     })
 }
 
-spec fn is_pinned(nodes: [Node], link: Link) -> Bool {
+spec fn is_pinned(nodes: [Vertex], link: Link) -> Bool {
   link.node < nodes.size and nodes[link.node].pinned_to == link.parent
 }
 
-spec fn has_pinned_only(start: [Node], now: [Node], links: [Link], end: Int) -> Bool {
+spec fn has_pinned_only(start: [Vertex], now: [Vertex], links: [Link], end: Int) -> Bool {
   start.size == now.size and every at, node in now {
     node.pinned_to == start[at].pinned_to or any i, link in links {
       i < end and link.node == at and node.pinned_to == link.parent
@@ -903,15 +911,15 @@ spec fn is_batch(links: [Link], done: Int, batch: [Link]) -> Bool {
 }
 
 proof fn batch_is_decided(
-  start: [Node],
-  before: [Node],
-  after: [Node],
+  start: [Vertex],
+  before: [Vertex],
+  after: [Vertex],
   links: [Link],
   done: Int,
   batch: [Link],
   drafted: [Link],
 ) {
-  require are_for_different_nodes(links), is_batch(links, done, batch), same_room(start, before)
+  require are_for_different_nodes(links), is_batch(links, done, batch), same_limits(start, before)
   require are_sifted(before, drafted, batch, batch.size), adds_pins(before, after, drafted)
   require has_pinned_only(start, before, links, done),
     every at in 0..done { is_decided(start, before, links, at) }
@@ -920,9 +928,9 @@ proof fn batch_is_decided(
 }
 
 proof fn refusal_is_decided(
-  start: [Node],
-  before: [Node],
-  after: [Node],
+  start: [Vertex],
+  before: [Vertex],
+  after: [Vertex],
   links: [Link],
   done: Int,
   batch: [Link],
@@ -930,7 +938,7 @@ proof fn refusal_is_decided(
 ) {
   require are_sifted(before, drafted, batch, batch.size)
   require is_batch(links, done, batch),
-    same_room(start, before),
+    same_limits(start, before),
     same_pins(before, after),
     are_impossible(before, drafted)
   require has_pinned_only(start, before, links, done),

@@ -202,13 +202,13 @@ spec fn planned_depth<Node: Key + Owned>(
   if lines.get(line_of(explored, lines, node)) is some(line) { line.depth } else { -1 }
 }
 
-proof fn planned_node_has_room<Node: Key + Owned>(
+proof fn planned_node_fits<Node: Key + Owned>(
   explored: Explored<Node>,
   lines: [Line<Node>],
   node: Int,
 ) {
   require is_arrangement(explored, lines), 0 <= node < explored.structure.children.size
-  claim explored.structure.has_room(node, planned_depth(explored, lines, node))
+  claim explored.structure.fits_at(node, planned_depth(explored, lines, node))
 
   if node != top and explored.structure.children[node].first() is some(child) {
     link_is_shown(explored, lines, node, child)
@@ -228,7 +228,7 @@ spec fn is_planned_well<Node: Key + Owned>(
     and lists(explored.structure.children[parent], node)
     and 0 <= depth
     and planned_depth(explored, lines, parent) < depth
-    and explored.structure.has_room(node, depth)
+    and explored.structure.fits_at(node, depth)
 }
 
 proof fn is_no_deeper_than_its_index<Node: Owned>(lines: [Line<Node>], at: Int) {
@@ -250,7 +250,7 @@ proof fn node_is_planned_well<Node: Key + Owned>(
     0 < node < parents.size
   claim is_planned_well(explored, lines, parents, node)
 
-  planned_node_has_room(explored, lines, node)
+  planned_node_fits(explored, lines, node)
   prove every at, line in lines { line.depth <= at } by { is_no_deeper_than_its_index(lines, at) }
   if not explored.structure.is_closed(node) {
     link_is_shown(explored, lines, explored.structure.finder(node), node)

@@ -3,28 +3,28 @@ part of pins
 
 // ## Trails
 
-// A route to the child that leaves it its room could come by this parent.
-spec fn is_useful(nodes: [Node], parent: Int, child: Int, room: Int) -> Bool {
-  leads(nodes, parent, child) and nodes[parent].depth <= above(room)
+// A route to the child that keeps it within its bound could come by this parent.
+spec fn is_useful(nodes: [Vertex], parent: Int, child: Int, bound: Int) -> Bool {
+  leads(nodes, parent, child) and nodes[parent].depth <= above(bound)
 }
 
-spec fn above(room: Int) -> Int {
-  if room == unreached { room } else { max(room - 1, -2) }
+spec fn above(bound: Int) -> Int {
+  if bound == any_depth { bound } else { max(bound - 1, -2) }
 }
 
-// The node has been found with that much room. It's read by the turn, or else it's among the first
-// `end` in the queue.
-spec fn is_found(trail: Trail, node: Size, room: Int, turn: Int, end: Int) -> Bool {
+// The node has been found with at least that bound. It's read by the turn, or else it's among the
+// first `end` in the queue.
+spec fn is_found(trail: Trail, node: Size, bound: Int, turn: Int, end: Int) -> Bool {
   trail.steps.get(node) is some(step)
-    and step.room >= room
+    and step.bound >= bound
     and step.turn < end <= trail.queue.size
     and (step.turn <= turn or trail.queue[step.turn] == node)
 }
 
-spec fn has_found_parents(nodes: [Node], trail: Trail, node: Size, step: Step, end: Int) -> Bool {
+spec fn has_found_parents(nodes: [Vertex], trail: Trail, node: Size, step: Step, end: Int) -> Bool {
   node != top and every parent: Size {
-    if is_useful(nodes, parent, node, step.room) {
-      is_found(trail, parent, above(step.room), step.turn, end)
+    if is_useful(nodes, parent, node, step.bound) {
+      is_found(trail, parent, above(step.bound), step.turn, end)
     }
   }
 }
@@ -39,11 +39,11 @@ spec fn is_in_order(trail: Trail, size: Int) -> Bool {
     and every node, step in trail.steps { node < size and step.turn < trail.queue.size }
 }
 
-// Every plan leaves the first node its room, and each finished turn has found all the useful
+// Every plan keeps the first node within its bound, and each finished turn has found all the useful
 // parents.
-spec fn is_trail(nodes: [Node], trail: Trail) -> Bool {
+spec fn is_trail(nodes: [Vertex], trail: Trail) -> Bool {
   is_in_order(trail, nodes.size)
-    and has_its_room(nodes, trail.queue[0], trail.steps[trail.queue[0]].room)
+    and is_own_bound(nodes, trail.queue[0], trail.steps[trail.queue[0]].bound)
     and every node, step in trail.steps {
       if step.turn + 1 < trail.ends.size {
         has_found_parents(nodes, trail, node, step, trail.ends[step.turn + 1])
@@ -51,9 +51,9 @@ spec fn is_trail(nodes: [Node], trail: Trail) -> Bool {
     }
 }
 
-spec fn has_its_room(nodes: [Node], node: Int, room: Int) -> Bool {
+spec fn is_own_bound(nodes: [Vertex], node: Int, bound: Int) -> Bool {
   0 <= node < nodes.size
-    and (room == unreached or (room == nodes[node].deepest and room < nodes.size - 1))
+    and (bound == any_depth or (bound == nodes[node].deepest and bound < nodes.size - 1))
 }
 
 // Each node that's read after this turn begins one of its own.
@@ -62,7 +62,7 @@ spec fn are_queued_after(trail: Trail, turn: Int) -> Bool {
 }
 
 // The nodes of the unfinished turn are waiting, or have had their parents read.
-spec fn is_midway(nodes: [Node], trail: Trail, waiting: [Size]) -> Bool {
+spec fn is_midway(nodes: [Vertex], trail: Trail, waiting: [Size]) -> Bool {
   turn = trail.ends.size - 1
   turn < trail.queue.size
     and are_queued_after(trail, turn)
@@ -91,14 +91,14 @@ spec fn adds_steps(before: Trail, after: Trail, waiting: [Size]) -> Bool {
     }
 }
 
-proof fn stays_a_trail(nodes: [Node], before: Trail, after: Trail, waiting: [Size]) {
+proof fn stays_a_trail(nodes: [Vertex], before: Trail, after: Trail, waiting: [Size]) {
   require is_trail(nodes, before), is_in_order(after, nodes.size)
   require adds_steps(before, after, waiting), are_waiting(after, waiting)
   claim is_trail(nodes, after)
 }
 
 proof fn stays_midway(
-  nodes: [Node],
+  nodes: [Vertex],
   before: Trail,
   after: Trail,
   waited: [Size],
@@ -113,54 +113,60 @@ proof fn stays_midway(
   claim is_midway(nodes, after, waiting)
 }
 
-proof fn turn_is_finished(nodes: [Node], before: Trail, after: Trail) {
+proof fn turn_is_finished(nodes: [Vertex], before: Trail, after: Trail) {
   require is_trail(nodes, before), is_midway(nodes, before, [])
   require identical(after.steps, before.steps), after.queue == before.queue
   require after.ends == before.ends + [before.queue.size]
   claim is_trail(nodes, after), are_queued_after(after, after.ends.size - 2)
 }
 
-spec fn has_narrowed(before: [Node], after: [Node]) -> Bool {
-  same_room(before, after) and is_no_shallower(before, after) and every at, node in before {
+spec fn has_narrowed(before: [Vertex], after: [Vertex]) -> Bool {
+  same_limits(before, after) and is_no_shallower(before, after) and every at, node in before {
     node.pinned_to is none or after[at].pinned_to == node.pinned_to
   }
 }
 
 // ## Searches
 
-// The node was searched with that much room before the turn, or is in `rooms` with it.
-spec fn is_covered(trail: Trail, turn: Int, rooms: Map<Size, Room>, node: Size, room: Int) -> Bool {
-  (trail.steps.get(node) is some(step) and step.turn < turn and step.room >= room)
-    or (rooms.get(node) is some(found) and found >= room)
+// The node was searched with at least that bound before the turn, or is in `bounds` with it.
+spec fn is_covered(
+  trail: Trail,
+  turn: Int,
+  bounds: Map<Size, DepthBound>,
+  node: Size,
+  bound: Int,
+) -> Bool {
+  (trail.steps.get(node) is some(step) and step.turn < turn and step.bound >= bound)
+    or (bounds.get(node) is some(found) and found >= bound)
 }
 
-spec fn only_grows(before: Map<Size, Room>, after: Map<Size, Room>, size: Int) -> Bool {
+spec fn only_grows(before: Map<Size, DepthBound>, after: Map<Size, DepthBound>, size: Int) -> Bool {
   before.size <= after.size
     and (every at in 0..before.size {
       after.key_at(at) == before.key_at(at) and after.value_at(at) == before.value_at(at)
     })
-    and (every node, room in before { after.get(node) == room })
+    and (every node, bound in before { after.get(node) == bound })
     and every node, _ in after { node < size }
 }
 
-spec fn has_frontier(trail: Trail, turn: Int, end: Int, rooms: Map<Size, Room>) -> Bool {
+spec fn has_frontier(trail: Trail, turn: Int, end: Int, bounds: Map<Size, DepthBound>) -> Bool {
   0 <= turn and end <= trail.queue.size and every at in turn..end {
-    trail.steps.get(trail.queue[at]) is some(step) and rooms.get(trail.queue[at]) == step.room
+    trail.steps.get(trail.queue[at]) is some(step) and bounds.get(trail.queue[at]) == step.bound
   }
 }
 
-// The parent is too deep to leave the child its room, or else is covered.
+// The parent is too deep to keep the child within its bound, or else is covered.
 spec fn is_dealt_with(
   pins: Pins,
   draft: Draft,
   trail: Trail,
   turn: Int,
-  rooms: Map<Size, Room>,
+  bounds: Map<Size, DepthBound>,
   parent: Size,
-  room: Int,
+  bound: Int,
 ) -> Bool {
-  (room != unreached and drafted_depth(pins.nodes, draft.spots, parent) > room)
-    or is_covered(trail, turn, rooms, parent, room)
+  (bound != any_depth and drafted_depth(pins.nodes, draft.spots, parent) > bound)
+    or is_covered(trail, turn, bounds, parent, bound)
 }
 
 // The link would be open with the draft and the given link pinned.
@@ -174,20 +180,20 @@ spec fn stays_open(pins: Pins, draft: Draft, link: Link, parent: Int, child: Int
     }
 }
 
-// The first `end` nodes in `rooms` have had their parents dealt with.
+// The first `end` nodes in `bounds` have had their parents dealt with.
 spec fn is_searched(
   pins: Pins,
   draft: Draft,
   link: Link,
   trail: Trail,
   turn: Int,
-  rooms: Map<Size, Room>,
+  bounds: Map<Size, DepthBound>,
   end: Int,
 ) -> Bool {
-  end <= rooms.size and every at in 0..end {
-    rooms.key_at(at) != top and every parent: Size {
-      if stays_open(pins, draft, link, parent, rooms.key_at(at)) {
-        is_dealt_with(pins, draft, trail, turn, rooms, parent, above(rooms.value_at(at)))
+  end <= bounds.size and every at in 0..end {
+    bounds.key_at(at) != top and every parent: Size {
+      if stays_open(pins, draft, link, parent, bounds.key_at(at)) {
+        is_dealt_with(pins, draft, trail, turn, bounds, parent, above(bounds.value_at(at)))
       }
     }
   }
@@ -199,8 +205,8 @@ proof fn one_more_searched(
   link: Link,
   trail: Trail,
   turn: Int,
-  before: Map<Size, Room>,
-  after: Map<Size, Room>,
+  before: Map<Size, DepthBound>,
+  after: Map<Size, DepthBound>,
   at: Int,
 ) {
   require 0 <= at < before.size, is_searched(pins, draft, link, trail, turn, before, at)
@@ -220,42 +226,42 @@ spec fn has_died_out(
   link: Link,
   trail: Trail,
   turn: Int,
-  rooms: Map<Size, Room>,
+  bounds: Map<Size, DepthBound>,
 ) -> Bool {
   pins.is_ready()
     and draft.is_for(pins)
     and is_trail(pins.nodes, trail)
     and 0 <= turn < trail.ends.size
-    and has_frontier(trail, turn, trail.ends[turn], rooms)
-    and is_searched(pins, draft, link, trail, turn, rooms, rooms.size)
+    and has_frontier(trail, turn, trail.ends[turn], bounds)
+    and is_searched(pins, draft, link, trail, turn, bounds, bounds.size)
 }
 
-// If a plan left a covered node its room, it would do the same for that node's parent, and so on up
-// to the top, which isn't covered.
-proof fn has_no_room(
+// If a plan kept a covered node within its bound, it would do the same for that node's parent, and
+// so on up to the top, which isn't covered.
+proof fn exceeds_bound(
   pins: Pins,
   draft: Draft,
   link: Link,
   trail: Trail,
   turn: Int,
-  rooms: Map<Size, Room>,
+  bounds: Map<Size, DepthBound>,
   plan: Plan,
   node: Size,
-  room: Int,
+  bound: Int,
 ) {
-  require has_died_out(pins, draft, link, trail, turn, rooms)
+  require has_died_out(pins, draft, link, trail, turn, bounds)
   require follows(plan, pins.nodes), keeps(plan, draft.links), plan.has(link)
-  require node < pins.nodes.size, is_covered(trail, turn, rooms, node, room)
+  require node < pins.nodes.size, is_covered(trail, turn, bounds, node, bound)
   decreases plan.depths[node] + 1
-  claim room < unreached and room < plan.depths[node]
+  claim bound < any_depth and bound < plan.depths[node]
 
   prove node != top
 
   parent = Size(plan.parents[node])
   no_plan_beats_draft(pins, draft, plan, parent)
   prove stays_open(pins, draft, link, parent, node)
-  if is_covered(trail, turn, rooms, parent, above(room)) {
-    has_no_room(pins, draft, link, trail, turn, rooms, plan, parent, above(room))
+  if is_covered(trail, turn, bounds, parent, above(bound)) {
+    exceeds_bound(pins, draft, link, trail, turn, bounds, plan, parent, above(bound))
   }
 }
 
@@ -265,9 +271,9 @@ proof fn dying_out_is_hopeless(
   link: Link,
   trail: Trail,
   turn: Int,
-  rooms: Map<Size, Room>,
+  bounds: Map<Size, DepthBound>,
 ) {
-  require has_died_out(pins, draft, link, trail, turn, rooms)
+  require has_died_out(pins, draft, link, trail, turn, bounds)
   claim is_hopeless(pins.nodes, draft.links, link)
 
   first = trail.queue[0]
@@ -275,7 +281,7 @@ proof fn dying_out_is_hopeless(
     if is_allowed(plan, pins.nodes) and keeps(plan, draft.links) { not plan.has(link) }
   } by {
     if plan.has(link) {
-      has_no_room(pins, draft, link, trail, turn, rooms, plan, first, trail.steps[first].room)
+      exceeds_bound(pins, draft, link, trail, turn, bounds, plan, first, trail.steps[first].bound)
     }
   }
 }

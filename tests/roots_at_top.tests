@@ -117,7 +117,7 @@ test "a root that's closed stays closed" {
   ]
 }
 
-test "there may be no roots, or roots with no children, or no room below them" {
+test "there may be no roots, or roots with no children, or a depth limit of 0" {
   expect sketch(kept("", "a>b")) == ""
   expect sketch(kept("ab", "a>ab")) == "a(^a =b) b"
   expect sketch(kept("abb", "a>b", depth_limit: 0)) == "a+ b =b"

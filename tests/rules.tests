@@ -94,7 +94,7 @@ test "the limit hides just what's too far from the roots, and a line says so" (s
     expect Set.of(lines.map(line => line.node)) == Set.of(near.keys())
     for line in lines {
       expect line.depth <= limit
-      is_too_far = not world.has_room(line.node, near[line.node])
+      is_too_far = not world.fits_at(line.node, near[line.node])
       expect (line.kind is :cut_off) == (is_too_far and not world.collapsed.has(line.node))
     }
   }

@@ -114,8 +114,8 @@ pub fn World.distances(self, starts: [Int], may_follow: fn(Int?, Int) -> Bool) -
   distances
 }
 
-// Whether a node has room for its children when it's at this depth.
-pub fn World.has_room(self, node: Int, depth: Int) -> Bool {
+// Whether a node and its children are within the depth limit when it's at this depth.
+pub fn World.fits_at(self, node: Int, depth: Int) -> Bool {
   limit = @depth_limit else return true
   depth < limit or (depth == limit and @children[node].is_empty())
 }
@@ -175,7 +175,7 @@ pub fn World.depths_under(self, parents: Map<Int, Int?>) -> Map<Int, Int> {
 // Whether every node can still have a home, if those in `parents` have theirs as given there.
 pub fn World.allows(self, parents: Map<Int, Int?>) -> Bool {
   depths = @depths_under(parents)
-  @expanded().all(node => depths.get(node) is some(depth) and @has_room(node, depth))
+  @expanded().all(node => depths.get(node) is some(depth) and @fits_at(node, depth))
 }
 
 // The preferences that ought to be honored: each in turn, if every node can still have a home.
