@@ -9,13 +9,13 @@ pub type Draft { pub readonly links: List<Link>, spots: List<Spot?> }
 // drafted first.
 data Spot { parent: Size, depth: Int }
 
-pub fn Draft.new(pins: Pins) -> Draft {
+fn Draft.new(pins: Pins) -> Draft {
   claim result.is_empty_for(pins)
 
   Draft { links: [], spots: List<Spot?>.filled(pins.nodes.size, none) }
 }
 
-internal fn Draft.add(edit self, pins: Pins, link: Link) {
+fn Draft.add(edit self, pins: Pins, link: Link) {
   proved require pins.is_ready(), @is_for(pins), pins.opens(link.parent, link.node)
   proved require not @holds(link.node)
   claim @is_for(pins), @links == old @links + [link]
@@ -25,7 +25,7 @@ internal fn Draft.add(edit self, pins: Pins, link: Link) {
   @links.push(link)
 }
 
-internal fn Draft.clear(edit self) {
+fn Draft.clear(edit self) {
   proved require @is_whole()
   claim @links.size == 0, @spots.size == old @spots.size, every spot in @spots { spot is none }
 
@@ -55,21 +55,25 @@ fn Draft.parent_of(self, pins: Pins, link: Link, node: Size) -> Size? {
   pins.nodes[node].pinned_to else @spots[node]?.parent
 }
 
-// Pins all of the draft or none of it.
-internal fn Pins.try_draft(edit self, draft: Draft) -> Trial {
+// Pins all of the draft or none of it. It may have links that are pinned already.
+fn Pins.try_draft(edit self, draft: Draft) -> Trial {
   proved require @is_ready(), draft.is_for(self)
   claim @is_ready(), @has_narrowed_from(old self), result.is_about(self)
   claim result.lost is none or draft.links.size > 0
   claim if result.lost is none {
-    every link in draft.links { @pin(link.node) == link.parent }
+    adds_pins(old @nodes, @nodes, draft.links)
+  } else {
+    same_depths(old @nodes, @nodes) and are_impossible(old @nodes, draft.links)
   }
 
+  // Most drafts have no such links, and needn't be copied.
+  if draft.links.all(link => @nodes[link.node].pinned_to is none) { return @try_pin(draft.links) }
   @try_pin(draft.links.filter(link => @nodes[link.node].pinned_to is none))
 }
 
 // Other modules' claims are written in terms of these definitions, which are never compiled.
 
-pub spec fn Draft.is_whole(self) -> Bool { are_spots_of(@spots, @links) }
+spec fn Draft.is_whole(self) -> Bool { are_spots_of(@spots, @links) }
 
 // Each link is open, and no drafted depth is too great.
 pub spec fn Draft.is_for(self, pins: Pins) -> Bool {

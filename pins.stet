@@ -5,7 +5,8 @@
 // links. This keeps each node's least depth along those open links. A new pin only recomputes the
 // depths that relied on a link that it closes, as in Ramalingam and Reps's shortest path algorithm.
 
-part drafts, scout, trails, proofs/drafts, proofs/pins, proofs/trails
+part batches, drafts, in_order, scout, trails
+part proofs/drafts, proofs/in_order, proofs/pins, proofs/trails
 
 import ./pace { Pace }
 import ./structure { Link, Plan, Structure, are_for_different_nodes, lists, top }
@@ -39,10 +40,10 @@ type Cost = Int where 0 <= it <= Size.max_items()
 
 // What came of trying some pins. `cost` counts the nodes that it moved, and the links to them. If
 // the pins were refused, `lost` is the deepest node that they'd have left without a place.
-pub data Trial { cost: Size, lost: Loss? }
+data Trial { cost: Size, lost: Loss? }
 
 // A node that isn't cut off from the top would just be too deep.
-pub data Loss { node: Size, is_cut_off: Bool }
+data Loss { node: Size, is_cut_off: Bool }
 
 pub fn Pins.new(structure: Structure) -> Pins {
   claim result.is_ready(), result.is_for(structure), result.has_limits_of(structure)
@@ -84,65 +85,6 @@ inline fn add_link(edit nodes: List<Vertex>, parent: Size, child: Size) {
   node.parents.push(parent)
   node.depth = min(node.depth, depth)
   if node.depth == depth { node.supports += 1 }
-}
-
-// Pins each link's node under its parent, unless that and the pins before it would leave some node
-// without a place. The links must be in the structure, and lead to different nodes that aren't
-// pinned.
-internal fn Pins.pin_in_order(edit self, links: [Link]) {
-  proved require @is_ready(), are_for_different_nodes(links)
-  proved require every link in links { @knows(link) and @pin(link.node) is none }
-  claim @is_ready(), @has_decided(old self, links)
-  claim has_pinned_only(old @nodes, @nodes, links, links.size)
-
-  if links.is_empty() { return }
-  var done: Size = 0, pace = Pace.new(links.size)
-  var draft = Draft.new(self), scout = Scout.new(self)
-  while done < links.size {
-    invariant same_limits(old @nodes, @nodes), has_pinned_only(old @nodes, @nodes, links, done)
-
-    // Each link so far is pinned, or can't be because of those before it.
-    invariant every at in 0..done { is_decided(old @nodes, @nodes, links, at) }
-    decreases (links.size - done, pace.batch_size())
-
-    batch = links[done..].first_items(pace.batch_size())
-    draft.add_in_order(self, scout, batch)
-    spec before = self
-    trial = @try_pin(draft.links)
-    proof scout_outlasts_pins(scout, before, self)
-    scout.note_cost(trial)
-    if trial.lost is none {
-      proof batch_is_decided(old @nodes, before.nodes, @nodes, links, done, batch, draft.links)
-      pace.note_success(batch.size, trial.cost)
-      done += batch.size
-    } else {
-      proof refusal_is_decided(old @nodes, before.nodes, @nodes, links, done, batch, draft.links)
-      pace.note_failure(batch.size)
-      if batch.size == 1 {
-        scout.learn(self, draft, trial)
-        done += 1
-      }
-    }
-
-    draft.clear()
-  }
-}
-
-// Adds each link that isn't ruled out by those before it.
-fn Draft.add_in_order(edit self, pins: Pins, scout: Scout, links: [Link]) {
-  proved require pins.is_ready(),
-    scout.is_for(pins),
-    @is_empty_for(pins),
-    are_open(pins.nodes, links)
-  claim @is_for(pins), are_sifted(pins.nodes, @links, links, links.size)
-
-  for done, link in links {
-    invariant @is_for(pins), are_sifted(pins.nodes, @links, links, done)
-
-    spec before = @links
-    if not scout.rules_out(pins, self, link) { @add(pins, link) }
-    proof one_more_sifted(pins.nodes, before, @links, links, done)
-  }
 }
 
 // Pins each root that isn't pinned yet under the top. That moves no node, so it's never refused.
@@ -559,7 +501,7 @@ pub spec fn Pins.has_narrowed_from(self, before: Pins) -> Bool {
   has_narrowed(before.nodes, @nodes)
 }
 
-pub spec fn Trial.is_about(self, pins: Pins) -> Bool {
+spec fn Trial.is_about(self, pins: Pins) -> Bool {
   @cost <= Size.max_items() and if @lost is some(lost) { lost.node < pins.nodes.size }
 }
 
@@ -572,9 +514,4 @@ pub spec fn Pins.supporter(self, structure: Structure, node: Int) -> Int {
   claim @opens(result, node), 0 <= @depth(node), @depth(node) == @depth(result) + 1
 
   parent_at(@nodes, node, @nodes[node].depth - 1)
-}
-
-pub spec fn Pins.has_decided(self, before: Pins, links: [Link]) -> Bool {
-  same_limits(before.nodes, @nodes)
-    and every at in 0..links.size { is_decided(before.nodes, @nodes, links, at) }
 }

@@ -9,7 +9,7 @@ const least_effort = 16
 // A node's older trails are seldom of use.
 const trails_per_node = 2
 
-pub type Scout {
+type Scout {
   trails: List<Trail> = [],
 
   // The positions in `trails` of those that each node is on, oldest first.
@@ -32,7 +32,7 @@ pub type Scout {
   has_seen_refusal: Bool = false,
 }
 
-pub fn Scout.new(pins: Pins) -> Scout {
+fn Scout.new(pins: Pins) -> Scout {
   claim result.is_for(pins)
 
   var full_cost: Cost = 0
@@ -41,7 +41,7 @@ pub fn Scout.new(pins: Pins) -> Scout {
 }
 
 // Returns true only if pinning the link along with the draft would be refused.
-internal fn Scout.rules_out(self, pins: Pins, draft: Draft, link: Link) -> Bool {
+fn Scout.rules_out(self, pins: Pins, draft: Draft, link: Link) -> Bool {
   proved require pins.is_ready(), @is_for(pins), draft.is_for(pins), pins.knows(link)
   claim if result { is_hopeless(pins.nodes, draft.links, link) }
 
@@ -76,10 +76,10 @@ fn Scout.trails_rule_out(self, pins: Pins, draft: Draft, link: Link, effort: Siz
   false
 }
 
-internal fn Scout.note_cost(edit self, trial: Trial) { @spent = add_costs(@spent, trial.cost) }
+fn Scout.note_cost(edit self, trial: Trial) { @spent = add_costs(@spent, trial.cost) }
 
 // Prepares to foresee more refusals like this one, of a draft that has just the one link.
-internal fn Scout.learn(edit self, pins: Pins, draft: Draft, trial: Trial) {
+fn Scout.learn(edit self, pins: Pins, draft: Draft, trial: Trial) {
   proved require pins.is_ready(), @is_for(pins), draft.is_for(pins), trial.is_about(pins)
   claim @is_for(pins)
 
@@ -154,14 +154,14 @@ fn Scout.keep(edit self, take trail: Trail, pins: Pins) {
   @trails.push(trail)
 }
 
-// Other modules' claims are written in terms of these definitions, which are never compiled.
+// The claims above are written in terms of these definitions, which are never compiled.
 
-pub spec fn Scout.is_for(self, pins: Pins) -> Bool {
+spec fn Scout.is_for(self, pins: Pins) -> Bool {
   are_below(@trails_through, @trails.size)
     and every trail in @trails { is_trail(pins.nodes, trail) }
 }
 
-pub proof fn scout_outlasts_pins(scout: Scout, before: Pins, after: Pins) {
+proof fn scout_outlasts_pins(scout: Scout, before: Pins, after: Pins) {
   require scout.is_for(before), after.has_narrowed_from(before)
   claim scout.is_for(after)
 }

@@ -47,37 +47,6 @@ proof fn no_plan_beats_draft(pins: Pins, draft: Draft, plan: Plan, node: Int) {
   if node != top { no_plan_beats_draft(pins, draft, plan, plan.parents[node]) }
 }
 
-// ## Pinning links in order
-
-// The link is drafted, or else no plan has it along with the earlier ones that are.
-spec fn is_sifted(nodes: [Vertex], drafted: [Link], links: [Link], at: Int) -> Bool {
-  0 <= at < links.size
-    and (is_among(drafted, drafted.size, links[at]) or every plan: Plan {
-      if is_allowed(plan, nodes) and plan.has(links[at]) {
-        any i in 0..at {
-          is_among(drafted, drafted.size, links[i]) and not plan.has(links[i])
-        }
-      }
-    })
-}
-
-// The link is one of the first `end`.
-spec fn is_among(links: [Link], end: Int, link: Link) -> Bool {
-  any i, each in links { i < end and each == link }
-}
-
-spec fn are_sifted(nodes: [Vertex], drafted: [Link], links: [Link], end: Int) -> Bool {
-  (every link in drafted { is_among(links, end, link) })
-    and every at in 0..end { is_sifted(nodes, drafted, links, at) }
-}
-
-proof fn one_more_sifted(nodes: [Vertex], before: [Link], after: [Link], links: [Link], at: Int) {
-  require 0 <= at < links.size, are_sifted(nodes, before, links, at)
-  require after == before + [links[at]]
-    or (after == before and is_hopeless(nodes, before, links[at]))
-  claim are_sifted(nodes, after, links, at + 1)
-}
-
 // No plan has the link along with the drafted ones.
 spec fn is_hopeless(nodes: [Vertex], drafted: [Link], link: Link) -> Bool {
   every plan: Plan {
