@@ -1,7 +1,7 @@
 // Pins each node at the first of its appearances that pushes nothing past the depth limit.
 
 import ./pins { Batcher, Draft, Pins }
-import ./structure { Link, Structure, top }
+import ./structure { Link, Structure, push_links, top }
 
 type Reader {
   // The links that are still to be read, with the next one last.
@@ -106,13 +106,6 @@ fn Reader.refuse(edit self, batch: Batch, draft: Draft, pins: Pins) {
   if draft.links.first() is some(link) { @deepest[link.node] = draft.depth_of(pins, link.parent) }
 
   @waiting.truncate(batch.unread)
-}
-
-fn push_links(edit waiting: List<Link>, structure: Structure, parent: Size) {
-  proved require parent < structure.children.size, are_links(structure, waiting)
-  claim are_links(structure, waiting)
-
-  for node in reverse structure.children[parent] { waiting.push(Link { parent, node }) }
 }
 
 // The claims above are written in terms of these definitions, which are never compiled.

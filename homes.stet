@@ -4,7 +4,9 @@ part proofs/homes
 
 import ./appearances { pin_first_appearances }
 import ./pins { Pins }
-import ./structure { Link, Plan, Structure, are_for_different_nodes, lists, top }
+import ./structure {
+  Link, Plan, Structure, adds_links, are_for_different_nodes, holds_link, lists, push_links, top,
+}
 
 pub type Placement = first_appearance | shallowest
 
@@ -117,13 +119,6 @@ fn first_places(structure: Structure, pins: Pins) -> Places? {
   }
 
   Places { parents, depths }
-}
-
-inline fn push_links(edit waiting: List<Link>, structure: Structure, parent: Size) {
-  proved require parent < structure.children.size
-  claim adds_links(old waiting, waiting, structure, parent, 0)
-
-  for node in reverse structure.children[parent] { waiting.push(Link { parent, node }) }
 }
 
 // A level is searched in reading order, so the first of several equally shallow appearances wins.

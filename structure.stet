@@ -45,6 +45,14 @@ pub fn Structure.deepest(self, node: Size) -> Int {
   if @children[node].is_empty() { limit } else { limit - 1 }
 }
 
+// Adds the parent's links to a stack, so that they come off it in reading order.
+internal inline fn push_links(edit waiting: List<Link>, structure: Structure, parent: Size) {
+  proved require parent < structure.children.size
+  claim adds_links(old waiting, waiting, structure, parent, 0)
+
+  for node in reverse structure.children[parent] { waiting.push(Link { parent, node }) }
+}
+
 pub type Explored<Node: Key + Owned> {
   pub readonly structure: Structure,
   pub readonly nodes: Set<Node>,
@@ -382,4 +390,30 @@ pub spec fn Plan.gives(self, parents: [Size?]) -> Bool {
 
 pub spec fn Structure.has_link(self, link: Link) -> Bool {
   link.parent < @children.size and lists(@children[link.parent], link.node)
+}
+
+pub spec fn holds_link(links: [Link], parent: Int, node: Int) -> Bool {
+  any link in links { link.parent == parent and link.node == node }
+}
+
+// The parent's links from `start` on have been added.
+pub spec fn adds_links(
+  before: [Link],
+  after: [Link],
+  structure: Structure,
+  parent: Size,
+  start: Int,
+) -> Bool {
+  parent < structure.children.size
+    and before.size <= after.size
+    and (every i, link in after {
+      if i < before.size {
+        link == before[i]
+      } else {
+        link.parent == parent and structure.has_link(link)
+      }
+    })
+    and every i, child in structure.children[parent] {
+      i < start or holds_link(after, parent, child)
+    }
 }

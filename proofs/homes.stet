@@ -105,32 +105,6 @@ spec fn agree_with_pins(parents: [Size?], pins: Pins) -> Bool {
   }
 }
 
-spec fn holds_link(links: [Link], parent: Int, node: Int) -> Bool {
-  any link in links { link.parent == parent and link.node == node }
-}
-
-// The parent's links from `start` on have been added.
-spec fn adds_links(
-  before: [Link],
-  after: [Link],
-  structure: Structure,
-  parent: Size,
-  start: Int,
-) -> Bool {
-  parent < structure.children.size
-    and before.size <= after.size
-    and (every i, link in after {
-      if i < before.size {
-        link == before[i]
-      } else {
-        link.parent == parent and structure.has_link(link)
-      }
-    })
-    and every i, child in structure.children[parent] {
-      i < start or holds_link(after, parent, child)
-    }
-}
-
 // Each link from a placed node is waiting, unless it can't be its node's home.
 spec fn are_waiting(structure: Structure, parents: [Size?], pins: Pins, waiting: [Link]) -> Bool {
   (every link in waiting { is_placed(parents, link.parent) and structure.has_link(link) })
