@@ -8,6 +8,7 @@
 part batches, drafts, in_order, scout, trails
 part proofs/drafts, proofs/in_order, proofs/pins, proofs/trails
 
+import ./budget { Budget, Cost, add_costs }
 import ./pace { Pace }
 import ./structure { Link, Plan, Structure, are_for_different_nodes, lists, top }
 
@@ -31,15 +32,20 @@ type Vertex {
   supports: Int = 0,
 }
 
+// The cost of looking at a node, apart from its links.
+const visit_cost = 1
+
+// The unit of every trial's cost and every search's effort. They have to count alike, since the
+// scout weighs one against the other, and a search has to get back past its own lead-in.
+inline fn Vertex.cost(self) -> Int { visit_cost + @parents.size }
+
 pub type Pins { nodes: List<Vertex> }
 
 // A node and its depth.
 data Level { node: Size, depth: Int }
 
-type Cost = Int where 0 <= it <= Size.max_items()
-
-// What came of trying some pins. `cost` counts the nodes that it moved, and the links to them. If
-// the pins were refused, `lost` is the deepest node that they'd have left without a place.
+// What came of trying some pins. `cost` is that of the nodes that it moved. If the pins were
+// refused, `lost` is the deepest node that they'd have left without a place.
 data Trial { cost: Size, lost: Loss? }
 
 // A node that isn't cut off from the top would just be too deep.
@@ -166,7 +172,7 @@ fn Pins.judge(self, moved: [Level]) -> Trial {
   var cost: Size = 0, lost: Loss? = none, lost_depth = 0
   for each in moved {
     node = @nodes[each.node]
-    cost = add_costs(cost, 1 + node.parents.size)
+    cost = add_costs(cost, node.cost())
     if node.depth > node.deepest and (lost is none or each.depth > lost_depth) {
       lost = Loss { node: each.node, is_cut_off: node.depth == unreached }
       lost_depth = each.depth
@@ -175,9 +181,6 @@ fn Pins.judge(self, moved: [Level]) -> Trial {
 
   Trial { cost, lost }
 }
-
-// Costs only guide the choice of what to try, so a huge one needn't be exact.
-fn add_costs(a: Size, b: Size) -> Cost { min(a + b, Size.max_items()) }
 
 // Returns the nodes that this leaves with no support.
 fn Pins.pin_all(edit self, links: [Link]) -> List<Size> {

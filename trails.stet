@@ -39,7 +39,7 @@ fn Pins.bound_of(self, node: Size) -> DepthBound {
   if @nodes[node].deepest < @nodes.size - 1 { @nodes[node].deepest } else { any_depth }
 }
 
-// Takes turns until the top is next, or `effort` links have been read.
+// Takes turns until the top is next, or `effort` has been spent.
 fn Trail.extend(edit self, pins: Pins, effort: Size) {
   proved require pins.is_ready(), is_trail(pins.nodes, self), are_queued_after(self, @ends.size - 2)
   claim is_trail(pins.nodes, self)
@@ -71,7 +71,7 @@ fn Trail.take_turn(edit self, pins: Pins, first: Size, edit left: Int) -> Bool {
 
     spec (before, waited) = (self, waiting)
     _ = waiting.pop()
-    left -= 1 + pins.nodes[node].parents.size
+    left -= pins.nodes[node].cost()
     if left < 0 { return false }
     is_done = @add_parents(pins, node, edit waiting)
     proof stays_a_trail(pins.nodes, before, self, waiting)
@@ -127,7 +127,7 @@ fn Trail.add_parents(edit self, pins: Pins, node: Size, edit waiting: List<Size>
   true
 }
 
-// Returns the turn that's about `effort` links before the node's.
+// Returns the turn from which it takes about `effort` to get to the node's.
 fn Trail.turn_before(self, pins: Pins, node: Size, effort: Size) -> Size? {
   proved require is_in_order(self, pins.nodes.size)
   claim if result is some(turn) { turn < @ends.size }
@@ -135,14 +135,14 @@ fn Trail.turn_before(self, pins: Pins, node: Size, effort: Size) -> Size? {
   var turn = min((try @steps.get(node)).turn, @ends.size - 1), left: Int = effort
   while turn > 0 and left > 0 {
     turn -= 1
-    left -= 1 + pins.nodes[@queue[turn]].parents.size
+    left -= pins.nodes[@queue[turn]].cost()
   }
 
   turn
 }
 
 // Takes up the search from a turn, as if the draft and the link were pinned. Returns true if it
-// runs out of nodes without reaching the top, having read no more than `effort` links.
+// runs out of nodes without reaching the top, having spent no more than `effort`.
 fn Trail.dies_out(self, turn: Size, pins: Pins, draft: Draft, link: Link, effort: Size) -> Bool {
   proved require pins.is_ready(), draft.is_for(pins), is_trail(pins.nodes, self), turn < @ends.size
   proved require link.parent < pins.nodes.size
@@ -169,7 +169,7 @@ fn Trail.dies_out(self, turn: Size, pins: Pins, draft: Draft, link: Link, effort
     node = bounds.key_at(done)
     bound = bound_above(bounds.value_at(done))
     only = draft.parent_of(pins, link, node)
-    left -= 1 + if only is none { pins.nodes[node].parents.size } else { 0 }
+    left -= if only is none { pins.nodes[node].cost() } else { visit_cost }
     if node == top or left < 0 { return false }
 
     spec before = bounds
