@@ -4,6 +4,25 @@
 // A pinned node can only be reached by the link from its parent, and any other node by all of its
 // links. This keeps each node's least depth along those open links. A new pin only recomputes the
 // depths that relied on a link that it closes, as in Ramalingam and Reps's shortest path algorithm.
+//
+// ## How the parts fit together
+// homes.stet pins the preferred links (in_order.stet), and then any roots that are kept at the top.
+// If the outline would then pass the depth limit, it pins first appearances too (appearances.stet).
+// Those files choose which links to try, and in what order. The answer is always what it would be
+// if each link had a trial of its own, which is `try_pin` here.
+//
+// But one trial can move most of the structure. So a Batcher (batches.stet) saves trials, by these
+// steps:
+// 1. The Pace (pace.stet) says how many links to take.
+// 2. The Scout (scout.stet) leaves out each that it can show would be refused, by a short search.
+// 3. The rest are gathered in a Draft (drafts.stet), and have one trial together.
+// 4. If that's refused, the same links are tried in halves, until a refused link is alone.
+// 5. The scout learns from that link, as far as its Budget (budget.stet) allows. It searches harder
+//    from then on, or keeps a Trail (trails.stet) for later searches to start from.
+//
+// The order of the links and the trials decide the answer. Drafts and the searches along trails
+// only save time, but a mistake in them could refuse a good link, so they're proved never to. The
+// pace, the budget, the scout's efforts and its choice of trails can't change an answer at all.
 
 part batches, drafts, in_order, scout, trails
 part proofs/drafts, proofs/in_order, proofs/pins, proofs/trails
