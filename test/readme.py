@@ -1,5 +1,5 @@
 #!/usr/bin/env python3
-"""Runs README.md's programs as a caller would, natively and as JavaScript.
+"""Runs every example in README.md as a caller would, natively and as JavaScript.
 
 Each has to print what's shown after it. Those for records are then run on large inputs.
 """
@@ -80,11 +80,9 @@ def without_main(programs, definition):
     return found[0].split("fn main()")[0]
 
 
-programs = re.findall(
-    r"```stet\n(import local/outlines\n.*?)```\n```text\n(.*?)```",
-    (PACKAGE / "README.md").read_text(),
-    re.DOTALL,
-)
+readme = (PACKAGE / "README.md").read_text()
+programs = re.findall(r"```stet\n(.*?)```\n```text\n(.*?)```", readme, re.DOTALL)
+assert len(programs) == readme.count("```stet"), "an example doesn't show what it prints"
 
 with tempfile.TemporaryDirectory() as folder:
     app = Path(folder) / "app"
