@@ -388,18 +388,27 @@ and JavaScript takes several times as long.
 
 **A home that a depth limit moves up, and a preference that would cut a node off, can each cost a few
 passes over the structure.** So at worst, time grows with the square of the number of links. Narrow
-structures usually avoid that, however deep they are. Wide ones that are deep too, and long rings, may not.
+structures often avoid that, however deep they are, but even a chain or a ring can run into it.
 
-| Structure, of 100,000 nodes unless it says otherwise | What has to give way | Seconds |
+**The table gives measurements, and not bounds.** Its figures depend on the roots, and on the order of the
+links and of the preferences, so a structure much like a quick one can take minutes. They also come from
+several machines. Each structure has 100,000 nodes and one root, unless it says otherwise.
+
+| Structure | What has to give way | Seconds |
 |-|-|-:|
-| A history with merges, or a chain that's linked both ways | Homes, or preferences | under 1 |
-| The same with branches, and short links back | Homes, or a random preference for each node | up to 4 |
+| A history with merges | Homes, or a preference for the node before | under 1 |
+| A chain that's linked both ways | Each node's preference for the next | under 1 |
+| The same chain, with a root at each end | Homes, at a limit of 60,000 or 75,000 | under 1 |
+| | Each node's preference for the next, at a limit of 75,000 | 119 |
+| A history with branches, and short links back | Homes, or a random preference for each node | up to about 10 |
 | Four random links from each node | The same | up to 7 |
 | A band that's 10 to 60 nodes wide, with links back | The same | up to 13 |
-| An endless grid, where each cell leads to its four neighbors | Homes, at a limit of 500 (2 million lines) | 5 |
+| An endless grid, where each cell leads right, left, down and up | Homes, at a limit of 500 (2 million lines) | 5 |
 | | Homes, at a limit of 1,000 (8 million lines) | 25 |
-| A ring that's linked both ways, with a limit of 75,000 | Each node prefers the one before it, last node first | 97 |
-| A square grid | Each cell prefers the one below it, in random order | **126, the worst measured** |
+| The same grid, in the order right, down, left and up | Homes, at a limit of 500 | 18 |
+| | Homes, at a limit of 1,000 | **173, the worst measured** |
+| A ring that's linked both ways, with a limit of 75,000 | Each node's preference for the one before it, last node first | 97 |
+| A square grid | Each cell's preference for the one below it, in random order | 126 |
 
 To avoid those costs:
 - **For a depth limit,** use `:shallowest`, which never has to move a home. Nor does a limit that the
