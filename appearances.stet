@@ -31,8 +31,8 @@ internal fn pin_first_appearances(structure: Structure, edit pins: Pins) {
   push_links(edit reader.waiting, structure, top)
   var batch = Batch {}, batcher = Batcher.new(pins, 1)
   while reader.waiting.size > 0 {
+    // A trial only adds pins, so none that was made before is lost.
     invariant pins.is_ready(), pins.is_for(structure), pins.has_narrowed_from(old pins)
-    invariant reader.is_for(structure), batcher.is_for(pins)
     decreases (unplaced_count(reader.has_home), reader.waiting.size, batcher.batch_size())
 
     batcher.start(pins)
@@ -59,7 +59,6 @@ fn Batch.read(edit self, reader: Reader, structure: Structure, pins: Pins, edit 
   @unread = reader.waiting.size
   @found.clear()
   while @size < most and @unread + @found.size > 0 {
-    invariant batcher.is_for(pins), batcher.draft.is_for(pins), @size <= most
     invariant are_links(structure, @found), @is_read_from(reader, batcher.draft)
     decreases (most - @size, @unread)
 

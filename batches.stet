@@ -58,6 +58,8 @@ internal fn Batcher.try_batch(edit self, edit pins: Pins, size: Size) -> Outcome
   claim if result is :undecided { @batch_size() < size }
 
   trial = pins.try_draft(@draft)
+
+  // Pins only close links and deepen nodes, so the trails stay true.
   proof scout_outlasts_pins(@scout, old pins, pins)
   @scout.note_cost(trial)
   if trial.lost is none {

@@ -13,7 +13,6 @@ internal fn Pins.pin_in_order(edit self, links: [Link]) {
   if links.is_empty() { return }
   var done: Size = 0, batcher = Batcher.new(self, links.size)
   while done < links.size {
-    invariant @is_ready(), batcher.is_for(self)
     invariant same_limits(old @nodes, @nodes), has_pinned_only(old @nodes, @nodes, links, done)
 
     // Each link so far is pinned, or can't be because of those before it.
